@@ -1,0 +1,22 @@
+# Notes
+
+## Open questions about the spec
+- **Is a gap measured from trunk to trunk?** Here it isn't. It's extra ground, on top of the row's
+  spacing, so a gap of one spacing stands in exactly for one tree.
+- **Which year does work get if it's done after the season's walk?** Here it gets the next season's.
+  Otherwise a new note couldn't be told from an old one that was copied forward.
+- **What if the rootstock or the planting year changes with no note, and the variety doesn't?** The
+  spec only names the variety. Here that spot is unresolved too.
+- **Does a tree that follows an empty spot need a note?** Here it doesn't. The empty spot shows that
+  the old tree was gone, so the new one is a replacement.
+- **What if a rootstock or a planting year isn't known?** Here every tree needs both, so the manager
+  writes a name such as `unknown`, and an estimated year.
+
+## Rules that must always hold
+1. A replacement is a new tree. Its age starts over, and it inherits nothing from the old one.
+2. A regrafted tree is the same tree. It keeps its rootstock, its planting year and its earlier
+   grafts.
+3. If a variety changes and no note says how, the spot is flagged as unresolved. Nothing is guessed.
+4. A gap or a removed tree never shifts its neighbors.
+5. No tree drops out of the record, and each standing tree counts once, under its present variety.
+6. A malformed chart gets an error with a line and a column, and never an inventory.
