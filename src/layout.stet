@@ -1,0 +1,66 @@
+// Works out how far along a row each tree, empty spot and gap lies.
+import ./sighting { Sighting }
+
+// Exact, so that a spot has the same position in every chart however its row's gaps are divided.
+pub type Distance = Decimal(3)
+
+pub type Mark = tree(Sighting) | empty | gap(Distance)
+
+pub data Stop { position: Distance, mark: Mark }
+
+// A walk along one row. Its length is where the next mark would go.
+pub type Walk {
+  pub readonly spacing: Distance,
+  pub readonly stops: List<Stop> = [],
+  pub readonly length: Distance = 0,
+}
+  claim @spacing > 0 and @length.units == ground(@stops, @spacing)
+  // A position depends only on the ground before it, and not on what grows there.
+  claim every index, stop in @stops { stop.position.units == ground(@stops[..index], @spacing) }
+  // No two marks share a position.
+  claim every stop in @stops { stop.position < @length }
+  claim every later in 0..@stops.size {
+    every earlier in 0..later { @stops[earlier].position < @stops[later].position }
+  }
+
+// A tree and an empty spot each take one spacing, and a gap takes its stated length.
+spec fn ground(stops: [Stop], spacing: Distance) -> Int {
+  stops.sum(stop => if stop.mark is :gap(length) { length.units } else { spacing.units })
+}
+
+pub data TooLong {}
+
+pub fn Walk.new(spacing: Distance) -> Walk {
+  require spacing > 0
+
+  Walk { spacing }
+}
+
+pub fn Walk.add(edit self, mark: Mark) {
+  require if mark is :gap(length) { length > 0 } else { true }
+  claim if succeeds {
+    @stops == old @stops + [Stop { position: old @length, mark }]
+  }
+
+  claim @spacing == old @spacing
+
+  width = match mark {
+    :tree(_) | :empty => @spacing
+    :gap(length) => length
+  }
+
+  end = @length.checked_add(width) else fail TooLong {}
+  @stops.push(Stop { position: @length, mark })
+  @length = end
+}
+
+// Takes only plain decimals, and not the signs and exponents that `Distance.read` allows.
+pub fn parse_length(text: Str) -> Distance? {
+  claim if result is some(length) { length > 0 }
+
+  if not text.bytes.all(byte => byte.is_digit() or byte == '.') { return none }
+  length = try Distance.read(text)
+  if length > 0 { length } else { none }
+}
+
+pub fn show(distance: Distance) -> Text { distance.text().without_trailing_zeros() }
