@@ -1,0 +1,138 @@
+// Reads one season's chart. README.md describes the notation.
+import ./layout { Distance, Mark, Walk }
+import ./names { Name, read_name }
+import ./sighting { Year, read_sighting, read_year }
+import ./source { Location, Mistake }
+import ./words { Words }
+
+pub type Unit = m | ft
+
+pub data Row { name: Name, at: Location, walk: Walk }
+
+pub data Chart {
+  file: Text,
+  season: Year,
+  season_at: Location,
+  unit: Unit = :m,
+  units_at: Location? = none,
+  rows: List<Row> = [],
+}
+
+// The first mistake on each line that has one.
+pub data Malformed { mistakes: List<Mistake> }
+
+// A count has three digits, so that a slip of the finger can't ask for billions of trees.
+type Count = Int where 1 <= it <= 999
+
+pub fn parse(file: Str, bytes: [u8]) -> Chart {
+  lines = source.lines(bytes) catch mistake { fail Malformed { mistakes: [mistake] } }
+  var reader: Reader? = none, mistakes = List<Mistake>()
+  for index, line in lines {
+    {
+      var words = Words(line, index + 1)
+      if words.is_at_end() { continue }
+      if edit reader is some(started) {
+        started.read_line(edit words)
+      } else {
+        reader = Reader { chart: read_season(edit words, file) }
+      }
+
+      if not words.is_at_end() { fail words.expected("the end of the line") }
+    } catch mistake {
+      mistakes.push(mistake)
+
+      // Without a season, every later line would be reported as well.
+      if reader is none { break }
+    }
+  }
+
+  if not mistakes.is_empty() { fail Malformed { mistakes } }
+  some(finished) = take reader else {
+    message = "the chart is empty, but it needs a line such as 'season 2024'"
+    fail Malformed { mistakes: [Mistake { at: Location { line: 1, column: 1 }, message }] }
+  }
+
+  take finished.chart
+}
+
+fn read_season(edit words: Words, file: Str) -> Chart {
+  if not words.eat("season") { fail words.expected("a first line such as 'season 2024'") }
+  season_at = words.location()
+  Chart { file, season: read_year(edit words), season_at }
+}
+
+type Reader {
+  chart: Chart,
+  row_lines: Map<Text, Int> = Map(),  // Where each row began, by its name's key.
+  place: Place = :header,
+}
+
+// In a row whose first line is wrong, marks are checked but have nowhere to go.
+type Place = header | row | broken_row
+
+fn Reader.read_line(edit self, edit words: Words) {
+  at = words.location()
+  if words.eat("units") { return @read_units(edit words, at) }
+  if words.eat("row") { return @read_row(edit words, at) }
+
+  mark = read_mark(edit words, @chart.season)
+  count = if mark is :gap(_) { 1 } else { read_count(edit words) }
+  match @place {
+    :header => {
+      @place = :broken_row
+      fail Mistake { at, message: "a line such as 'row A spacing 4' has to come before this" }
+    }
+    :broken_row => {}
+    :row => {
+      edit row = @chart.rows[@chart.rows.size - 1]
+      for _ in 0..count {
+        row.walk.add(mark) catch _ {
+          fail Mistake { at, message: "the row is too long to measure" }
+        }
+      }
+    }
+  }
+}
+
+fn Reader.read_units(edit self, edit words: Words, at: Location) {
+  if @place is not :header or @chart.units_at is not none {
+    fail Mistake { at, message: "the units are given just once, before the first row" }
+  }
+
+  @chart.units_at = words.location()
+  @chart.unit = words.eat_as(text => Unit.from_name(text)) else fail words.expected("'m' or 'ft'")
+}
+
+fn Reader.read_row(edit self, edit words: Words, at: Location) {
+  @place = :broken_row
+  name_at = words.location()
+  name = read_name(edit words, "the row's name")
+  if @row_lines.get(name.key) is some(line) {
+    fail Mistake { at: name_at, message: "row {name.text} was already charted, on line {line}" }
+  }
+
+  @row_lines[name.key] = at.line
+  if not words.eat("spacing") { fail words.expected("'spacing'") }
+  spacing = read_length(edit words)
+  @chart.rows.push(Row { name, at, walk: Walk(spacing) })
+  @place = :row
+}
+
+fn read_mark(edit words: Words, season: Year) -> Mark {
+  at = words.location()
+  if words.eat("tree") { return :tree(read_sighting(edit words, at, season)) }
+  if words.eat("empty") { return :empty }
+  if words.eat("gap") { return :gap(read_length(edit words)) }
+  fail words.expected("'row', 'tree', 'empty' or 'gap'")
+}
+
+fn read_length(edit words: Words) -> Distance {
+  words.eat_as(layout.parse_length)
+    else fail words.expected("a length above 0 with at most three decimals, such as 4.5")
+}
+
+fn read_count(edit words: Words) -> Count {
+  if words.is_at_end() { return 1 }
+  words.eat_as(text => Count.of(try (try text.strip_prefix("x")).parse_digits(10)))
+    else fail words.expected("a count from x1 to x999, or the end of the line")
+}

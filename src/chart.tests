@@ -1,0 +1,88 @@
+fn outline(row: Row) -> Text {
+  stops = row.walk.stops.map(stop => {
+    what = match stop.mark {
+      :tree(seen) => copy seen.variety.text
+      :empty => "empty"
+      :gap(_) => "gap"
+    }
+
+    "{layout.show(stop.position)}={what}"
+  })
+
+  "{row.name.text}: {stops.join(" ")}"
+}
+
+fn mistakes(text: Str) -> Text {
+  _ = parse("test", text) catch e {
+    return e.mistakes.map(each => "{each.at.line}:{each.at.column}: {each.message}").join("\n")
+  }
+
+  ""
+}
+
+test "a chart has a season, units and rows" {
+  text = """
+    # The north block
+    season 2024
+    units ft
+
+    row A spacing 12
+      tree Gala on M9 planted 2015 x2
+      gap 20.5  # the ditch
+      empty x2
+      tree Fuji on M9 planted 2015 regrafted 2024
+    row "By the barn" spacing 10
+      empty
+    """
+  chart = parse("test", text)
+  expect chart.season == 2024 and chart.unit == :ft
+  expect chart.rows.map(outline)
+    == ["A: 0=Gala 12=Gala 24=gap 44.5=empty 56.5=empty 68.5=Fuji", "By the barn: 0=empty"]
+}
+
+test "a chart begins with its season" {
+  expect mistakes("# nothing\n")
+    == "1:1: the chart is empty, but it needs a line such as 'season 2024'"
+  expect mistakes("\n row A spacing 4\nempty")
+    == "2:2: expected a first line such as 'season 2024', but found 'row'"
+  expect mistakes("season 2024 2025") == "1:13: expected the end of the line, but found '2025'"
+}
+
+test "units come once, before the rows" {
+  expect mistakes("season 2024\nunits yd") == "2:7: expected 'm' or 'ft', but found 'yd'"
+  expect mistakes("season 2024\n{each("units m", "row A spacing 4")}\nunits ft")
+    == "3:1: the units are given just once, before the first row"
+}
+
+test "every bad line is reported" {
+  text = """
+    season 2024
+    row A spacing 4
+      tre Gala on M9 planted 2015
+      gap -2
+      gap 2 x3
+      empty x1000
+      empty x0
+    row a spacing 4
+    """
+  expect mistakes(text) == """
+    3:3: expected 'row', 'tree', 'empty' or 'gap', but found 'tre'
+    4:7: expected a length above 0 with at most three decimals, such as 4.5, but found '-2'
+    5:9: expected the end of the line, but found 'x3'
+    6:9: expected a count from x1 to x999, or the end of the line, but found 'x1000'
+    7:9: expected a count from x1 to x999, or the end of the line, but found 'x0'
+    8:5: row a was already charted, on line 2
+    """
+}
+
+test "a missing or broken row line is reported once" {
+  expect mistakes("season 2024\nempty\nempty")
+    == "2:1: a line such as 'row A spacing 4' has to come before this"
+  expect mistakes("season 2024\nrow A\nempty\nempty")
+    == "2:6: expected 'spacing', but found the end of the line"
+}
+
+test "a row can't overflow" {
+  expect mistakes("season 2024\nrow A spacing 9000000000000000\n empty x2")
+    == "3:2: the row is too long to measure"
+}
