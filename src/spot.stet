@@ -85,8 +85,87 @@ fn tree_of(seen: Sighting) -> Tree {
   }
 }
 
+// The line has a note that's dated after the row's previous chart.
+spec fn notes_replanting(seen: Sighting, visit: Visit) -> Bool {
+  seen.is_replanted and seen.planted > (visit.previous else 0)
+}
+
+spec fn notes_regrafting(seen: Sighting, visit: Visit) -> Bool {
+  seen.regrafted is some(year) and year > (visit.previous else 0)
+}
+
+// Every tree that the spot has had, oldest first.
+spec fn Spot.trees(self) -> [Tree] {
+  @former.map(each => each.tree) + if @standing is some(tree) { [tree] } else { [] }
+}
+
+// `later` is the same tree as `earlier`, with all of its grafts and any doubt about it.
+spec fn continues(earlier: Tree, later: Tree) -> Bool {
+  later.rootstock == earlier.rootstock
+    and later.planted == earlier.planted
+    and later.is_replacement == earlier.is_replacement
+    and later.doubt == earlier.doubt
+    and (later == earlier or later.earlier_grafts == earlier.earlier_grafts + [earlier.graft])
+}
+
 // Records that a chart shows a tree here.
 pub fn Spot.observe(edit self, seen: Sighting, visit: Visit) {
+  spec before = old self
+  spec is_replanted = notes_replanting(seen, visit)
+  spec is_regrafted = notes_regrafting(seen, visit) and not is_replanted
+
+  // A replacement starts over, and the old tree joins the former ones.
+  claim if is_replanted {
+    succeeds
+      and @standing is some(new)
+      and new.is_replacement
+      and new.planted == seen.planted
+      and new.rootstock == seen.rootstock
+      and new.earlier_grafts.is_empty()
+      and new.doubt is none
+      and @trees() == before.trees() + [new]
+  }
+
+  // A regraft is accepted if the base matches, and adds one graft to the same tree.
+  claim if is_regrafted and before.standing is some(was) {
+    if succeeds {
+      @former == before.former
+        and @standing is some(now)
+        and continues(was, now)
+        and now.earlier_grafts == was.earlier_grafts + [was.graft]
+        and now.graft.is_regraft
+        and seen.regrafted == now.graft.year
+    } else {
+      seen.rootstock.key != was.rootstock.key or seen.planted != was.planted or seen.is_replanted
+    }
+  }
+
+  // With no new note, a change of variety is flagged, and a line that matches changes nothing.
+  // Such a line can only be refused for an old note.
+  claim if not is_replanted and not is_regrafted and before.standing is some(was) {
+    if fails {
+      seen.is_replanted or seen.regrafted is not none
+    } else if seen.variety.key == was.graft.variety.key
+        and seen.rootstock.key == was.rootstock.key
+        and seen.planted == was.planted {
+      identical(self, before)
+    } else {
+      @standing is some(now) and now.doubt is not none and @trees() == before.trees() + [now]
+    }
+  }
+
+  // The harms: the record disagrees with the chart, or loses or rewrites a tree.
+  claim if succeeds {
+    @standing is some(now)
+      and now.graft.variety.key == seen.variety.key
+      and now.rootstock.key == seen.rootstock.key
+      and now.planted == seen.planted
+  }
+
+  claim @trees().size >= before.trees().size
+  claim every index, was in before.trees() { continues(was, @trees()[index]) }
+  claim if fails { identical(self, before) }
+
   some(tree) = @standing else {
     // An old tree can't appear on bare ground. The chart must have shifted it.
     if not visit.is_news(seen.planted) { fail Conflict.old_tree_on_bare_ground }
@@ -113,7 +192,11 @@ pub fn Spot.observe(edit self, seen: Sighting, visit: Visit) {
 }
 
 // Records that a chart shows no tree here.
-pub fn Spot.clear(edit self, season: Year) { @retire(:removed, season) }
+pub fn Spot.clear(edit self, season: Year) {
+  claim @standing is none and @trees() == (old self).trees()
+
+  @retire(:removed, season)
+}
 
 fn Spot.retire(edit self, fate: Fate, season: Year) {
   if @standing.take() is some(tree) { @former.push(FormerTree { tree, fate, season }) }
