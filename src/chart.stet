@@ -2,7 +2,7 @@
 import ./layout { Distance, Mark, Walk }
 import ./names { Name, read_name }
 import ./sighting { Year, read_sighting, read_year }
-import ./source { Location, Mistake }
+import ./source { Location, Malformed, Mistake }
 import ./words { Words }
 
 pub type Unit = m | ft
@@ -18,14 +18,12 @@ pub data Chart {
   rows: List<Row> = [],
 }
 
-// The first mistake on each line that has one.
-pub data Malformed { mistakes: List<Mistake> }
-
 // A count has three digits, so that a slip of the finger can't ask for billions of trees.
 type Count = Int where 1 <= it <= 999
 
+// Fails with the first mistake on each line that has one.
 pub fn parse(file: Str, bytes: [u8]) -> Chart {
-  lines = source.lines(bytes) catch mistake { fail Malformed { mistakes: [mistake] } }
+  lines = source.lines(bytes) catch mistake { fail Malformed { file, mistakes: [mistake] } }
   var reader: Reader? = none, mistakes = List<Mistake>()
   for index, line in lines {
     {
@@ -46,10 +44,10 @@ pub fn parse(file: Str, bytes: [u8]) -> Chart {
     }
   }
 
-  if not mistakes.is_empty() { fail Malformed { mistakes } }
+  if not mistakes.is_empty() { fail Malformed { file, mistakes } }
   some(finished) = take reader else {
     message = "the chart is empty, but it needs a line such as 'season 2024'"
-    fail Malformed { mistakes: [Mistake { at: Location { line: 1, column: 1 }, message }] }
+    fail Malformed { file, mistakes: [Mistake { at: Location { line: 1, column: 1 }, message }] }
   }
 
   take finished.chart

@@ -5,6 +5,8 @@ pub data Location { line: Int, column: Int }
 
 pub data Mistake { at: Location, message: Text }
 
+pub data Malformed { file: Text, mistakes: List<Mistake> }
+
 // The form that editors can jump to, as in "2024.chart:7:3".
 pub fn Location.in_file(self, file: Str) -> Text { "{file}:{@line}:{@column}" }
 

@@ -26,6 +26,8 @@ pub data FormerTree { tree: Tree, fate: Fate, season: Year }
 
 pub type Spot { pub readonly standing: Tree? = none, pub readonly former: List<FormerTree> = [] }
 
+pub fn Spot.new() -> Spot { Spot {} }
+
 // The chart that's being applied, and the season of the last one that had this row.
 pub data Visit { file: Text, season: Year, previous: Year? }
 

@@ -1,0 +1,96 @@
+// Follows every spot through the seasons' charts. A spot is known by its row and its position.
+import ./chart { Chart, Unit }
+import ./layout { Distance, Walk }
+import ./names { Name }
+import ./sighting { Year }
+import ./source { Malformed, Mistake }
+import ./spot { Conflict, Spot, Visit }
+
+// `season` and `walk` are from the latest chart that has this row.
+pub data Row { name: Name, season: Year, walk: Walk, spots: Map<Distance, Spot> = Map() }
+
+// Rows are keyed by their names' keys, in the order that they were first charted.
+pub data Orchard { season: Year, unit: Unit, rows: Map<Text, Row> = Map() }
+
+// Takes the charts in any order. Fails with the mistakes of the first that contradicts the earlier
+// ones, since those after it can't be judged.
+pub fn build(take charts: List<Chart>) -> Orchard {
+  require not charts.is_empty()
+
+  charts.sort_by(each => each.season)
+  var orchard = Orchard { season: charts[0].season, unit: charts[0].unit }
+  for index, next in charts {
+    if index > 0 { check_sequence(charts[index - 1], next) }
+    orchard.apply(next)
+  }
+
+  orchard
+}
+
+fn check_sequence(earlier: Chart, later: Chart) {
+  mistake = if later.season == earlier.season {
+    Mistake { at: later.season_at, message: "{earlier.file} is also a chart of {later.season}" }
+  } else if later.unit != earlier.unit {
+    message = "this chart is in {later.unit}, but {earlier.file} is in {earlier.unit}"
+    Mistake { at: later.units_at else later.season_at, message }
+  } else {
+    return
+  }
+
+  fail Malformed { file: later.file, mistakes: [mistake] }
+}
+
+// Only a row's first mistake is reported, because one wrong gap misplaces all that follows it.
+fn Orchard.apply(edit self, next: Chart) {
+  @season = next.season
+  var mistakes = List<Mistake>()
+  for charted in next.rows {
+    previous = @rows.get(charted.name.key)?.season
+    visit = Visit { file: next.file, season: next.season, previous }
+    edit row = @rows.get_or_insert_by(charted.name.key, () => {
+      Row { name: charted.name, season: next.season, walk: Walk(charted.walk.spacing) }
+    })
+
+    row.update(charted, visit, next.unit) catch mistake { mistakes.push(mistake) }
+  }
+
+  if not mistakes.is_empty() { fail Malformed { file: next.file, mistakes } }
+}
+
+fn Row.update(edit self, charted: chart.Row, visit: Visit, unit: Unit) {
+  // Deleting a dead tree's line would move every tree after it, and leave the row short.
+  if charted.walk.length < @walk.length {
+    message = "row {@name.text} is {layout.show(charted.walk.length)} {unit} long here, but was "
+      + "{layout.show(@walk.length)} {unit} in {@season}. Write 'empty' where a tree was removed, "
+      + "and keep the gaps, so that the other trees keep their positions"
+    fail Mistake { at: charted.at, message }
+  }
+
+  var has_tree = Set<Distance>()
+  for stop in charted.walk.stops {
+    :tree(seen) = stop.mark else continue
+    has_tree.add(stop.position)
+    @spots.get_or_insert(stop.position, Spot()).observe(seen, visit) catch conflict {
+      place = "row {@name.text} at {layout.show(stop.position)} {unit}"
+      fail Mistake { at: seen.at, message: "{place}: {explain(conflict, @season)}" }
+    }
+  }
+
+  for position, edit each in @spots {
+    if not has_tree.has(position) { each.clear(visit.season) }
+  }
+
+  @season = visit.season
+  @walk = charted.walk
+}
+
+fn explain(conflict: Conflict, previous: Year) -> Text {
+  match conflict {
+    :old_tree_on_bare_ground => "the {previous} chart has no tree here. A new tree needs a year "
+      + "after {previous}. If this is an old one, check the spacing, gaps and empty spots before it"
+    :note_too_late => "the charts up to {previous} don't have this note. Add it to the one that "
+      + "first shows the work, or date it after {previous}"
+    :regraft_changes_base => "a regrafted tree keeps its rootstock and planting year, but these "
+      + "differ from the {previous} chart's. If it's a new tree, write 'replanted'"
+  }
+}

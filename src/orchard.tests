@@ -1,0 +1,87 @@
+const gala = "tree Gala on M9 planted 2015"
+
+// A chart of one row. Semicolons separate its lines.
+fn row_a(season: Int, marks: Str) -> Text { "season {season}; row A spacing 4; {marks}" }
+
+// Lists each spot's standing variety and its former trees' fates, or else the mistakes.
+fn outcome(texts: [Text]) -> Text {
+  var charts = List<Chart>()
+  for index, text in texts {
+    charts.push(chart.parse("c{index}", text.replace("; ", "\n")))
+  }
+
+  orchard = build(charts) catch e {
+    return e.mistakes.map(each => "{each.at.in_file(e.file)}: {each.message}").join("\n")
+  }
+
+  var parts = List<Text>()
+  for _, row in orchard.rows {
+    for position, each in row.spots {
+      variety = each.standing?.graft.variety.text else "none"
+      fates = each.former.map(former => "/{former.fate}").join("")
+      parts.push("{row.name.text}{layout.show(position)}={variety}{fates}")
+    }
+  }
+
+  parts.join(" ")
+}
+
+test "an empty spot or a gap removes a tree and moves no other" {
+  hole = each("empty", "gap 4", "gap 1.5; gap 2.5")
+  expect outcome([row_a(2023, "{gala} x3"), row_a(2024, "{gala}; {hole}; {gala}")])
+    == "A0=Gala A4=none/removed A8=Gala"
+}
+
+test "charts are applied by season, whatever their order" {
+  expect outcome([row_a(2024, "tree Fuji on M9 replanted 2022"), row_a(2020, gala)])
+    == "A0=Fuji/replaced"
+}
+
+test "a row that a chart leaves out stays as it was" {
+  charts: List<Text> = [row_a(2021, gala), "season 2023; row B spacing 3; {gala}"]
+  expect outcome(charts) == "A0=Gala B0=Gala"
+
+  // Its notes are judged by when the row was last charted.
+  expect outcome(charts + [row_a(2024, "tree Fuji on M9 planted 2015 regrafted 2022")])
+    == "A0=Fuji B0=Gala"
+}
+
+test "new trees may fill a gap, lengthen a row or stand closer" {
+  fuji = "tree Fuji on G41 planted 2024"
+  expect outcome([row_a(2023, "gap 4; {gala}"), row_a(2024, "{fuji}; {gala}; {fuji}")])
+    == "A4=Gala A0=Fuji A8=Fuji"
+  closer = "season 2024; row a spacing 3; tree Fuji on G41 replanted 2024 x3"
+  expect outcome([row_a(2023, "{gala} x2"), closer])
+    == "A0=Fuji/replaced A4=none/removed A3=Fuji A6=Fuji"
+}
+
+test "deleting a tree's line or a gap is refused" {
+  expect outcome([row_a(2023, "{gala}; {each(gala, "gap 4")}; {gala}"), row_a(2024, "{gala} x2")])
+    .starts_with("c1:2:1: row A is 8 m long here, but was 12 m in 2023.")
+}
+
+test "a longer gap is refused, even among trees planted in the previous chart's season" {
+  tree = "tree Gala on M9 {each("planted 2015", "planted 2023", "replanted 2023")}"
+  expect outcome([row_a(2023, "gap 2; {tree} x3"), row_a(2024, "gap 2.5; {tree} x3")])
+    .starts_with("c1:4:1: row A at 2.5 m: the 2023 chart has no tree here.")
+}
+
+test "each row reports its first contradiction" {
+  before = row_a(2023, "{gala} x2; row B spacing 4; {gala}")
+  after = row_a(
+    2024,
+    "tree Fuji on G41 planted 2015 regrafted 2024 x2; row B spacing 4; {gala} regrafted 2020",
+  )
+  lines = outcome([before, after]).lines().map(line => Text(line.cut('.').0))
+  expect lines == [
+    "c1:3:1: row A at 0 m: a regrafted tree keeps its rootstock and planting year, but these "
+      + "differ from the 2023 chart's",
+    "c1:5:1: row B at 0 m: the charts up to 2023 don't have this note",
+  ]
+}
+
+test "charts need different seasons and the same units" {
+  expect outcome(["season 2023", "season 2023"]) == "c1:1:8: c0 is also a chart of 2023"
+  expect outcome(["season 2023", "season 2024; units ft"])
+    == "c1:2:7: this chart is in ft, but c0 is in m"
+}
