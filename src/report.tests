@@ -1,0 +1,66 @@
+// Semicolons separate a chart's lines.
+fn report_of(texts: [Str]) -> Report {
+  var charts = List<chart.Chart>()
+  for index, text in texts {
+    charts.push(chart.parse("c{index}", text.replace("; ", "\n")))
+  }
+
+  write(orchard.build(charts))
+}
+
+test "one chart gives an inventory and totals" {
+  report = report_of([
+    "season 2024; units ft; row A spacing 12; tree gala on M9 replanted 2015 regrafted 2020; "
+      + "gap 2.5; empty; tree Jazz on M26 planted 2024",
+  ])
+  expect report.unresolved == 0
+  expect report.text == """
+    Inventory for 2024
+    Row  Position  Variety          Rootstock  Planted  Age  Status                  Graft history
+    A        0 ft  gala             M9         2015       9  replacement, regrafted  ? 2015 > gala 2020
+    A       12 ft  (gap of 2.5 ft)
+    A     14.5 ft  (empty)
+    A     26.5 ft  Jazz             M26        2024       0  original                Jazz 2024
+
+    Totals by variety
+    Variety        Trees  Of them unresolved
+    gala               1                   0
+    Jazz               1                   0
+    All varieties      2                   0
+
+    """
+}
+
+test "a change stays unresolved after its tree has gone" {
+  report = report_of([
+    "season 2021; row A spacing 4; tree Gala on M9 planted 2015",
+    "season 2022; row A spacing 4; tree Fuji on M9 planted 2015",
+    "season 2023; row A spacing 4; tree Envy on M9 planted 2015 regrafted 2023",
+    "season 2024; row A spacing 4; empty",
+    "season 2025",
+  ])
+  expect report.unresolved == 1
+  expect report.text == """
+    Inventory for 2025
+    Row  Position  Variety  Rootstock  Planted  Age  Status  Graft history
+    A         0 m  (empty)
+
+    Rows as they were last charted
+    Row  Season
+    A    2024
+
+    Former trees
+    Row  Position  Rootstock  Planted  Fate                Graft history
+    A         0 m  M9         2015     unresolved in 2022  Gala 2015
+    A         0 m  M9         ?        removed by 2024     ? > Fuji by 2022 > Envy 2023
+
+    Totals by variety
+    Variety        Trees  Of them unresolved
+    All varieties      0                   0
+
+    Unresolved: note 'regrafted YEAR' or 'replanted YEAR' on each of these chart lines
+    Row  Position  Was               Became            Chart line
+    A         0 m  Gala on M9, 2015  Fuji on M9, 2015  c1:3:1
+
+    """
+}
