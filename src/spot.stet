@@ -40,17 +40,22 @@ fn Visit.is_news(self, year: Year) -> Bool {
   if @previous is some(previous) { year > previous } else { true }
 }
 
+fn Tree.has_replanting(self, year: Year) -> Bool { @is_replacement and @planted == year }
+
 fn Tree.has_regraft(self, year: Year) -> Bool {
   (@graft.is_regraft and @graft.year == year)
     or @earlier_grafts.any(graft => graft.is_regraft and graft.year == year)
 }
 
 // Only a note that's dated after the previous chart can explain a change. An older one has to be
-// on record already, since it can only have been copied forward.
-fn judge(tree: Tree, seen: Sighting, visit: Visit) -> Change {
+// on record already, since it can only have been copied forward. After an unresolved change, it
+// may be a former tree's.
+fn judge(tree: Tree, former: [FormerTree], seen: Sighting, visit: Visit) -> Change {
   if seen.is_replanted {
     if visit.is_news(seen.planted) { return :replaced }
-    if not tree.is_replacement or tree.planted != seen.planted { fail Conflict.note_too_late }
+    is_on_record = tree.has_replanting(seen.planted)
+      or former.any(each => each.tree.has_replanting(seen.planted))
+    if not is_on_record { fail Conflict.note_too_late }
   }
 
   has_same_base = seen.rootstock.key == tree.rootstock.key and seen.planted == tree.planted
@@ -60,7 +65,8 @@ fn judge(tree: Tree, seen: Sighting, visit: Visit) -> Change {
       return :regrafted
     }
 
-    if not tree.has_regraft(year) { fail Conflict.note_too_late }
+    is_on_record = tree.has_regraft(year) or former.any(each => each.tree.has_regraft(year))
+    if not is_on_record { fail Conflict.note_too_late }
   }
 
   if has_same_base and seen.variety.key == tree.graft.variety.key {
@@ -175,7 +181,7 @@ pub fn Spot.observe(edit self, seen: Sighting, visit: Visit) {
     return
   }
 
-  match judge(tree, seen, visit) {
+  match judge(tree, @former, seen, visit) {
     :unchanged => {}
     :regrafted => {
       earlier_grafts = tree.earlier_grafts + [tree.graft]

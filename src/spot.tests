@@ -77,6 +77,13 @@ test "an old note doesn't explain a new change" {
   expect gala_then([noted, noted.replace("Fuji", "Envy")]).ends_with("(doubt 2023)")
 }
 
+test "an old note may come back after an unresolved line has left it out" {
+  noted = each("Fuji on M9 planted 2015 regrafted 2022", "Fuji on M9 replanted 2022")
+  restored = noted.replace("Fuji", "Envy")
+  plain = restored.trim_suffix(" regrafted 2022").replace("replanted", "planted")
+  expect gala_then([noted, plain, restored]) == gala_then([noted, plain])
+}
+
 test "a later regraft doesn't settle an earlier doubt" {
   expect gala_then(["Fuji on M9 planted 2015", "Envy on M9 planted 2015 regrafted 2023"])
     == "M9 2015: Gala 2015 unresolved 2022; M9 2015: Fuji 2015, Envy 2023 (doubt 2022)"
