@@ -85,3 +85,23 @@ test "charts need different seasons and the same units" {
   expect outcome(["season 2023", "season 2024; units ft"])
     == "c1:2:7: this chart is in ft, but c0 is in m"
 }
+
+table Line | text: Str {
+  tree     | "tree Gala on M9 planted 2023"
+  empty    | "empty"
+  gap      | "gap 4"
+  narrow   | "gap 0.5"
+}
+
+test "adding or deleting any line before a tree is refused" (
+  before: List<Line>,
+  line: Line,
+  after: List<Line>,
+  trailing_empties: u8,
+) {
+  start = before.map(each => "{each.text}; ").join("")
+  end = after.map(each => "{each.text}; ").join("") + gala + "; empty".repeat(trailing_empties % 3)
+  (short, long) = (start + end, "{start}{line.text}; {end}")
+  expect outcome([row_a(2023, long), row_a(2024, short)]).contains("long here, but was")
+  expect outcome([row_a(2023, short), row_a(2024, long)]).contains("chart has no tree here")
+}
