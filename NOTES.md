@@ -20,3 +20,20 @@
 4. A gap or a removed tree never shifts its neighbors.
 5. No tree drops out of the record, and each standing tree counts once, under its present variety.
 6. A malformed chart gets an error with a line and a column, and never an inventory.
+
+## Other rules that a user would notice
+- A row that a later chart leaves out stays as it was, and the report says when it was last charted.
+- Ages count to the latest chart's season, even in such a row.
+- A row may get longer or change its spacing, as long as every old tree keeps its position.
+- A tree whose position a later chart covers with a gap, or no longer has a spot at, was removed.
+- A tree is "original" if it has no `replanted` note and no chart shows an earlier tree at its spot.
+- A `regrafted` note with a different rootstock or planting year is an error.
+- A note that's dated no later than the row's previous chart is an error, unless an earlier chart
+  has it too.
+- An unresolved change stays flagged until its chart is corrected, even after the tree has gone.
+- Two charts of the same season are an error, and so is a row that's in one chart twice.
+- Each badly written line is reported. Contradictions between charts are reported for the earliest
+  chart that has any, and only the first in each row.
+- Rows are listed in the order that they were first charted, and varieties by name.
+- A deleted line isn't noticed as a shift if another line in the same row makes up its length. The
+  trees between them are then judged at their new positions.
