@@ -97,8 +97,8 @@ The command above prints:
 ## What's proved, and what's tested
 Proved, for every line that's applied to a spot:
 - A new `replanted` note makes a new tree, with the line's rootstock and year and no earlier grafts.
-- A new `regrafted` note on a standing tree keeps its rootstock, planting year and earlier grafts, or
-  else the line is refused.
+- Without that, a new `regrafted` note keeps the standing tree's rootstock, planting year and earlier
+  grafts, or else the line is refused.
 - With no new note, a change of variety, rootstock or planting year marks the tree as unresolved.
   Only a line with an old note can be refused instead.
 - No tree drops out of the spot's history, or has its rootstock or planting year rewritten.
