@@ -25,6 +25,19 @@ pub type Fate = removed | replaced | unresolved
 pub data FormerTree { tree: Tree, fate: Fate, season: Year }
 
 pub type Spot { pub readonly standing: Tree? = none, pub readonly former: List<FormerTree> = [] }
+  // The report flags a tree by its doubt, and lists a change by its fate. They always come in
+  // pairs: a tree has a doubt just when the one before it has an unresolved fate, from the same
+  // season.
+  claim @doubt_season(0) is none
+  claim every index, each in @former {
+    @doubt_season(index + 1) == if each.fate is :unresolved { some(each.season) } else { none }
+  }
+
+// The season of the doubt about the spot's tree of that number, if there's such a tree and doubt.
+spec fn Spot.doubt_season(self, index: Int) -> Year? {
+  tree = if index == @former.size { @standing } else { @former.get(index)?.tree }
+  tree?.doubt?.season
+}
 
 pub fn Spot.new() -> Spot { Spot {} }
 
@@ -116,6 +129,15 @@ spec fn continues(earlier: Tree, later: Tree) -> Bool {
     and (later == earlier or later.earlier_grafts == earlier.earlier_grafts + [earlier.graft])
 }
 
+// The standing tree, if there was one, has joined the former ones with this fate and season.
+spec fn is_retired(before: Spot, after: Spot, fate: Fate, season: Year) -> Bool {
+  if before.standing is some(tree) {
+    after.former == before.former + [FormerTree { tree, fate, season }]
+  } else {
+    after.former == before.former
+  }
+}
+
 // Records that a chart shows a tree here.
 pub fn Spot.observe(edit self, seen: Sighting, visit: Visit) {
   spec before = old self
@@ -132,6 +154,7 @@ pub fn Spot.observe(edit self, seen: Sighting, visit: Visit) {
       and new.earlier_grafts.is_empty()
       and new.doubt is none
       and @trees() == before.trees() + [new]
+      and is_retired(before, self, :replaced, visit.season)
   }
 
   // A regraft is accepted if the base matches, and adds one graft to the same tree.
@@ -158,7 +181,11 @@ pub fn Spot.observe(edit self, seen: Sighting, visit: Visit) {
         and seen.planted == was.planted {
       identical(self, before)
     } else {
-      @standing is some(now) and now.doubt is not none and @trees() == before.trees() + [now]
+      @standing is some(now)
+        and now.doubt == Doubt { file: visit.file, at: seen.at, season: visit.season }
+        and now.earlier_grafts.is_empty()
+        and @trees() == before.trees() + [now]
+        and is_retired(before, self, :unresolved, visit.season)
     }
   }
 
@@ -172,6 +199,7 @@ pub fn Spot.observe(edit self, seen: Sighting, visit: Visit) {
 
   claim @trees().size >= before.trees().size
   claim every index, was in before.trees() { continues(was, @trees()[index]) }
+  claim before.former.is_prefix_of(@former)
   claim if fails { identical(self, before) }
 
   some(tree) = @standing else {
@@ -188,11 +216,11 @@ pub fn Spot.observe(edit self, seen: Sighting, visit: Visit) {
       @standing = Tree { ..tree, graft: graft_of(seen), earlier_grafts }
     }
     :replaced => {
-      @retire(:replaced, visit.season)
+      retire(edit @standing, edit @former, :replaced, visit.season)
       @standing = tree_of(seen)
     }
     :unresolved => {
-      @retire(:unresolved, visit.season)
+      retire(edit @standing, edit @former, :unresolved, visit.season)
       doubt = Doubt { file: visit.file, at: seen.at, season: visit.season }
       @standing = Tree { ..tree_of(seen), doubt }
     }
@@ -202,10 +230,12 @@ pub fn Spot.observe(edit self, seen: Sighting, visit: Visit) {
 // Records that a chart shows no tree here.
 pub fn Spot.clear(edit self, season: Year) {
   claim @standing is none and @trees() == (old self).trees()
+  claim is_retired(old self, self, :removed, season)
 
-  @retire(:removed, season)
+  retire(edit @standing, edit @former, :removed, season)
 }
 
-fn Spot.retire(edit self, fate: Fate, season: Year) {
-  if @standing.take() is some(tree) { @former.push(FormerTree { tree, fate, season }) }
+// This takes a Spot's fields, since the Spot's claims don't hold until the next tree is in place.
+fn retire(edit standing: Tree?, edit former: List<FormerTree>, fate: Fate, season: Year) {
+  if standing.take() is some(tree) { former.push(FormerTree { tree, fate, season }) }
 }
