@@ -120,6 +120,18 @@ spec fn Spot.trees(self) -> [Tree] {
   @former.map(each => each.tree) + if @standing is some(tree) { [tree] } else { [] }
 }
 
+// One of the spot's trees was planted as a replacement in that year.
+spec fn Spot.knows_replanting(self, year: Year) -> Bool {
+  any tree in @trees() { tree.is_replacement and tree.planted == year }
+}
+
+// One of the spot's trees was regrafted in that year.
+spec fn Spot.knows_regraft(self, year: Year) -> Bool {
+  any tree in @trees() {
+    any graft in tree.earlier_grafts + [tree.graft] { graft.is_regraft and graft.year == year }
+  }
+}
+
 // `later` is the same tree as `earlier`, with all of its grafts and any doubt about it.
 spec fn continues(earlier: Tree, later: Tree) -> Bool {
   later.rootstock == earlier.rootstock
@@ -187,6 +199,37 @@ pub fn Spot.observe(edit self, seen: Sighting, visit: Visit) {
         and @trees() == before.trees() + [now]
         and is_retired(before, self, :unresolved, visit.season)
     }
+  }
+
+  // On bare ground, an old tree is refused. A new one inherits nothing, and is a replacement just
+  // if its line says so or the spot has had a tree.
+  claim if before.standing is none {
+    if seen.planted <= (visit.previous else 0) {
+      fails Conflict.old_tree_on_bare_ground
+    } else {
+      succeeds
+        and @former == before.former
+        and @standing is some(new)
+        and new.is_replacement == (seen.is_replanted or not before.trees().is_empty())
+        and new.earlier_grafts.is_empty()
+        and new.doubt is none
+    }
+  }
+
+  // Where a tree stands and isn't replaced, these are the only reasons to refuse a line.
+  claim if not is_replanted and before.standing is some(was) {
+    fails
+      == ((seen.is_replanted and not before.knows_replanting(seen.planted))
+        or (not is_regrafted and seen.regrafted is some(year) and not before.knows_regraft(year))
+        or (is_regrafted
+          and (seen.rootstock.key != was.rootstock.key or seen.planted != was.planted)))
+  }
+
+  // A new tree's history begins with the line's regraft if it has one, or else with its planting.
+  claim if @trees().size > before.trees().size {
+    @standing is some(new)
+      and new.graft.year == (seen.regrafted else seen.planted)
+      and new.graft.is_regraft == (seen.regrafted is not none)
   }
 
   // The harms: the record disagrees with the chart, or loses or rewrites a tree.

@@ -84,6 +84,12 @@ test "an old note may come back after an unresolved line has left it out" {
   expect gala_then([noted, plain, restored]) == gala_then([noted, plain])
 }
 
+test "the note of an earlier regraft is still on record after another" {
+  first = "Fuji on M9 planted 2015 regrafted 2022"
+  second = "Fuji on M9 planted 2015 regrafted 2023"
+  expect gala_then([first, second, first]) == "M9 2015: Gala 2015, Fuji 2022, Fuji 2023"
+}
+
 test "a later regraft doesn't settle an earlier doubt" {
   expect gala_then(["Fuji on M9 planted 2015", "Envy on M9 planted 2015 regrafted 2023"])
     == "M9 2015: Gala 2015 unresolved 2022; M9 2015: Fuji 2015, Envy 2023 (doubt 2022)"
