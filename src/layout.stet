@@ -28,6 +28,10 @@ spec fn ground(stops: [Stop], spacing: Distance) -> Int {
   stops.sum(stop => if stop.mark is :gap(length) { length.units } else { spacing.units })
 }
 
+pub spec fn has_tree_at(stops: [Stop], position: Distance) -> Bool {
+  any stop in stops { stop.position == position and stop.mark is :tree(_) }
+}
+
 pub data TooLong {}
 
 pub fn Walk.new(spacing: Distance) -> Walk {

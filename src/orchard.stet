@@ -1,13 +1,18 @@
 // Follows every spot through the seasons' charts. A spot is known by its row and its position.
 import ./chart { Chart, Unit }
-import ./layout { Distance, Walk }
+import ./layout { Distance, Stop, Walk, has_tree_at }
 import ./names { Name }
 import ./sighting { Year }
 import ./source { Malformed, Mistake }
-import ./spot { Conflict, Spot, Visit }
+import ./spot { Conflict, Spot, Visit, is_retired }
+
+type Spots = Map<Distance, Spot>
 
 // `season` and `walk` are from the latest chart that has this row.
-pub data Row { name: Name, season: Year, walk: Walk, spots: Map<Distance, Spot> = Map() }
+pub data Row { name: Name, season: Year, walk: Walk, spots: Spots = Map() }
+
+// A position that has never had a tree has a blank spot.
+pub spec fn spot_at(spots: Spots, position: Distance) -> Spot { spots.get(position) else Spot() }
 
 // Rows are keyed by their names' keys, in the order that they were first charted.
 pub data Orchard { season: Year, unit: Unit, rows: Map<Text, Row> = Map() }
@@ -57,7 +62,51 @@ fn Orchard.apply(edit self, next: Chart) {
   if not mistakes.is_empty() { fail Malformed { file: next.file, mistakes } }
 }
 
+// Each tree's line has been applied to the spot at the same position, and to no other.
+spec fn applies_trees(before: Spots, after: Spots, stops: [Stop], visit: Visit) -> Bool {
+  every stop in stops {
+    if stop.mark is :tree(seen) {
+      spot_at(before, stop.position).observed(seen, visit) == spot_at(after, stop.position)
+    }
+  }
+}
+
+// Wherever the chart has an empty spot, a gap or no stop at all, the spot has been cleared.
+spec fn clears_the_rest(before: Spots, after: Spots, stops: [Stop], season: Year) -> Bool {
+  every position: Distance {
+    if not has_tree_at(stops, position) {
+      is_cleared(spot_at(before, position), spot_at(after, position), season)
+    }
+  }
+}
+
+spec fn is_cleared(before: Spot, after: Spot, season: Year) -> Bool {
+  after.standing is none and is_retired(before, after, :removed, season)
+}
+
 fn Row.update(edit self, charted: chart.Row, visit: Visit, unit: Unit) {
+  spec before = old @spots
+  spec stops = charted.walk.stops
+
+  claim if succeeds { applies_trees(before, @spots, stops, visit) }
+  claim if succeeds { clears_the_rest(before, @spots, stops, visit.season) }
+  claim if succeeds { @walk == charted.walk and @season == visit.season }
+
+  // A row is refused just if it has got shorter, or one of its lines is refused at its own spot.
+  claim fails
+    == (charted.walk.length < old @walk.length or any stop in stops {
+      stop.mark is :tree(seen) and spot_at(before, stop.position).observed(seen, visit) is none
+    })
+
+  // The harm: a tree that was already planted turns up where no tree stood.
+  claim if succeeds {
+    every stop in stops {
+      if stop.mark is :tree(seen) and seen.planted <= (visit.previous else 0) {
+        spot_at(before, stop.position).standing is not none
+      }
+    }
+  }
+
   // Deleting a dead tree's line would move every tree after it, and leave the row short.
   if charted.walk.length < @walk.length {
     message = "row {@name.text} is {layout.show(charted.walk.length)} {unit} long here, but was "
@@ -67,16 +116,38 @@ fn Row.update(edit self, charted: chart.Row, visit: Visit, unit: Unit) {
   }
 
   var has_tree = Set<Distance>()
-  for stop in charted.walk.stops {
+  for index, stop in charted.walk.stops {
+    invariant every position: Distance {
+      has_tree.has(position) == has_tree_at(stops[..index], position)
+    }
+
+    invariant every position: Distance {
+      has_tree.has(position) or identical(spot_at(@spots, position), spot_at(before, position))
+    }
+
+    invariant applies_trees(before, @spots, stops[..index], visit)
+
     :tree(seen) = stop.mark else continue
+    prove not has_tree.has(stop.position)
     has_tree.add(stop.position)
     @spots.get_or_insert(stop.position, Spot()).observe(seen, visit) catch conflict {
       place = "row {@name.text} at {layout.show(stop.position)} {unit}"
       fail Mistake { at: seen.at, message: "{place}: {explain(conflict, @season)}" }
     }
+
+    prove spot_at(before, stop.position).observed(seen, visit) == spot_at(@spots, stop.position)
   }
 
+  spec observed = @spots
   for position, edit each in @spots {
+    invariant every other: Distance {
+      if _rest.has(other) or has_tree.has(other) {
+        spot_at(@spots, other) == spot_at(observed, other)
+      } else {
+        is_cleared(spot_at(observed, other), spot_at(@spots, other), visit.season)
+      }
+    }
+
     if not has_tree.has(position) { each.clear(visit.season) }
   }
 

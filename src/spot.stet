@@ -142,7 +142,7 @@ spec fn continues(earlier: Tree, later: Tree) -> Bool {
 }
 
 // The standing tree, if there was one, has joined the former ones with this fate and season.
-spec fn is_retired(before: Spot, after: Spot, fate: Fate, season: Year) -> Bool {
+pub spec fn is_retired(before: Spot, after: Spot, fate: Fate, season: Year) -> Bool {
   if before.standing is some(tree) {
     after.former == before.former + [FormerTree { tree, fate, season }]
   } else {
@@ -276,6 +276,14 @@ pub fn Spot.clear(edit self, season: Year) {
   claim is_retired(old self, self, :removed, season)
 
   retire(edit @standing, edit @former, :removed, season)
+}
+
+// A claim can't make a call that edits, so the claims about rows name `observe` through this. It's
+// none if the line is refused.
+pub fn Spot.observed(self, seen: Sighting, visit: Visit) -> Spot? {
+  var after = copy self
+  after.observe(seen, visit) catch _ { return none }
+  after
 }
 
 // This takes a Spot's fields, since the Spot's claims don't hold until the next tree is in place.
