@@ -9,14 +9,18 @@ pub type Unit = m | ft
 
 pub data Row { name: Name, at: Location, walk: Walk }
 
-pub data Chart {
-  file: Text,
-  season: Year,
-  season_at: Location,
-  unit: Unit = :m,
-  units_at: Location? = none,
-  rows: List<Row> = [],
+pub type Chart {
+  pub readonly file: Text,
+  pub readonly season: Year,
+  pub readonly season_at: Location,
+  pub readonly unit: Unit = :m,
+  pub readonly units_at: Location? = none,
+  pub readonly rows: List<Row> = [],
 }
+  // No row is charted twice.
+  claim every later in 0..@rows.size {
+    every earlier in 0..later { @rows[earlier].name.key != @rows[later].name.key }
+  }
 
 // A count has three digits, so that a slip of the finger can't ask for billions of trees.
 type Count = Int where 1 <= it <= 999
@@ -64,6 +68,7 @@ type Reader {
   row_lines: Map<Text, Int> = Map(),  // Where each row began, by its name's key.
   place: Place = :header,
 }
+  claim every row in @chart.rows { @row_lines.has(row.name.key) }
 
 // In a row whose first line is wrong, marks are checked but have nowhere to go.
 type Place = header | row | broken_row

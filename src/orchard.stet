@@ -45,11 +45,53 @@ fn check_sequence(earlier: Chart, later: Chart) {
   fail Malformed { file: later.file, mistakes: [mistake] }
 }
 
+spec fn has_row(rows: [chart.Row], key: Text) -> Bool {
+  any row in rows { row.name.key == key }
+}
+
+// The row has been brought up to date with what `next` says of it. Its notes were judged by when
+// this row was last charted, which may be several charts ago.
+spec fn is_updated(before: Row?, after: Row?, charted: chart.Row, next: Chart) -> Bool {
+  visit = Visit { file: next.file, season: next.season, previous: before?.season }
+  spots = before?.spots else Map()
+  after is some(row)
+    and row.walk == charted.walk
+    and row.season == next.season
+    and applies_trees(spots, row.spots, charted.walk.stops, visit)
+    and clears_the_rest(spots, row.spots, charted.walk.stops, next.season)
+}
+
 // Only a row's first mistake is reported, because one wrong gap misplaces all that follows it.
 fn Orchard.apply(edit self, next: Chart) {
+  spec before = old @rows
+
+  claim if succeeds {
+    every charted in next.rows {
+      is_updated(before.get(charted.name.key), @rows.get(charted.name.key), charted, next)
+    }
+  }
+
+  // A row that the chart leaves out stays as it was.
+  claim every key: Text {
+    has_row(next.rows, key) or identical(@rows.get(key), before.get(key))
+  }
+
+  claim @season == next.season
+
   @season = next.season
   var mistakes = List<Mistake>()
-  for charted in next.rows {
+  for index, charted in next.rows {
+    invariant every key: Text {
+      has_row(next.rows[..index], key) or identical(@rows.get(key), before.get(key))
+    }
+
+    invariant if mistakes.is_empty() {
+      every done in next.rows[..index] {
+        is_updated(before.get(done.name.key), @rows.get(done.name.key), done, next)
+      }
+    }
+
+    prove not has_row(next.rows[..index], charted.name.key)
     previous = @rows.get(charted.name.key)?.season
     visit = Visit { file: next.file, season: next.season, previous }
     edit row = @rows.get_or_insert_by(charted.name.key, () => {
