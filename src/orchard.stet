@@ -14,22 +14,68 @@ pub data Row { name: Name, season: Year, walk: Walk, spots: Spots = Map() }
 // A position that has never had a tree has a blank spot.
 pub spec fn spot_at(spots: Spots, position: Distance) -> Spot { spots.get(position) else Spot() }
 
+// The trees that stand in the row are just those that its walk has, each at its own position.
+pub spec fn Row.stands_as_charted(self) -> Bool {
+  shows_each = every stop in @walk.stops {
+    if stop.mark is :tree(seen) {
+      spot_at(@spots, stop.position).standing is some(tree) and tree.is_as_seen(seen)
+    }
+  }
+
+  shows_each and every position: Distance {
+    spot_at(@spots, position).standing is none or has_tree_at(@walk.stops, position)
+  }
+}
+
 // Rows are keyed by their names' keys, in the order that they were first charted.
 pub data Orchard { season: Year, unit: Unit, rows: Map<Text, Row> = Map() }
+
+pub spec fn Orchard.stands_as_charted(self) -> Bool {
+  every _, row in @rows { row.stands_as_charted() }
+}
 
 // Takes the charts in any order. Fails with the mistakes of the first that contradicts the earlier
 // ones, since those after it can't be judged.
 pub fn build(take charts: List<Chart>) -> Orchard {
   require not charts.is_empty()
+  claim if succeeds { result.stands_as_charted() }
+  claim if succeeds {
+    result.season == (old charts).map(given => given.season).max()
+  }
+
+  // Each row is laid out as the latest chart that has it says, whatever order the charts came in.
+  claim if succeeds {
+    every given in old charts { is_no_older(result, given) }
+  }
+
+  claim if succeeds {
+    every key, row in result.rows {
+      any given in old charts { given.season == row.season and has_row(given.rows, key) }
+    }
+  }
 
   charts.sort_by(each => each.season)
   var orchard = Orchard { season: charts[0].season, unit: charts[0].unit }
   for index, next in charts {
+    invariant orchard.stands_as_charted()
+    invariant every done in charts[..index] { is_no_older(orchard, done) }
+    invariant every key, row in orchard.rows {
+      any done in charts[..index] { done.season == row.season and has_row(done.rows, key) }
+    }
+
     if index > 0 { check_sequence(charts[index - 1], next) }
     orchard.apply(next)
   }
 
   orchard
+}
+
+// The orchard has each of the chart's rows, either as that chart has it or from a later season.
+spec fn is_no_older(orchard: Orchard, given: Chart) -> Bool {
+  every charted in given.rows {
+    orchard.rows.get(charted.name.key) is some(row)
+      and (row.season > given.season or (row.season == given.season and row.walk == charted.walk))
+  }
 }
 
 fn check_sequence(earlier: Chart, later: Chart) {
@@ -57,6 +103,7 @@ spec fn is_updated(before: Row?, after: Row?, charted: chart.Row, next: Chart) -
   after is some(row)
     and row.walk == charted.walk
     and row.season == next.season
+    and row.stands_as_charted()
     and applies_trees(spots, row.spots, charted.walk.stops, visit)
     and clears_the_rest(spots, row.spots, charted.walk.stops, next.season)
 }
@@ -64,6 +111,9 @@ spec fn is_updated(before: Row?, after: Row?, charted: chart.Row, next: Chart) -
 // Only a row's first mistake is reported, because one wrong gap misplaces all that follows it.
 fn Orchard.apply(edit self, next: Chart) {
   spec before = old @rows
+
+  // The seasons are applied in order.
+  proved require every _, row in @rows { row.season < next.season }
 
   claim if succeeds {
     every charted in next.rows {
@@ -77,6 +127,7 @@ fn Orchard.apply(edit self, next: Chart) {
   }
 
   claim @season == next.season
+  claim if succeeds and (old self).stands_as_charted() { @stands_as_charted() }
 
   @season = next.season
   var mistakes = List<Mistake>()
@@ -132,7 +183,9 @@ fn Row.update(edit self, charted: chart.Row, visit: Visit, unit: Unit) {
 
   claim if succeeds { applies_trees(before, @spots, stops, visit) }
   claim if succeeds { clears_the_rest(before, @spots, stops, visit.season) }
-  claim if succeeds { @walk == charted.walk and @season == visit.season }
+  claim if succeeds {
+    @walk == charted.walk and @season == visit.season and @stands_as_charted()
+  }
 
   // A row is refused just if it has got shorter, or one of its lines is refused at its own spot.
   claim fails

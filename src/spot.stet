@@ -115,6 +115,12 @@ spec fn notes_regrafting(seen: Sighting, visit: Visit) -> Bool {
   seen.regrafted is some(year) and year > (visit.previous else 0)
 }
 
+pub spec fn Tree.is_as_seen(self, seen: Sighting) -> Bool {
+  @graft.variety.key == seen.variety.key
+    and @rootstock.key == seen.rootstock.key
+    and @planted == seen.planted
+}
+
 // Every tree that the spot has had, oldest first.
 spec fn Spot.trees(self) -> [Tree] {
   @former.map(each => each.tree) + if @standing is some(tree) { [tree] } else { [] }
@@ -233,13 +239,7 @@ pub fn Spot.observe(edit self, seen: Sighting, visit: Visit) {
   }
 
   // The harms: the record disagrees with the chart, or loses or rewrites a tree.
-  claim if succeeds {
-    @standing is some(now)
-      and now.graft.variety.key == seen.variety.key
-      and now.rootstock.key == seen.rootstock.key
-      and now.planted == seen.planted
-  }
-
+  claim if succeeds { @standing is some(now) and now.is_as_seen(seen) }
   claim @trees().size >= before.trees().size
   claim every index, was in before.trees() { continues(was, @trees()[index]) }
   claim before.former.is_prefix_of(@former)
