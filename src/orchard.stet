@@ -2,7 +2,7 @@
 import ./chart { Chart, Unit }
 import ./layout { Distance, Stop, Walk, has_tree_at }
 import ./names { Name }
-import ./sighting { Year }
+import ./sighting { Sighting, Year }
 import ./source { Malformed, Mistake }
 import ./spot { Conflict, Spot, Visit, is_retired }
 
@@ -34,6 +34,19 @@ pub spec fn Orchard.stands_as_charted(self) -> Bool {
   every _, row in @rows { row.stands_as_charted() }
 }
 
+// A tree like the one that was seen is in the history of that spot, whether or not it still stands.
+spec fn Orchard.remembers(self, row_key: Text, position: Distance, seen: Sighting) -> Bool {
+  @rows.get(row_key) is some(row) and spot_at(row.spots, position).remembers(seen)
+}
+
+spec fn Orchard.remembers_chart(self, given: Chart) -> Bool {
+  every charted in given.rows {
+    every stop in charted.walk.stops {
+      if stop.mark is :tree(seen) { @remembers(charted.name.key, stop.position, seen) }
+    }
+  }
+}
+
 // Takes the charts in any order. Fails with the mistakes of the first that contradicts the earlier
 // ones, since those after it can't be judged.
 pub fn build(take charts: List<Chart>) -> Orchard {
@@ -54,10 +67,16 @@ pub fn build(take charts: List<Chart>) -> Orchard {
     }
   }
 
+  // The harm: a tree that any chart shows is missing from the record of that row and position.
+  claim if succeeds {
+    every given in old charts { result.remembers_chart(given) }
+  }
+
   charts.sort_by(each => each.season)
   var orchard = Orchard { season: charts[0].season, unit: charts[0].unit }
   for index, next in charts {
     invariant orchard.stands_as_charted()
+    invariant every done in charts[..index] { orchard.remembers_chart(done) }
     invariant every done in charts[..index] { is_no_older(orchard, done) }
     invariant every key, row in orchard.rows {
       any done in charts[..index] { done.season == row.season and has_row(done.rows, key) }
@@ -104,6 +123,7 @@ spec fn is_updated(before: Row?, after: Row?, charted: chart.Row, next: Chart) -
     and row.walk == charted.walk
     and row.season == next.season
     and row.stands_as_charted()
+    and forgets_nothing(spots, row.spots)
     and applies_trees(spots, row.spots, charted.walk.stops, visit)
     and clears_the_rest(spots, row.spots, charted.walk.stops, next.season)
 }
@@ -127,6 +147,13 @@ fn Orchard.apply(edit self, next: Chart) {
   }
 
   claim @season == next.season
+  claim if succeeds { @remembers_chart(next) }
+  claim if succeeds {
+    every key: Text, position: Distance, seen: Sighting {
+      if (old self).remembers(key, position, seen) { @remembers(key, position, seen) }
+    }
+  }
+
   claim if succeeds and (old self).stands_as_charted() { @stands_as_charted() }
 
   @season = next.season
@@ -177,6 +204,12 @@ spec fn is_cleared(before: Spot, after: Spot, season: Year) -> Bool {
   after.standing is none and is_retired(before, after, :removed, season)
 }
 
+spec fn forgets_nothing(before: Spots, after: Spots) -> Bool {
+  every position: Distance {
+    spot_at(after, position).remembers_all_of(spot_at(before, position))
+  }
+}
+
 fn Row.update(edit self, charted: chart.Row, visit: Visit, unit: Unit) {
   spec before = old @spots
   spec stops = charted.walk.stops
@@ -186,6 +219,8 @@ fn Row.update(edit self, charted: chart.Row, visit: Visit, unit: Unit) {
   claim if succeeds {
     @walk == charted.walk and @season == visit.season and @stands_as_charted()
   }
+
+  claim if succeeds { forgets_nothing(before, @spots) }
 
   // A row is refused just if it has got shorter, or one of its lines is refused at its own spot.
   claim fails

@@ -138,6 +138,21 @@ spec fn Spot.knows_regraft(self, year: Year) -> Bool {
   }
 }
 
+// One of the spot's trees has that rootstock and planting year, and has borne that variety.
+pub spec fn Spot.remembers(self, seen: Sighting) -> Bool {
+  any tree in @trees() {
+    tree.rootstock.key == seen.rootstock.key
+      and tree.planted == seen.planted
+      and any graft in tree.earlier_grafts + [tree.graft] { graft.variety.key == seen.variety.key }
+  }
+}
+
+pub spec fn Spot.remembers_all_of(self, before: Spot) -> Bool {
+  every seen: Sighting {
+    if before.remembers(seen) { @remembers(seen) }
+  }
+}
+
 // `later` is the same tree as `earlier`, with all of its grafts and any doubt about it.
 spec fn continues(earlier: Tree, later: Tree) -> Bool {
   later.rootstock == earlier.rootstock
@@ -243,6 +258,7 @@ pub fn Spot.observe(edit self, seen: Sighting, visit: Visit) {
   claim @trees().size >= before.trees().size
   claim every index, was in before.trees() { continues(was, @trees()[index]) }
   claim before.former.is_prefix_of(@former)
+  claim @remembers_all_of(before) and (fails or @remembers(seen))
   claim if fails { identical(self, before) }
 
   some(tree) = @standing else {
@@ -274,6 +290,7 @@ pub fn Spot.observe(edit self, seen: Sighting, visit: Visit) {
 pub fn Spot.clear(edit self, season: Year) {
   claim @standing is none and @trees() == (old self).trees()
   claim is_retired(old self, self, :removed, season)
+  claim @remembers_all_of(old self)
 
   retire(edit @standing, edit @former, :removed, season)
 }
