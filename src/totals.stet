@@ -10,7 +10,20 @@ pub fn by_variety(trees: [Tree]) -> Map<Text, Total> {
     (result.get(key)?.trees else 0) == trees.count(tree => tree.graft.variety.key == key)
   }
 
+  claim every key: Text {
+    (result.get(key)?.unresolved else 0)
+      == trees.count(tree => tree.graft.variety.key == key and tree.doubt is not none)
+  }
+
+  claim every key, total in result {
+    any tree in trees {
+      tree.graft.variety.key == key and tree.graft.variety.text == total.variety
+    }
+  }
+
   claim result.values().sum(total => total.trees) == trees.size
+  claim result.values().sum(total => total.unresolved)
+    == trees.count(tree => tree.doubt is not none)
 
   var totals = Map<Text, Total>()
   for tree in trees {
