@@ -35,5 +35,6 @@
 - Each badly written line is reported. Contradictions between charts are reported for the earliest
   chart that has any, and only the first in each row.
 - Rows are listed in the order that they were first charted, and varieties by name.
+- The totals spell each variety as its first tree in the inventory does.
 - A deleted line isn't noticed as a shift if another line in the same row makes up its length. The
   trees between them are then judged at their new positions.

@@ -2,16 +2,23 @@
 import unicode { Align }
 import ./chart { Unit }
 import ./layout { Distance, Stop }
-import ./orchard { Orchard, Row }
+import ./orchard { Orchard, Row, spot_at }
 import ./spot { FormerTree, Spot, Tree }
-import ./totals
+import ./totals { Total }
 
 pub data Report { text: Text, unresolved: Int }
 
 pub fn write(orchard: Orchard) -> Report {
+  proved require orchard.stands_as_charted()
+
   changes = unresolved_changes(orchard)
   sections = [
-    inventory(orchard),
+    section(
+      "Inventory for {orchard.season}",
+      ["Row", "Position", "Variety", "Rootstock", "Planted", "Age", "Status", "Graft history"],
+      [:left, :right, :left, :left, :left, :right],
+      inventory(orchard),
+    ),
     section("Rows as they were last charted", ["Row", "Season"], [], skipped_rows(orchard)),
     section(
       "Former trees",
@@ -19,7 +26,12 @@ pub fn write(orchard: Orchard) -> Report {
       [:left, :right],
       former_trees(orchard),
     ),
-    variety_totals(orchard),
+    section(
+      "Totals by variety",
+      ["Variety", "Trees", "Of them unresolved"],
+      [:left, :right, :right],
+      variety_totals(orchard).map(total_cells),
+    ),
     section(
       "Unresolved: note 'regrafted YEAR' or 'replanted YEAR' on each of these chart lines",
       ["Row", "Position", "Was", "Became", "Chart line"],
@@ -45,20 +57,57 @@ fn place(row: Row, position: Distance, unit: Unit) -> Cells {
   [row.name.text, measure(position, unit)]
 }
 
-fn inventory(orchard: Orchard) -> Text {
+// The tree that stands at each stop, in walking order. Since no two stops share a position, and a
+// tree only stands at a stop, this has every standing tree once.
+spec fn trees_along(row: Row, stops: [Stop]) -> [Tree] {
+  stops.filter_map(stop => spot_at(row.spots, stop.position).standing)
+}
+
+spec fn trees_in(rows: [MapEntry<Text, Row>]) -> [Tree] {
+  rows.flat_map(entry => trees_along(entry.value, entry.value.walk.stops))
+}
+
+// What the totals go by: a tree's variety, and whether it's unresolved.
+spec fn tree_keys(trees: [Tree]) -> [(Text, Bool)] {
+  trees.map(tree => (tree.graft.variety.text, tree.doubt is not none))
+}
+
+// The same, read from the inventory. Only a tree's line has all eight cells.
+spec fn line_keys(lines: [Cells]) -> [(Text, Bool)] {
+  lines.filter_map(cells => if cells.size == 8 {
+    (cells[2], cells[6] == "UNRESOLVED")
+  } else {
+    none
+  })
+}
+
+fn inventory(orchard: Orchard) -> List<Cells> {
+  proved require orchard.stands_as_charted()
+  claim line_keys(result) == tree_keys(trees_in(orchard.rows.entry_list()))
+
   var lines = List<Cells>()
-  for _, row in orchard.rows {
-    for stop in row.walk.stops {
-      lines.push(place(row, stop.position, orchard.unit) + stop_cells(orchard, row, stop))
-    }
+  for _, row in orchard.rows { lines.append(row_lines(orchard, row)) }
+  lines
+}
+
+fn row_lines(orchard: Orchard, row: Row) -> List<Cells> {
+  proved require row.stands_as_charted()
+  claim line_keys(result) == tree_keys(trees_along(row, row.walk.stops))
+  claim result.size == row.walk.stops.size
+  claim every index, stop in row.walk.stops {
+    result[index].get(0) == row.name.text
+      and result[index].get(1) == measure(stop.position, orchard.unit)
   }
 
-  section(
-    "Inventory for {orchard.season}",
-    ["Row", "Position", "Variety", "Rootstock", "Planted", "Age", "Status", "Graft history"],
-    [:left, :right, :left, :left, :left, :right],
-    lines,
-  )
+  var lines = List<Cells>()
+  for index, stop in row.walk.stops {
+    invariant line_keys(lines) == tree_keys(trees_along(row, row.walk.stops[..index]))
+
+    prove (stop.mark is :tree(_)) == (spot_at(row.spots, stop.position).standing is not none)
+    lines.push(place(row, stop.position, orchard.unit) + stop_cells(orchard, row, stop))
+  }
+
+  lines
 }
 
 fn stop_cells(orchard: Orchard, row: Row, stop: Stop) -> Cells {
@@ -161,30 +210,46 @@ fn change_cells(was: Tree, next: Tree) -> Cells {
   ]
 }
 
-fn variety_totals(orchard: Orchard) -> Text {
+fn standing_trees(orchard: Orchard) -> List<Tree> {
+  claim result == trees_in(orchard.rows.entry_list())
+
   var trees = List<Tree>()
   for _, row in orchard.rows {
-    for _, spot in row.spots {
-      if spot.standing is some(tree) { trees.push(tree) }
+    for stop in row.walk.stops {
+      if row.spots.get(stop.position)?.standing is some(tree) { trees.push(tree) }
     }
   }
 
+  trees
+}
+
+// Each variety's total, by name, and then the sum of them all.
+fn variety_totals(orchard: Orchard) -> List<Total> {
+  spec listed = trees_in(orchard.rows.entry_list())
+
+  claim result.last() is some(all)
+    and all.trees == listed.size
+    and all.unresolved == listed.count(tree => tree.doubt is not none)
+  claim result[..result.size - 1].sum(total => total.trees) == listed.size
+  claim every total in result[..result.size - 1] {
+    any tree in listed {
+      total.variety == tree.graft.variety.text
+        and total.trees == listed.count(each => each.graft.variety.key == tree.graft.variety.key)
+        and total.unresolved == listed.count(
+          each => each.graft.variety.key == tree.graft.variety.key and each.doubt is not none
+        )
+    }
+  }
+
+  trees = standing_trees(orchard)
   varieties = totals.by_variety(trees).entry_list().sorted_by(entry => entry.key[..])
-  all = totals.Total {
+  all = Total {
     variety: "All varieties",
     trees: trees.size,
     unresolved: varieties.sum(entry => entry.value.unresolved),
   }
 
-  lines = (varieties.map(entry => entry.value) + [all]).map(total_cells)
-  section(
-    "Totals by variety",
-    ["Variety", "Trees", "Of them unresolved"],
-    [:left, :right, :right],
-    lines,
-  )
+  varieties.map(entry => entry.value) + [all]
 }
 
-fn total_cells(total: totals.Total) -> Cells {
-  [total.variety, "{total.trees}", "{total.unresolved}"]
-}
+fn total_cells(total: Total) -> Cells { [total.variety, "{total.trees}", "{total.unresolved}"] }

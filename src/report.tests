@@ -64,3 +64,16 @@ test "a change stays unresolved after its tree has gone" {
 
     """
 }
+
+test "a variety is spelled in the totals as the inventory first has it" {
+  report = report_of([
+    "season 2023; row A spacing 4; empty; tree GALA on M9 planted 2015",
+    "season 2024; row A spacing 4; tree Gala on M9 planted 2024; tree gala on M9 planted 2015",
+  ])
+  expect report.text.ends_with("""
+    Variety        Trees  Of them unresolved
+    Gala               2                   0
+    All varieties      2                   0
+
+    """)
+}
