@@ -48,6 +48,27 @@ fn load(file: cli.File) -> Chart? {
 }
 
 fn main() -> u8 {
+  // A chart that's malformed, or contradicts another, never gives an inventory.
+  claim if chart.parse failed _ or orchard.build failed _ {
+    result == exit_no_inventory and io.with_stdout never called
+  }
+
+  claim before io.with_stdout(_) {
+    (every load(_) returned loaded { loaded is not none }) and orchard.build returned _
+  }
+
+  // Only the help is printed any other way.
+  claim never uses Stdout except [io.with_stdout, cli.read, cli.report]
+
+  // Unless the output is lost, the exit code says whether any tree has ever had a doubt.
+  claim every orchard.build(_) returned built {
+    if io.with_stdout returned _ {
+      result == if report.doubts_in(built) > 0 { exit_unresolved } else { 0 }
+    } else {
+      result == exit_output_lost
+    }
+  }
+
   options = cli.read<Options>("graftmap") catch e { return cli.report(e) }
   charts = options.charts.filter_map(load)
   if charts.size < options.charts.size { return exit_no_inventory }

@@ -3,13 +3,14 @@ import unicode { Align }
 import ./chart { Unit }
 import ./layout { Distance, Stop }
 import ./orchard { Orchard, Row, spot_at }
-import ./spot { FormerTree, Spot, Tree }
+import ./spot { FormerTree, Spot, Tree, doubts_match_fates }
 import ./totals { Total }
 
 pub data Report { text: Text, unresolved: Int }
 
 pub fn write(orchard: Orchard) -> Report {
   proved require orchard.stands_as_charted()
+  claim result.unresolved == doubts_in(orchard)
 
   changes = unresolved_changes(orchard)
   sections = [
@@ -158,22 +159,20 @@ fn skipped_rows(orchard: Orchard) -> List<Cells> {
   })
 }
 
-// Gathers the lines for each spot, in walking order, and begins each with its row and position.
-fn spot_lines(orchard: Orchard, lines_of: fn(Spot) -> List<Cells>) -> List<Cells> {
+// Each position that has ever had a tree, in walking order.
+fn positions(row: Row) -> List<Distance> { row.spots.keys().sorted() }
+
+fn former_trees(orchard: Orchard) -> List<Cells> {
   var lines = List<Cells>()
   for _, row in orchard.rows {
-    for position in row.spots.keys().sorted() {
-      for cells in lines_of(row.spots[position]) {
-        lines.push(place(row, position, orchard.unit) + cells)
+    for position in positions(row) {
+      for former in row.spots[position].former {
+        lines.push(place(row, position, orchard.unit) + former_cells(former))
       }
     }
   }
 
   lines
-}
-
-fn former_trees(orchard: Orchard) -> List<Cells> {
-  spot_lines(orchard, spot => spot.former.map(former_cells))
 }
 
 fn former_cells(former: FormerTree) -> Cells {
@@ -186,18 +185,58 @@ fn former_cells(former: FormerTree) -> Cells {
   [former.tree.rootstock.text, planting_year(former.tree), fate, history(former.tree)]
 }
 
+// How many trees have a doubt, whether or not they still stand.
+pub spec fn doubts_in(orchard: Orchard) -> Int {
+  orchard.rows.entry_list().sum(entry => doubts_along(entry.value))
+}
+
+spec fn doubts_along(row: Row) -> Int { row.spots.entry_list().sum(entry => entry.value.doubts()) }
+
 // A change stays on this list even after its tree has gone, since the spot's history is in doubt.
 fn unresolved_changes(orchard: Orchard) -> List<Cells> {
-  spot_lines(orchard, spot => {
-    var lines = List<Cells>()
-    for index, former in spot.former {
-      if former.fate is not :unresolved { continue }
-      next = spot.former.get(index + 1)?.tree else spot.standing else panic("a tree followed")
-      lines.push(change_cells(former.tree, next))
-    }
+  claim result.size == doubts_in(orchard)
 
-    lines
-  })
+  var lines = List<Cells>()
+  for _, row in orchard.rows { lines.append(changes_along(row, orchard.unit)) }
+  lines
+}
+
+fn changes_along(row: Row, unit: Unit) -> List<Cells> {
+  claim result.size == doubts_along(row)
+
+  var lines = List<Cells>()
+  in_order = positions(row)
+  for index, position in in_order {
+    invariant lines.size == in_order[..index].sum(done => spot_at(row.spots, done).doubts())
+
+    lines.append(changes_at(row.spots[position]).map(cells => place(row, position, unit) + cells))
+  }
+
+  proof permutation_sum(
+    in_order,
+    row.spots.entry_list().map(entry => entry.key),
+    done => spot_at(row.spots, done).doubts(),
+  )
+  proof sum_same(
+    row.spots.entry_list(),
+    entry => spot_at(row.spots, entry.key).doubts(),
+    entry => entry.value.doubts(),
+  )
+  lines
+}
+
+fn changes_at(spot: Spot) -> List<Cells> {
+  claim result.size == spot.doubts()
+
+  proof doubts_match_fates(spot)
+  var lines = List<Cells>()
+  for index, former in spot.former {
+    if former.fate is not :unresolved { continue }
+    next = spot.former.get(index + 1)?.tree else spot.standing else panic("a tree followed")
+    lines.push(change_cells(former.tree, next))
+  }
+
+  lines
 }
 
 fn change_cells(was: Tree, next: Tree) -> Cells {

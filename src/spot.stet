@@ -126,6 +126,22 @@ spec fn Spot.trees(self) -> [Tree] {
   @former.map(each => each.tree) + if @standing is some(tree) { [tree] } else { [] }
 }
 
+pub spec fn Spot.doubts(self) -> Int { @trees().count(tree => tree.doubt is not none) }
+
+pub proof fn doubts_match_fates(spot: Spot) {
+  claim spot.doubts() == spot.former.count(each => each.fate is :unresolved)
+
+  doubts_match_fates_up_to(spot, spot.former.size)
+}
+
+proof fn doubts_match_fates_up_to(spot: Spot, end: Int) {
+  require 0 <= end <= spot.former.size
+  claim spot.trees()[..min(end + 1, spot.trees().size)].count(tree => tree.doubt is not none)
+    == spot.former[..end].count(each => each.fate is :unresolved)
+
+  if end > 0 { doubts_match_fates_up_to(spot, end - 1) }
+}
+
 // One of the spot's trees was planted as a replacement in that year.
 spec fn Spot.knows_replanting(self, year: Year) -> Bool {
   any tree in @trees() { tree.is_replacement and tree.planted == year }

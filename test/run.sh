@@ -28,6 +28,11 @@ expect_line out 'A 1.5 m Fuji M9 2015 9 regrafted Gala 2015 > Fuji 2024'
 expect_exit 1 "$PROGRAM" old unnoted
 expect_line out 'A 1.5 m Gala on M9, 2015 Fuji on M9, 2015 unnoted:4:1'
 
+if [ -w /dev/full ]; then
+  expect_exit 3 sh -c '"$PROGRAM" old unnoted > /dev/full'
+  grep -q '^graftmap: the output is incomplete' err
+fi
+
 echo '  tree' >> noted
 expect_exit 2 "$PROGRAM" old noted
 expect_line err 'noted:5:7: expected a variety, but found the end of the line'
