@@ -1,5 +1,5 @@
-// Plays out the seasons of an imaginary row, charts each one, and checks that the report tells what
-// really happened. The model knows the events, and works nothing out from the charts.
+// Plays out the seasons of an imaginary orchard, charts each one, and checks that the report tells
+// what really happened. The model knows the events, and works nothing out from the charts.
 import ./chart
 import ./orchard
 import ./report
@@ -19,9 +19,11 @@ data RealTree {
   regraft_note: Text = "",
 }
 
-data RealSpot { tree: RealTree? = none, former: List<Text> = [], changes: Int = 0 }
+data RealSpot { tree: RealTree? = none, former: List<Text> = [], changes: List<Text> = [] }
 
 fn RealTree.rootstock(self) -> Text { "R{@planted % 2}" }
+
+fn RealTree.summary(self) -> Text { "{@variety} on {@rootstock()}, {@planted}" }
 
 fn RealTree.shown_year(self) -> Text {
   if @status == "UNRESOLVED" { "?" } else { "{@planted}" }
@@ -45,16 +47,21 @@ fn RealSpot.carry_out(edit self, job: Job, year: Int, season: Int) {
   young = RealTree { variety, planted: year, status: "original", history: "{variety} {year}" }
   replacement = RealTree { ..young, status: "replacement", is_replanted: true }
   some(was) = copy @tree else {
-    @tree = if @former.is_empty() { young } else { replacement }
+    @tree = if @former.is_empty() {
+      young
+    } else {
+      RealTree { ..replacement, is_replanted: not job.forgets_note }
+    }
+
     return
   }
 
   // A regraft to the same variety would leave no trace without its note.
   if job.forgets_note and (variety != was.variety or not is_regraft) {
     @lose_tree("unresolved in {season}")
-    @changes += 1
-    real = if is_regraft { was } else { young }
-    @tree = RealTree { ..real, variety, status: "UNRESOLVED", history: "? > {variety} by {season}" }
+    real = if is_regraft { RealTree { ..was, variety } } else { young }
+    @changes.push("{was.summary()} {real.summary()}")
+    @tree = RealTree { ..real, status: "UNRESOLVED", history: "? > {variety} by {season}" }
   } else if is_regraft {
     status = match was.status {
       "original" => "regrafted"
@@ -70,12 +77,122 @@ fn RealSpot.carry_out(edit self, job: Job, year: Int, season: Int) {
   }
 }
 
-fn RealSpot.chart_line(self, job: Job, previous: Int, year: Int) -> Text {
-  tree = @tree else return if job.is_gap_if_bare { "gap 2.5" } else { "empty" }
+fn RealSpot.chart_line(self, job: Job, previous: Int, year: Int, spacing: Int) -> Text {
+  tree = @tree else return if job.is_gap_if_bare { "gap {meters(spacing)}" } else { "empty" }
   has_replanting = tree.is_replanted and (job.copies_notes or tree.planted > previous)
   has_regraft = job.copies_notes or tree.regraft_note.ends_with("{year}")
   "tree {tree.variety} on {tree.rootstock()} {if has_replanting { "re" } else { "" }}planted "
     + "{tree.planted}{if has_regraft { tree.regraft_note[..] } else { "" }}"
+}
+
+// The model's lengths are in quarters of a meter.
+fn meters(quarters: Int) -> Text { "{quarters / 4}{["", ".25", ".5", ".75"][quarters % 4]}" }
+
+// Where each row's spots really are. No chart changes that, however it describes the row.
+table Plot | start: Int | pitch: Int {
+  north    | 0          | 11
+  middle   | 6          | 16
+  south    | 0          | 4
+}
+
+// One row's season. The chart's spacing is `slack` less than the row's pitch, and a gap after each
+// spot makes up the difference.
+data Turn { jobs: [Job; 4], is_skipped: Bool, slack: Slack, grows: Bool, is_in_capitals: Bool }
+type Slack = Int where 0 <= it <= 3
+
+data Season { turns: [Turn; 3], is_reversed: Bool, is_named_first: Bool }
+type Seasons = List<Season> where 1 <= it.size <= 13
+
+data RealRow { plot: Plot, name: Text, spots: List<RealSpot>, charted_in: Int }
+
+// A chart that's being written, as each line and its repeat count.
+data Sheet { season: Int, lines: List<(Text, Int)> = [] }
+
+// Returns the number of the line that the mark is on.
+fn Sheet.add(edit self, line: Str) -> Int {
+  if edit @lines.last() is some(last) and last.0 == line and not line.starts_with("gap") {
+    last.1 += 1
+  } else {
+    @lines.push((line, 1))
+  }
+
+  @lines.size + 1
+}
+
+fn Sheet.text(self) -> Text {
+  lines = @lines.map(((line, count)) => if count > 1 { "{line} x{count}" } else { copy line })
+  "season {@season}\n{lines.join("\n")}"
+}
+
+// The work was done just after the row's last chart, however long ago that was, or just before
+// this one.
+fn RealRow.play(edit self, turn: Turn, name: Str, edit sheet: Sheet) {
+  if turn.grows and @spots.size < turn.jobs.size { @spots.push(RealSpot {}) }
+  spacing = @plot.pitch - turn.slack
+  _ = sheet.add("row {name} spacing {meters(spacing)}")
+  if @plot.start > 0 { _ = sheet.add("gap {meters(@plot.start)}") }
+  for index, edit spot in @spots {
+    year = if index < 2 { sheet.season } else { @charted_in + 1 }
+    changes = spot.changes.size
+    spot.carry_out(turn.jobs[index], year, sheet.season)
+    line = sheet.add(spot.chart_line(turn.jobs[index], @charted_in, year, spacing))
+    if spot.changes.size > changes { spot.changes[changes] += " {sheet.season}:{line}:1" }
+    if turn.slack > 0 { _ = sheet.add("gap {meters(turn.slack)}") }
+  }
+
+  @charted_in = sheet.season
+}
+
+// `rows` is in the order that they were first charted.
+data RealOrchard { season: Int = 2000, rows: List<RealRow> = [] }
+
+// Returns the season's chart.
+fn RealOrchard.play(edit self, plan: Season) -> Text {
+  @season += 2
+  var sheet = Sheet { season: @season }
+  for plot in if plan.is_reversed { Plot.all.reversed() } else { copy Plot.all[..] } {
+    turn = plan.turns[Int(plot)]
+    if turn.is_skipped { continue }
+    name = if turn.is_in_capitals { plot.name.upper_ascii() } else { Text(plot.name) }
+    index = @rows.find_where(row => row.plot == plot) else @rows.size
+    if index == @rows.size {
+      @rows.push(RealRow { plot, name, spots: List.filled(3, RealSpot {}), charted_in: 1990 })
+    }
+
+    @rows[index].play(turn, name, edit sheet)
+  }
+
+  sheet.text()
+}
+
+// The lines that each spot gives, after its row and its position.
+fn RealOrchard.lines(self, lines_of: fn(RealSpot) -> List<Text>) -> List<Text> {
+  var lines = List<Text>()
+  for row in @rows {
+    for index, spot in row.spots {
+      place = "{row.name} {meters(row.plot.start + index * row.plot.pitch)} m"
+      lines.append(lines_of(spot).map(line => "{place} {line}"))
+    }
+  }
+
+  lines
+}
+
+fn RealTree.inventory_line(self, season: Int) -> Text {
+  age = if @status == "UNRESOLVED" { "?" } else { "{season - @planted}" }
+  "{@variety} {@rootstock()} {@shown_year()} {age} {@status} {@history}"
+}
+
+fn totals_of(standing: [Text]) -> List<Text> {
+  var totals = List<Text>()
+  for variety in Variety.all {
+    lines = standing.filter(line => line.contains(" m {variety} "))
+    unresolved = lines.count(line => line.contains("UNRESOLVED"))
+    if lines.size > 0 { totals.push("{variety} {lines.size} {unresolved}") }
+  }
+
+  totals.push("All varieties {standing.size} {standing.count(line => line.contains("UNRESOLVED"))}")
+  totals
 }
 
 // The lines under a title and its header, with single spaces between cells.
@@ -84,46 +201,32 @@ fn table_lines(text: Str, title: Str) -> List<Text> {
   section.lines()[2..].map(line => line.words().list().join(" "))
 }
 
-// The spacing is 2.5, and a gap of 0.25 follows each spot.
-const positions = ["0", "2.75", "5.5"]
-
-test "the report tells what happened" (first: [Job; 3], later: List<[Job; 3]>) {
-  var spots = List.filled(3, RealSpot {}), charts = List<chart.Chart>(), season = 2000
-  var seasons = copy later.first_items(12)
-  seasons.insert(0, first)
-  for jobs in seasons {
-    season += 2
-    var text = "season {season}\nrow A spacing 2.5\n"
-    for index, edit spot in spots {
-      year = season - index % 2
-      spot.carry_out(jobs[index], year, season)
-      text += "{spot.chart_line(jobs[index], season - 2, year)}\ngap 0.25\n"
-    }
-
-    charts.insert(0, chart.parse("{season}", text))
+test "the report tells what happened" (seasons: Seasons) {
+  var real = RealOrchard {}, charts = List<chart.Chart>()
+  for plan in seasons {
+    text = real.play(plan)
+    charts.insert(
+      if plan.is_named_first { 0 } else { charts.size },
+      chart.parse("{real.season}", text),
+    )
   }
 
-  var standing = List<Text>(), former = List<Text>(), totals = List<Text>()
-  for index, spot in spots {
-    place = "A {positions[index]} m"
-    former.extend(spot.former.map(line => "{place} {line}"))
-    tree = spot.tree else continue
-    age = if tree.status == "UNRESOLVED" { "?" } else { "{season - tree.planted}" }
-    years = "{tree.shown_year()} {age}"
-    standing.push("{place} {tree.variety} {tree.rootstock()} {years} {tree.status} {tree.history}")
-  }
+  standing = real.lines(spot => if spot.tree is some(tree) {
+    [tree.inventory_line(real.season)]
+  } else {
+    []
+  })
 
-  for variety in Variety.all {
-    lines = standing.filter(line => line.contains(" m {variety} "))
-    unresolved = lines.count(line => line.contains("UNRESOLVED"))
-    if lines.size > 0 { totals.push("{variety} {lines.size} {unresolved}") }
-  }
-
-  totals.push("All varieties {standing.size} {standing.count(line => line.contains("UNRESOLVED"))}")
+  skipped = real.rows.filter(row => row.charted_in < real.season)
+  changes = real.lines(spot => copy spot.changes)
 
   written = report.write(orchard.build(charts))
-  expect table_lines(written.text, "Inventory").filter(line => not line.contains("(")) == standing
-  expect table_lines(written.text, "Former trees") == former
-  expect table_lines(written.text, "Totals") == totals
-  expect written.unresolved == spots.sum(spot => spot.changes)
+  expect table_lines(written.text, "Inventory for {real.season}")
+      .filter(line => not line.contains("("))
+    == standing
+  expect table_lines(written.text, "Rows as") == skipped.map(row => "{row.name} {row.charted_in}")
+  expect table_lines(written.text, "Former trees") == real.lines(spot => copy spot.former)
+  expect table_lines(written.text, "Totals") == totals_of(standing)
+  expect table_lines(written.text, "Unresolved") == changes
+  expect written.unresolved == changes.size
 }
