@@ -44,7 +44,8 @@ pub fn parse(file: Str, bytes: [u8]) -> Chart {
       mistakes.push(mistake)
 
       // Without a season, every later line would be reported as well.
-      if reader is none { break }
+      edit started = reader else break
+      if started.place is :header { started.place = :broken_header }
     }
   }
 
@@ -70,8 +71,9 @@ type Reader {
 }
   claim every row in @chart.rows { @row_lines.has(row.name.key) }
 
-// In a row whose first line is wrong, marks are checked but have nowhere to go.
-type Place = header | row | broken_row
+// In a row whose first line is wrong, marks are checked but have nowhere to go. The same goes
+// for a header with a wrong line, since that may have been meant to begin a row.
+type Place = header | broken_header | row | broken_row
 
 fn Reader.read_line(edit self, edit words: Words) {
   at = words.location()
@@ -85,7 +87,7 @@ fn Reader.read_line(edit self, edit words: Words) {
       @place = :broken_row
       fail Mistake { at, message: "a line such as 'row A spacing 4' has to come before this" }
     }
-    :broken_row => {}
+    :broken_header | :broken_row => @place = :broken_row
     :row => {
       edit row = @chart.rows[@chart.rows.size - 1]
       for _ in 0..count {
@@ -98,7 +100,7 @@ fn Reader.read_line(edit self, edit words: Words) {
 }
 
 fn Reader.read_units(edit self, edit words: Words, at: Location) {
-  if @place is not :header or @chart.units_at is not none {
+  if @place is :row | :broken_row or @chart.units_at is not none {
     fail Mistake { at, message: "the units are given just once, before the first row" }
   }
 

@@ -82,6 +82,16 @@ test "a missing or broken row line is reported once" {
     == "2:6: expected 'spacing', but found the end of the line"
 }
 
+test "the lines after an unreadable first row line aren't blamed for it" {
+  expect mistakes("season 2024\nrwo A spacing 4\nempty")
+    == "2:1: expected 'row', 'tree', 'empty' or 'gap', but found 'rwo'"
+  expect mistakes("season 2024\nrow \"A spacing 4\nempty") == "2:5: this quote is never closed"
+  expect mistakes("season 2024\nnorth\nunits m\nempty\nunits m")
+      .lines()
+      .map(line => Text(line[..3]))
+    == ["2:1", "5:1"]
+}
+
 test "a row can't overflow" {
   expect mistakes("season 2024\nrow A spacing 9000000000000000\n empty x2")
     == "3:2: the row is too long to measure"

@@ -31,6 +31,10 @@ fn is_blank(c: Char) -> Bool { c == '\t' or (c.is_space() and not c.is_unsafe_to
 fn read_word(chars: [Char], start: Int, line: Int) -> (Word, Int) {
   at = Location { line, column: start + 1 }
   is_quoted = chars[start] == '"'
+  if is_quoted and not chars[start + 1..].has('"') {
+    fail Mistake { at, message: "this quote is never closed" }
+  }
+
   var text = "", index = if is_quoted { start + 1 } else { start }
   while chars.get(index) is some(c) {
     if is_quoted and c == '"' { return (Word { text, is_quoted, at }, index + 1) }
@@ -46,7 +50,6 @@ fn read_word(chars: [Char], start: Int, line: Int) -> (Word, Int) {
     index += 1
   }
 
-  if is_quoted { fail Mistake { at, message: "this quote is never closed" } }
   (Word { text, is_quoted, at }, index)
 }
 

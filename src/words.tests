@@ -19,6 +19,11 @@ test "an open quote and a control character are located" {
   }
 }
 
+test "an open quote is blamed, and not a tab that it has swallowed" {
+  expect Words("tree \"Gala\ton M9", 1) fails Mistake { at: Location { line: 1, column: 6 }, .. }
+  expect Words("tree \"Ga\tla\" on M9", 1) fails Mistake { at: Location { line: 1, column: 9 }, .. }
+}
+
 test "a word in quotes isn't a keyword" {
   var words = Words(`on "on"  # done`, 1)
   expect words.eat("on")
