@@ -32,8 +32,11 @@
   has it too.
 - An unresolved change stays flagged until its chart is corrected, even after the tree has gone.
 - Two charts of the same season are an error, and so is a row that's in one chart twice.
-- Each badly written line is reported. Contradictions between charts are reported for the earliest
-  chart that has any, and only the first in each row.
+- The first mistake on each badly written line is reported, but nothing is read after an unreadable
+  season, and a file that isn't UTF-8 gets one error, at its first bad byte.
+- Lines end in LF or CR LF. Any other line break is an error, even in a comment.
+- Contradictions between charts are reported for the earliest chart that has any, and only the first
+  in each row.
 - Rows are listed in the order that they were first charted, and varieties by name.
 - The totals spell each variety as its first tree in the inventory does.
 - A deleted line isn't noticed as a shift if another line in the same row makes up its length. The

@@ -92,6 +92,14 @@ test "the lines after an unreadable first row line aren't blamed for it" {
     == ["2:1", "5:1"]
 }
 
+test "a comment can't hide the lines after a stray line break" {
+  expect mistakes("season 2024 # north\rrow A spacing 4\rempty\r")
+    == "1:20: unexpected control character U+000D"
+  stray = each("\r", "\u{c}", "\u{85}", "\u{2028}")
+  expect mistakes("season 2024\nrow A spacing 4\nempty # lost{stray}gap 3").starts_with("3:13: ")
+  expect mistakes("season 2024 #\ttabs are fine, and so is \u{200f}עברית\r\n") == ""
+}
+
 test "a row can't overflow" {
   expect mistakes("season 2024\nrow A spacing 9000000000000000\n empty x2")
     == "3:2: the row is too long to measure"

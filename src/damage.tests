@@ -66,6 +66,7 @@ type Harm =
   | open_quote
   | control_character
   | bad_byte
+  | break_in_comment
 
 // `word` picks the one that's harmed, if the harm suits it.
 data Style { is_indented: Bool, blank: Blank, has_comment: Bool, harm: Harm?, word: u8 }
@@ -127,6 +128,12 @@ fn Draft.add(edit self, words: [Word], style: Style) {
   }
 
   if style.has_comment { line += "{style.blank.text}# déjà vu" }
+  if style.harm == :break_in_comment {
+    line += "#"
+    @mark(line, :break_in_comment)
+    line += "\rempty"
+  }
+
   @lines.push(line)
 }
 

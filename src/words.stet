@@ -21,11 +21,25 @@ pub fn Words.new(line: Str, line_number: Int) -> Words {
     end = Location { line: line_number, column: after + 1 }
   }
 
+  // An editor may show what follows such a character as a line of its own, so it can't be skipped.
+  if chars[index..].find_where(is_line_break) is some(offset) {
+    fail unexpected(chars, index + offset, line_number)
+  }
+
   Words { all, end }
 }
 
 // A stray CR is left out, so that a file with only CRs isn't taken for one long line.
 fn is_blank(c: Char) -> Bool { c == '\t' or (c.is_space() and not c.is_unsafe_to_print()) }
+
+fn is_line_break(c: Char) -> Bool { c.is_space() and not is_blank(c) }
+
+fn unexpected(chars: [Char], index: Int, line: Int) -> Mistake {
+  Mistake {
+    at: Location { line, column: index + 1 },
+    message: "unexpected control character U+{Int(chars[index]).hex(4).upper_ascii()}",
+  }
+}
 
 // Returns the word that begins at `start`, and the index after it.
 fn read_word(chars: [Char], start: Int, line: Int) -> (Word, Int) {
@@ -39,13 +53,7 @@ fn read_word(chars: [Char], start: Int, line: Int) -> (Word, Int) {
   while chars.get(index) is some(c) {
     if is_quoted and c == '"' { return (Word { text, is_quoted, at }, index + 1) }
     if not is_quoted and (is_blank(c) or c is '"' | '#') { break }
-    if c.is_unsafe_to_print() {
-      fail Mistake {
-        at: Location { line, column: index + 1 },
-        message: "unexpected control character U+{Int(c).hex(4).upper_ascii()}",
-      }
-    }
-
+    if c.is_unsafe_to_print() { fail unexpected(chars, index, line) }
     text.push_char(c)
     index += 1
   }
