@@ -1,6 +1,7 @@
 // Draws a sound chart, damages some of its lines, and checks that the errors point at the damage
 // and at nothing else. The expected places are counted as the text is written.
 import ./chart
+import ./orchard
 import ./source { Location }
 
 // Each kind of word, as it may be written and as it may not.
@@ -193,4 +194,54 @@ test "each harm to each word is located" {
   check(Header { ..header, units: style }, body, false)
   check(Header { ..header, row: style }, body, false)
   for kind in Kind.all { check(header, [(kind, style), (:empty, plain)], false) }
+}
+
+const gala = "tree Gala on M9 planted 2015"
+
+// A line of the 2023 chart, and what the 2024 chart has in its place.
+table Edit        | before: Str | after: Str                                   | is_wrong: Bool {
+  same_tree       | gala        | gala                                         | false
+  same_gap        | "gap 1.5"   | "gap 1.5"                                    | false
+  removed         | gala        | "empty"                                      | false
+  unresolved      | gala        | "tree Fuji on M9 planted 2015"               | false
+  late_regraft    | gala        | "tree Cox on M9 planted 2015 regrafted 2023" | true
+  late_replanting | gala        | "tree Cox on M9 replanted 2023"              | true
+  other_base      | gala        | "tree Cox on M7 planted 2015 regrafted 2024" | true
+  old_tree        | "empty x3"  | "tree Gala on M9 planted 2023 x3"            | true
+}
+
+type Indent = Int where 0 <= it <= 5
+
+data EditedRow { indent: Indent, edits: List<(Indent, Edit)>, is_cut_short: Bool }
+
+test "each row's first contradiction is located" (rows: List<EditedRow>) {
+  var before = "season 2023\n", after = "# a copy\nseason 2024\n", expected = List<Location>()
+  for number, row in rows {
+    var first: Location? = none
+    if row.is_cut_short {
+      first = Location { line: after.count("\n") + 1, column: row.indent + 1 }
+    }
+
+    before += "row {number} spacing 4\n"
+    after += "{" ".repeat(row.indent)}row {number} spacing 4\n"
+    for (indent, change) in row.edits {
+      if change.is_wrong and first is none {
+        first = Location { line: after.count("\n") + 1, column: indent + 1 }
+      }
+
+      before += "{change.before}\n"
+      after += "{" ".repeat(indent)}{change.after}\n"
+    }
+
+    if row.is_cut_short { before += "gap 0.001\n" }
+    if first is some(at) { expected.push(at) }
+  }
+
+  charts: List<chart.Chart> = [chart.parse("after", after), chart.parse("before", before)]
+  _ = orchard.build(charts) catch e {
+    expect e.file == "after" and e.mistakes.map(each => each.at) == expected
+    return
+  }
+
+  expect expected.is_empty()
 }

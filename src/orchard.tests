@@ -84,6 +84,8 @@ test "charts need different seasons and the same units" {
   expect outcome(["season 2023", "season 2023"]) == "c1:1:8: c0 is also a chart of 2023"
   expect outcome(["season 2023", "season 2024; units ft"])
     == "c1:2:7: this chart is in ft, but c0 is in m"
+  expect outcome(["season 2023; units ft", "season 2024"])
+    == "c1:1:8: this chart is in m, but c0 is in ft"
 }
 
 table Line | text: Str {
