@@ -24,6 +24,12 @@ pub fn read_year(edit words: Words) -> Year {
 
 // Reads what follows the word "tree", which is at `at`.
 pub fn read_sighting(edit words: Words, at: Location, season: Year) -> Sighting {
+  // No work is dated after the chart that shows it, or a copy of its note would be taken for new
+  // work.
+  claim if succeeds {
+    result.planted <= (result.regrafted else result.planted) <= season
+  }
+
   variety = read_name(edit words, "a variety")
   if not words.eat("on") {
     fail words.expected("'on' (a name with spaces needs quotes)")
