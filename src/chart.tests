@@ -40,6 +40,14 @@ test "a chart has a season, units and rows" {
     == ["A: 0=Gala 12=Gala 24=gap 44.5=empty 56.5=empty 68.5=Fuji", "By the barn: 0=empty"]
 }
 
+test "a count stands for that many lines" {
+  count = each(1, 2, 10, 999)
+  (line, end) = (each("empty", "tree Gala on M9 planted 2015"), "tree Fuji on M9 planted 2015")
+  counted = parse("test", "season 2024\nrow A spacing 0.9\n{line} x{count}\n{end}")
+  written_out = parse("test", "season 2024\nrow A spacing 0.9\n{"{line}\n".repeat(count)}{end}")
+  expect counted.rows.map(outline) == written_out.rows.map(outline)
+}
+
 test "a chart begins with its season" {
   expect mistakes("# nothing\n")
     == "1:1: the chart is empty, but it needs a line such as 'season 2024'"

@@ -53,8 +53,11 @@ fn main() -> u8 {
     result == exit_no_inventory and io.with_stdout never called
   }
 
-  claim before io.with_stdout(_) {
-    (every load(_) returned loaded { loaded is not none }) and orchard.build returned _
+  claim before io.with_stdout(_) { orchard.build returned _ }
+
+  // No chart is left out of the inventory.
+  claim before orchard.build(given) {
+    every load(_) returned loaded { loaded is some(each) and given.has(each) }
   }
 
   // Only the help is printed any other way.
