@@ -85,6 +85,7 @@ spec fn line_keys(lines: [Cells]) -> [(Text, Bool)] {
 fn inventory(orchard: Orchard) -> List<Cells> {
   proved require orchard.stands_as_charted()
   claim line_keys(result) == tree_keys(trees_in(orchard.rows.entry_list()))
+  claim result == orchard.rows.entry_list().flat_map(entry => row_lines(orchard, entry.value))
 
   var lines = List<Cells>()
   for _, row in orchard.rows { lines.append(row_lines(orchard, row)) }
