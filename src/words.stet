@@ -45,19 +45,21 @@ fn unexpected(chars: [Char], index: Int, line: Int) -> Mistake {
 fn read_word(chars: [Char], start: Int, line: Int) -> (Word, Int) {
   at = Location { line, column: start + 1 }
   is_quoted = chars[start] == '"'
-  if is_quoted and not chars[start + 1..].has('"') {
-    fail Mistake { at, message: "this quote is never closed" }
-  }
-
   var text = "", index = if is_quoted { start + 1 } else { start }
   while chars.get(index) is some(c) {
     if is_quoted and c == '"' { return (Word { text, is_quoted, at }, index + 1) }
     if not is_quoted and (is_blank(c) or c is '"' | '#') { break }
-    if c.is_unsafe_to_print() { fail unexpected(chars, index, line) }
+    if c.is_unsafe_to_print() {
+      // A tab may only seem to be in quotes because they're never closed.
+      if is_quoted and not chars[index..].has('"') { break }
+      fail unexpected(chars, index, line)
+    }
+
     text.push_char(c)
     index += 1
   }
 
+  if is_quoted { fail Mistake { at, message: "this quote is never closed" } }
   (Word { text, is_quoted, at }, index)
 }
 
