@@ -27,9 +27,9 @@
 - A row may get longer or change its spacing, as long as every old tree keeps its position.
 - A tree whose position a later chart covers with a gap, or no longer has a spot at, was removed.
 - A tree is "original" if it has no `replanted` note and no chart shows an earlier tree at its spot.
-- A `regrafted` note with a different rootstock or planting year is an error.
+- A new `regrafted` note with a different rootstock or planting year is an error.
 - A note that's dated no later than the row's previous chart is an error, unless an earlier chart
-  has it too.
+  has it too, or it's a `replanted` note for a tree that's already known to be a replacement.
 - An unresolved change stays flagged until its chart is corrected, even after the tree has gone.
 - Two charts of the same season are an error, and so is a row that's in one chart twice.
 - The first mistake on each badly written line is reported, but nothing is read after an unreadable

@@ -95,20 +95,56 @@ The command above prints:
 | 3 | The output couldn't be written. |
 
 ## What's proved, and what's tested
+The proofs begin with the charts as they've been read, and end with the cells of the tables.
+
 Proved, for every line that's applied to a spot:
 - A new `replanted` note makes a new tree, with the line's rootstock and year and no earlier grafts.
-- Without that, a new `regrafted` note keeps the standing tree's rootstock, planting year and earlier
-  grafts, or else the line is refused.
-- With no new note, a change of variety, rootstock or planting year marks the tree as unresolved.
-  Only a line with an old note can be refused instead.
-- No tree drops out of the spot's history, or has its rootstock or planting year rewritten.
+  A tree that stood there is recorded as replaced in that chart's season.
+- Without that, a new `regrafted` note keeps the standing tree's rootstock, planting year and
+  earlier grafts.
+- With no new note, a change of variety, rootstock or planting year marks the tree as unresolved,
+  and names that chart line. A former tree's fate is "unresolved" just when the next tree is so
+  marked.
+- On bare ground, a tree that's no newer than the row's previous chart is refused. A new one
+  inherits nothing, and is a replacement just if its line says so or the spot has had a tree.
+- The only other lines that are refused have an old note that isn't on record, or a new `regrafted`
+  note with another rootstock or planting year.
+- No tree drops out of the spot's history, or has its rootstock, planting year or fate rewritten.
 
-Also proved:
+Proved of positions:
 - Within one chart, each position is the sum of the spacings and gaps before it, whether those spots
-  have trees or are empty, and no two spots share a position.
-- The totals count each tree that they're given once, under its present variety.
+  have trees or are empty. No two spots share a position, and no row is there twice.
+- The charts are applied in order of season. Each tree's line goes to the spot with the same row and
+  position, and is judged by when that row was last charted. A tree that stood at any other position
+  in the row is recorded as removed in that season. A row that's left out stays as it was.
+- A row is refused just if it has got shorter, or one of its lines is refused as above.
+- The trees that stand in the end are just those of each row's latest chart. Every tree that any
+  chart shows is on record at that row and position, with that variety, rootstock and planting year.
 
-Only tested: reading the notation, the lines and columns of errors, comparing names, matching spots
-between charts, refusing charts that shift trees, gathering the standing trees for the totals, and
-the printed report. The report is compared with a model orchard over generated seasons. Ten seasons
-of 100,000 trees take about a second and 300 MB.
+These don't rule out a shift that looks like a real change. If one line is deleted and another in
+the same row makes up its length, the trees between them are judged at their new positions.
+
+Proved of the report and the command:
+- The inventory has one line for each standing tree, with its row, its position, its variety and
+  whether it's unresolved.
+- The totals count those same trees, each under its present variety, in both columns.
+- The list of unresolved changes has as many lines as there are trees that were marked as
+  unresolved, even if they've gone. Once the report is written, the exit code is 1 if there are any,
+  and else 0.
+- If a chart is refused, no inventory is printed and the exit code is 2. Otherwise every chart that
+  was read is used.
+
+Only tested:
+- Reading the notation, apart from the order of a tree's years, and telling which names are the
+  same.
+- The lines and columns of errors. Tests draw charts, damage them or make them contradict each
+  other, and expect errors at exactly those places.
+- Reading each file that's named, refusing charts in different units, and accepting a sound set of
+  charts as a whole.
+- The report's other cells, such as ages, statuses and graft histories, the tables of former trees
+  and of rows that were left out, how a length is written, and turning the cells into the printed
+  tables. The report is compared with a model orchard over generated seasons, in which rows are left
+  out, grow and change their spacing.
+
+It isn't proved that the program never panics. Indexes, arithmetic and a few assumptions in the
+report are checked as it runs. Ten seasons of 100,000 trees take about a second and 300 MB.
