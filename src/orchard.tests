@@ -55,6 +55,13 @@ test "new trees may fill a gap, lengthen a row or stand closer" {
     == "A0=Fuji/replaced A4=none/removed A3=Fuji A6=Fuji"
 }
 
+test "a row that's interplanted still ends at the same tree" {
+  fuji = "tree Fuji on G41 planted 2024"
+  closer = "season 2024; row A spacing 2; {gala}; {fuji}; {gala}"
+  expect outcome([row_a(2023, "{gala} x2"), closer]) == "A0=Gala A4=Gala A2=Fuji"
+  expect outcome([row_a(2023, "{gala} x2; empty"), closer]).contains("long here, but was")
+}
+
 test "deleting a tree's line or a gap is refused" {
   expect outcome([row_a(2023, "{gala}; {each(gala, "gap 4")}; {gala}"), row_a(2024, "{gala} x2")])
     .starts_with("c1:2:1: row A is 8 m long here, but was 12 m in 2023.")
