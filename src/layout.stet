@@ -58,6 +58,25 @@ pub fn Walk.add(edit self, mark: Mark) {
   @length = end
 }
 
+// Whether a row that was once walked as `earlier` has lost ground, as when a line is deleted.
+pub fn Walk.is_shorter_than(self, earlier: Walk) -> Bool {
+  claim if @spacing == earlier.spacing { result == (@length < earlier.length) }
+
+  // One harm: a row stops short of a spot that it used to have.
+  claim if any stop in earlier.stops { stop.mark is not :gap(_) and stop.position >= @length } {
+    result
+  }
+
+  // The other: a row is refused though it still has its last spot, whatever its spacing is now.
+  claim if earlier.stops.last() is some(end) and end.mark is not :gap(_) {
+    if any stop in @stops { stop.mark is not :gap(_) and stop.position >= end.position } {
+      not result
+    }
+  }
+
+  @length < earlier.length
+}
+
 // Takes only plain decimals, and not the signs and exponents that `Distance.read` allows.
 pub fn parse_length(text: Str) -> Distance? {
   claim if result is some(length) { length > 0 }

@@ -97,13 +97,22 @@ table Plot | start: Int | pitch: Int {
 
 // One row's season. The chart's spacing is `slack` less than the row's pitch, and a gap after each
 // spot makes up the difference.
-data Turn { jobs: [Job; 4], is_skipped: Bool, slack: Slack, grows: Bool, is_in_capitals: Bool }
+// A row's first turn settles whether its last spot gets such a gap too.
+data Turn {
+  jobs: [Job; 4],
+  is_skipped: Bool,
+  slack: Slack,
+  pads_end: Bool,
+  grows: Bool,
+  is_in_capitals: Bool,
+}
+
 type Slack = Int where 0 <= it <= 3
 
 data Season { turns: [Turn; 3], is_reversed: Bool, is_named_first: Bool }
 type Seasons = List<Season> where 1 <= it.size <= 13
 
-data RealRow { plot: Plot, name: Text, spots: List<RealSpot>, charted_in: Int }
+data RealRow { plot: Plot, name: Text, spots: List<RealSpot>, pads_end: Bool, charted_in: Int }
 
 // A chart that's being written, as each line and its repeat count.
 data Sheet { season: Int, lines: List<(Text, Int)> = [] }
@@ -131,13 +140,14 @@ fn RealRow.play(edit self, turn: Turn, name: Str, edit sheet: Sheet) {
   spacing = @plot.pitch - turn.slack
   _ = sheet.add("row {name} spacing {meters(spacing)}")
   if @plot.start > 0 { _ = sheet.add("gap {meters(@plot.start)}") }
+  last = @spots.size - 1
   for index, edit spot in @spots {
     year = if index < 2 { sheet.season } else { @charted_in + 1 }
     changes = spot.changes.size
     spot.carry_out(turn.jobs[index], year, sheet.season)
     line = sheet.add(spot.chart_line(turn.jobs[index], @charted_in, year, spacing))
     if spot.changes.size > changes { spot.changes[changes] += " {sheet.season}:{line}:1" }
-    if turn.slack > 0 { _ = sheet.add("gap {meters(turn.slack)}") }
+    if turn.slack > 0 and (index < last or @pads_end) { _ = sheet.add("gap {meters(turn.slack)}") }
   }
 
   @charted_in = sheet.season
@@ -156,7 +166,8 @@ fn RealOrchard.play(edit self, plan: Season) -> Text {
     name = if turn.is_in_capitals { plot.name.upper_ascii() } else { Text(plot.name) }
     index = @rows.find_where(row => row.plot == plot) else @rows.size
     if index == @rows.size {
-      @rows.push(RealRow { plot, name, spots: List.filled(3, RealSpot {}), charted_in: 1990 })
+      spots = List.filled(3, RealSpot {})
+      @rows.push(RealRow { plot, name, spots, pads_end: turn.pads_end, charted_in: 1990 })
     }
 
     @rows[index].play(turn, name, edit sheet)

@@ -224,7 +224,7 @@ fn Row.update(edit self, charted: chart.Row, visit: Visit, unit: Unit) {
 
   // A row is refused just if it has got shorter, or one of its lines is refused at its own spot.
   claim fails
-    == (charted.walk.length < old @walk.length or any stop in stops {
+    == (charted.walk.is_shorter_than(old @walk) or any stop in stops {
       stop.mark is :tree(seen) and spot_at(before, stop.position).observed(seen, visit) is none
     })
 
@@ -238,7 +238,7 @@ fn Row.update(edit self, charted: chart.Row, visit: Visit, unit: Unit) {
   }
 
   // Deleting a dead tree's line would move every tree after it, and leave the row short.
-  if charted.walk.length < @walk.length {
+  if charted.walk.is_shorter_than(@walk) {
     message = "row {@name.text} is {layout.show(charted.walk.length)} {unit} long here, but was "
       + "{layout.show(@walk.length)} {unit} in {@season}. Write 'empty' where a tree was removed, "
       + "and keep the gaps, so that the other trees keep their positions"
