@@ -25,6 +25,8 @@
 - A row that a later chart leaves out stays as it was, and the report says when it was last charted.
 - Ages count to the latest chart's season, even in such a row.
 - A row may get longer or change its spacing, as long as every old tree keeps its position.
+  With a closer spacing it needn't be as long, but has to reach its old last spot, and keep any gap
+  after that.
 - A tree whose position a later chart covers with a gap, or no longer has a spot at, was removed.
 - A tree is "original" if it has no `replanted` note and no chart shows an earlier tree at its spot.
 - A new `regrafted` note with a different rootstock or planting year is an error.

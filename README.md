@@ -45,7 +45,8 @@ This is examples/2024.chart:
 **Positions.** A row starts at 0. Each tree or empty spot takes one spacing, and each gap takes its
 length, so the trees on either side of `gap 6.5` are one spacing plus 6.5 apart. When a tree goes,
 write `empty` in its place. A chart is refused if a row gets shorter, or if an old tree turns up
-where the previous chart had none, since both mean that trees have been shifted.
+where the previous chart had none, since both mean that trees have been shifted. A row that's given
+a closer spacing isn't shorter if it still reaches its last spot.
 
 **Notes.** Only a note that's dated after the row's previous chart explains a change, so give work
 that's done after a season's walk the next year. You can start each chart from a copy of the last,

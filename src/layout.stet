@@ -17,6 +17,13 @@ pub type Walk {
   claim @spacing > 0 and @length.units == ground(@stops, @spacing)
   // A position depends only on the ground before it, and not on what grows there.
   claim every index, stop in @stops { stop.position.units == ground(@stops[..index], @spacing) }
+  // A spot has a whole spacing before the row ends, and the last one has no more.
+  claim every stop in @stops {
+    stop.mark is :gap(_) or stop.position.units + @spacing.units <= @length.units
+  }
+  claim if @stops.last() is some(end) and end.mark is not :gap(_) {
+    end.position.units + @spacing.units == @length.units
+  }
   // No two marks share a position.
   claim every stop in @stops { stop.position < @length }
   claim every later in 0..@stops.size {
@@ -74,7 +81,8 @@ pub fn Walk.is_shorter_than(self, earlier: Walk) -> Bool {
     }
   }
 
-  @length < earlier.length
+  // A length takes in one spacing beyond the last spot, so a closer spacing alone would shrink it.
+  @length < earlier.length and @length - @spacing < earlier.length - earlier.spacing
 }
 
 // Takes only plain decimals, and not the signs and exponents that `Distance.read` allows.
