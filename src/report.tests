@@ -77,3 +77,10 @@ test "a variety is spelled in the totals as the inventory first has it" {
 
     """)
 }
+
+test "a name that's pasted with an invisible character is the same name" {
+  old_chart = "season 2023; row A spacing 4; tree Gala on M9 planted 2015 x2"
+  plain = old_chart.replace("2023", "2024")
+  pasted = each(plain.replace("row A", "row A\u{200b}"), plain.replace("Gala", "Ga\u{ad}la"))
+  expect report_of([old_chart, pasted]).text == report_of([old_chart, plain]).text
+}
