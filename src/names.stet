@@ -14,10 +14,3 @@ pub fn read_name(edit words: Words, wanted: Str) -> Name {
   typed = words.eat_any() else fail words.expected(wanted)
   Name(typed)
 }
-
-test "case, spaces and the way an accent is typed don't make another name" {
-  expect Name(" Pink  Lady").text == "Pink Lady"
-  expect Name("pink lady").key == Name(" Pink  Lady").key
-  expect Name("E\u{301}lan").key == Name("élan").key
-  expect Name("M9").key != Name("M.9").key
-}

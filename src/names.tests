@@ -1,0 +1,48 @@
+import ./source { Location, Mistake }
+
+test "case, spaces and the way an accent is typed don't make another name" {
+  expect Name(" Pink  Lady").text == "Pink Lady"
+  expect Name("pink lady").key == Name(" Pink  Lady").key
+  expect Name("E\u{301}lan").key == Name("élan").key
+  expect Name("M9").key != Name("M.9").key
+}
+
+// Every character that Unicode says isn't shown, a range at a time.
+fn invisible_ranges() -> List<Int> {
+  unicode.property_ranges("Default_Ignorable_Code_Point") else panic("Unicode has this property")
+}
+
+data Invisible { range: u8, offset: u16 }
+
+fn Invisible.text(self) -> Text {
+  bounds = invisible_ranges()
+  start = 2 * (Int(@range) % (bounds.size / 2))
+  code = bounds[start] + Int(@offset) % (bounds[start + 1] - bounds[start] + 1)
+  "{Char.of(u32(code)) else panic("it's a character")}"
+}
+
+table Piece | text: Str {
+  letter    | "e"
+  capital   | "G"
+  accent    | "\u{301}"
+  digit     | "9"
+  dot       | "."
+  space     | " "
+}
+
+test "a name's key depends only on what can be seen" (pieces: List<(Piece, Invisible?)>) {
+  shown = pieces.map(((piece, _)) => piece.text).join("")
+  pasted = pieces.map(((piece, hidden)) => "{hidden?.text() else ""}{piece.text}").join("")
+  expect Name(pasted).key == Name(shown).key
+  expect Name("{pasted}é").key != Name(shown).key
+}
+
+test "a name that can't be seen is refused" (hidden: List<Invisible>, has_spaces: Bool) {
+  typed = hidden.map(each => each.text()).join(if has_spaces { " " } else { "" })
+  expect read_first_name("\"{typed}\"") fails Mistake { at: Location { line: 1, .. }, .. }
+}
+
+fn read_first_name(line: Str) -> Name {
+  var words = Words(line, 1)
+  read_name(edit words, "a name")
+}
