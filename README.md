@@ -39,7 +39,8 @@ This is examples/2024.chart:
 
 - End a `tree` or `empty` line with a count, such as `x12`, to repeat it. A run of more than 999
   takes another line.
-- Put a name with spaces or `#` in quotes. Case doesn't matter in names. `#` begins a comment.
+- Put a name with spaces or `#` in quotes. `#` begins a comment.
+- Case doesn't matter in names, and nor do invisible characters, such as a zero-width space.
 - A length has up to three decimals.
 
 **Positions.** A row starts at 0. Each tree or empty spot takes one spacing, and each gap takes its

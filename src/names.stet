@@ -6,8 +6,16 @@ import ./words { Words }
 pub type Name { pub readonly text: Text, pub readonly key: Text }
 
 pub fn Name.new(typed: Str) -> Name {
-  text = unicode.words(typed).join(" ")
-  Name { key: unicode.name_key(text), text }
+  text = single_spaced(typed)
+  Name { key: unicode.name_key(visible(text)), text }
+}
+
+fn single_spaced(text: Str) -> Text { unicode.words(text).join(" ") }
+
+// Pasted text may have zero-width spaces, soft hyphens and the like.
+fn visible(text: Str) -> Text {
+  if text.is_ascii() { return text }
+  single_spaced(unicode.split_where(text, unicode.is_default_ignorable).join(""))
 }
 
 pub fn read_name(edit words: Words, wanted: Str) -> Name {

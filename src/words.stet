@@ -1,4 +1,5 @@
 // Splits one line of a chart into words, and hands them out in order.
+import unicode
 import ./source { Location, Mistake }
 
 // A word in quotes is always a name, and never a keyword or a number.
@@ -82,10 +83,10 @@ pub fn Words.eat_as<T: Owned>(edit self, read: fn(Str) -> T?) -> T? {
   value
 }
 
-// Takes the next word, whatever it is, unless it's blank.
+// Takes the next word, whatever it is, unless nothing of it can be seen.
 pub fn Words.eat_any(edit self) -> Text? {
   word = try @all.get(@next)
-  if word.text.char_list().all(is_blank) { return none }
+  if word.text.char_list().all(c => is_blank(c) or unicode.is_default_ignorable(c)) { return none }
   text = copy word.text
   @next += 1
   text
