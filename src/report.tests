@@ -84,3 +84,16 @@ test "a name that's pasted with an invisible character is the same name" {
   pasted = each(plain.replace("row A", "row A\u{200b}"), plain.replace("Gala", "Ga\u{ad}la"))
   expect report_of([old_chart, pasted]).text == report_of([old_chart, plain]).text
 }
+
+// The varieties of a row that has these trees, in the order that the totals list them.
+fn listed_varieties(names: [Text]) -> List<Text> {
+  trees = names.map(name => "; tree {name} on M9 planted 2015").join("")
+  report = report_of(["season 2024; row A spacing 4{trees}"])
+  lines = (report.text.cut_text("Totals by variety\n").1 else panic("there are totals")).lines()
+  lines[1..lines.size - 1].map(line => Text(line.cut(' ').0))
+}
+
+test "a variety with an accent is listed among its neighbors" {
+  expect listed_varieties(["Zestar", "Éva", "Fuji", "Eva", "Elstar"])
+    == ["Elstar", "Eva", "Éva", "Fuji", "Zestar"]
+}
