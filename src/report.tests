@@ -97,3 +97,24 @@ test "a variety with an accent is listed among its neighbors" {
   expect listed_varieties(["Zestar", "Éva", "Fuji", "Eva", "Elstar"])
     == ["Elstar", "Eva", "Éva", "Fuji", "Zestar"]
 }
+
+table Letter | plain: Str | marked: Str {
+  a          | "a"        | "Ä"
+  c          | "c"        | "č"
+  e          | "e"        | "e\u{301}"
+  n          | "n"        | "Ñ"
+  z          | "z"        | "Z"
+}
+
+test "accents and capitals don't change the order of the totals" (
+  spellings: List<List<(Letter, Bool)>>,
+) {
+  var plain_of = Map<Text, Text>()
+  for letters in spellings.filter(each => not each.is_empty()) {
+    name =
+      letters.map(((letter, is_marked)) => if is_marked { letter.marked } else { letter.plain })
+    plain_of[name.join("")] = letters.map(((letter, _)) => letter.plain).join("")
+  }
+
+  expect listed_varieties(plain_of.keys()).map(name => copy plain_of[name]).is_sorted()
+}
