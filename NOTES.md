@@ -39,7 +39,8 @@
 - Lines end in LF or CR LF. Any other line break is an error, even in a comment.
 - Contradictions between charts are reported for the earliest chart that has any, and only the first
   in each row.
-- Rows are listed in the order that they were first charted, and varieties by name.
+- Rows are listed in the order that they were first charted, and varieties by name. An accent only
+  breaks a tie, but a letter of its own, such as Ø or Ł, comes after Z.
 - The totals spell each variety as its first tree in the inventory does.
 - A deleted line isn't noticed as a shift if another line in the same row makes up its length. The
   trees between them are then judged at their new positions.

@@ -18,6 +18,13 @@ fn visible(text: Str) -> Text {
   single_spaced(unicode.split_where(text, unicode.is_default_ignorable).join(""))
 }
 
+// Puts a name's key in alphabetical order, where an accent only breaks a tie.
+pub fn sort_key(key: Str) -> (Text, Text) {
+  (unicode.split_where(unicode.nfd(key), is_accent).join(""), key)
+}
+
+fn is_accent(c: Char) -> Bool { unicode.category(c) is :nonspacing_mark }
+
 pub fn read_name(edit words: Words, wanted: Str) -> Name {
   typed = words.eat_any() else fail words.expected(wanted)
   Name(typed)

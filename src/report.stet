@@ -2,6 +2,7 @@
 import unicode { Align }
 import ./chart { Unit }
 import ./layout { Distance, Stop }
+import ./names
 import ./orchard { Orchard, Row, spot_at }
 import ./spot { FormerTree, Spot, Tree, doubts_match_fates }
 import ./totals { Total }
@@ -282,7 +283,7 @@ fn variety_totals(orchard: Orchard) -> List<Total> {
   }
 
   trees = standing_trees(orchard)
-  varieties = totals.by_variety(trees).entry_list().sorted_by(entry => entry.key[..])
+  varieties = totals.by_variety(trees).entry_list().sorted_by(entry => names.sort_key(entry.key))
   all = Total {
     variety: "All varieties",
     trees: trees.size,
