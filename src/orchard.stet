@@ -122,6 +122,7 @@ spec fn is_updated(before: Row?, after: Row?, charted: chart.Row, next: Chart) -
   after is some(row)
     and row.walk == charted.walk
     and row.season == next.season
+    and not (before is some(was) and charted.walk.is_shorter_than(was.walk))
     and row.stands_as_charted()
     and forgets_nothing(spots, row.spots)
     and applies_trees(spots, row.spots, charted.walk.stops, visit)

@@ -39,7 +39,11 @@ spec fn Spot.doubt_season(self, index: Int) -> Year? {
   tree?.doubt?.season
 }
 
-pub fn Spot.new() -> Spot { Spot {} }
+pub fn Spot.new() -> Spot {
+  claim result.standing is none and result.former.is_empty()
+
+  Spot {}
+}
 
 // The chart that's being applied, and the season of the last one that had this row.
 pub data Visit { file: Text, season: Year, previous: Year? }
