@@ -282,8 +282,30 @@ fn variety_totals(orchard: Orchard) -> List<Total> {
     }
   }
 
+  // No variety is left out.
+  claim every tree in listed {
+    any total in result[..result.size - 1] {
+      any first in listed {
+        first.graft.variety.key == tree.graft.variety.key
+          and first.graft.variety.text == total.variety
+      }
+    }
+  }
+
   trees = standing_trees(orchard)
-  varieties = totals.by_variety(trees).entry_list().sorted_by(entry => names.sort_key(entry.key))
+  by_key = totals.by_variety(trees)
+  varieties = by_key.entry_list().sorted_by(entry => names.sort_key(entry.key))
+  prove every tree in trees { by_key.has(tree.graft.variety.key) }
+  prove every tree in trees {
+    any entry in varieties { entry.key == tree.graft.variety.key }
+  }
+
+  prove every entry in varieties {
+    any first in trees {
+      first.graft.variety.key == entry.key and first.graft.variety.text == entry.value.variety
+    }
+  }
+
   all = Total {
     variety: "All varieties",
     trees: trees.size,
