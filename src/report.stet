@@ -256,7 +256,10 @@ fn standing_trees(orchard: Orchard) -> List<Tree> {
 
   var trees = List<Tree>()
   for _, row in orchard.rows {
-    for stop in row.walk.stops {
+    spec before = trees
+    for index, stop in row.walk.stops {
+      invariant trees == before + trees_along(row, row.walk.stops[..index])
+
       if row.spots.get(stop.position)?.standing is some(tree) { trees.push(tree) }
     }
   }
