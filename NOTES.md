@@ -1,6 +1,17 @@
 # Notes
 
 ## Open questions about the spec
+- **Should a chart be able to state a tree's position, as a check?** Here it can't, so two slips can
+  hide a shift. If a dead tree's line is deleted from a run of like trees, and a new tree is added
+  at the row's end, the wrong tree is recorded as removed, with exit code 0. The chart reads just
+  like a true one, so only a new mark, such as `at 24`, could catch it.
+- **Should a new row of old trees need a note?** Here it doesn't, since a block may be charted for
+  the first time in any season. So a row that's renamed or mistyped is counted twice, with exit
+  code 0. A required note, such as `new` or `was A`, would stop that.
+- **Is `replanted` an error where no chart shows a tree?** Here it isn't, since a tree may have
+  come and gone between charts. Refusing it would catch some shifts from an added line.
+- **Are `Cox's` and `Cox’s` one variety?** Here they're two, as are `Fuji` and `“Fuji”`. A change
+  from one to the other is flagged, and within one chart they get separate totals.
 - **Is a gap measured from trunk to trunk?** Here it isn't. It's extra ground, on top of the row's
   spacing, so a gap of one spacing stands in exactly for one tree.
 - **Which year does work get if it's done after the season's walk?** Here it gets the next season's.
@@ -8,7 +19,7 @@
 - **What if the rootstock or the planting year changes with no note, and the variety doesn't?** The
   spec only names the variety. Here that spot is unresolved too.
 - **Does a tree that follows an empty spot need a note?** Here it doesn't. The empty spot shows that
-  the old tree was gone, so the new one is a replacement.
+  the old tree was gone, so the new one is a replacement, if any chart shows the old one.
 - **What if a rootstock or a planting year isn't known?** Here every tree needs both, so the manager
   writes a name such as `unknown`, and an estimated year.
 
@@ -42,5 +53,3 @@
 - Rows are listed in the order that they were first charted, and varieties by name. An accent only
   breaks a tie, but a letter of its own, such as Ø or Ł, comes after Z.
 - The totals spell each variety as its first tree in the inventory does.
-- A deleted line isn't noticed as a shift if another line in the same row makes up its length. The
-  trees between them are then judged at their new positions.

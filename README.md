@@ -55,7 +55,9 @@ and keep its old notes or drop them.
 
 **Unresolved spots.** If a tree's variety, rootstock or planting year changes with no such note, its
 planting year and age are shown as `?`. To settle it, add the note to the chart line that the report
-names, and correct any later charts that were copied from it.
+names, and correct any later charts that were copied from it. A note goes for every tree on its
+line, so if the line has a count, first split off the trees that changed. If the change was only a
+slip of the pen, correct that instead.
 
 ## The inventory
 The command above prints:
@@ -95,9 +97,10 @@ The command above prints:
 | 1 | The inventory was printed, and has unresolved spots. |
 | 2 | There's no inventory. A mistake in a chart is reported as `FILE:LINE:COLUMN: what's wrong`. |
 | 3 | The output couldn't be written. |
+| 141 | The output went to a pipe that was closed early, as by `head`. |
 
 ## What's proved, and what's tested
-The proofs begin with the charts as they've been read, and end with the cells of the tables.
+The proofs begin with the charts as they've been read, and end before the report is put together.
 
 Proved, for every line that's applied to a spot:
 - A new `replanted` note makes a new tree, with the line's rootstock and year and no earlier grafts.
@@ -119,17 +122,23 @@ Proved of positions:
 - The charts are applied in order of season. Each tree's line goes to the spot with the same row and
   position, and is judged by when that row was last charted. A tree that stood at any other position
   in the row is recorded as removed in that season. A row that's left out stays as it was.
-- A row is refused just if it has got shorter, or one of its lines is refused as above.
+- A row is refused just if it has got shorter, or one of its lines is refused as above. It's shorter
+  if it stops short of one of its old spots, or has the same spacing and less length. If it ended
+  with a spot and still reaches that spot, it isn't.
 - The trees that stand in the end are just those of each row's latest chart. Every tree that any
   chart shows is on record at that row and position, with that variety, rootstock and planting year.
 
-These don't rule out a shift that looks like a real change. If one line is deleted and another in
-the same row makes up its length, the trees between them are judged at their new positions.
+These don't rule out a slip in a chart that looks like a real change:
+- If a line is added or deleted, but the row is no shorter and every old tree lands where some tree
+  stood, the trees are judged at their new positions. Among like trees, nothing is flagged.
+- A row whose name changes is taken for a second row, so its trees are counted twice. The old name
+  is then listed under "Rows as they were last charted".
 
 Proved of the report and the command:
 - The inventory has one line for each standing tree, with its row, its position, its variety and
   whether it's unresolved.
-- The totals count those same trees, each under its present variety, in both columns.
+- The totals count those same trees, each under its present variety, and how many of them are
+  unresolved.
 - The list of unresolved changes has as many lines as there are trees that were marked as
   unresolved, even if they've gone. Once the report is written, the exit code is 1 if there are any,
   and else 0.
@@ -144,9 +153,10 @@ Only tested:
 - Reading each file that's named, refusing charts in different units, and accepting a sound set of
   charts as a whole.
 - The report's other cells, such as ages, statuses and graft histories, the tables of former trees
-  and of rows that were left out, how a length is written, and turning the cells into the printed
-  tables. The report is compared with a model orchard over generated seasons, in which rows are left
-  out, grow and change their spacing.
+  and of rows that were left out, what each unresolved line says, how a length is written, the order
+  of the totals, and putting the lines and totals into the printed tables. The report is compared
+  with a model orchard over generated seasons, in which rows are left out, grow and change their
+  spacing.
 
 It isn't proved that the program never panics. Indexes, arithmetic and a few assumptions in the
 report are checked as it runs. Ten seasons of 100,000 trees take about a second and 300 MB.
