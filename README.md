@@ -124,7 +124,7 @@ Proved of positions:
   in the row is recorded as removed in that season. A row that's left out stays as it was.
 - A row is refused just if it has got shorter, or one of its lines is refused as above. It's shorter
   if it stops short of one of its old spots, or has the same spacing and less length. If it ended
-  with a spot and still reaches that spot, it isn't.
+  with a spot, and still has one there or beyond, it isn't.
 - The trees that stand in the end are just those of each row's latest chart. Every tree that any
   chart shows is on record at that row and position, with that variety, rootstock and planting year.
 
