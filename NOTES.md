@@ -1,27 +1,7 @@
 # Notes
 
 ## Open questions about the spec
-- **Should a chart be able to state a tree's position, as a check?** Here it can't, so two slips can
-  hide a shift. If a dead tree's line is deleted from a run of like trees, and a new tree is added
-  at the row's end, the wrong tree is recorded as removed, with exit code 0. The chart reads just
-  like a true one, so only a new mark, such as `at 24`, could catch it.
-- **Should a new row of old trees need a note?** Here it doesn't, since a block may be charted for
-  the first time in any season. So a row that's renamed or mistyped is counted twice, with exit
-  code 0. A required note, such as `new` or `was A`, would stop that.
-- **Is `replanted` an error where no chart shows a tree?** Here it isn't, since a tree may have
-  come and gone between charts. Refusing it would catch some shifts from an added line.
-- **Are `Cox's` and `Cox’s` one variety?** Here they're two, as are `Fuji` and `“Fuji”`. A change
-  from one to the other is flagged, and within one chart they get separate totals.
-- **Is a gap measured from trunk to trunk?** Here it isn't. It's extra ground, on top of the row's
-  spacing, so a gap of one spacing stands in exactly for one tree.
-- **Which year does work get if it's done after the season's walk?** Here it gets the next season's.
-  Otherwise a new note couldn't be told from an old one that was copied forward.
-- **What if the rootstock or the planting year changes with no note, and the variety doesn't?** The
-  spec only names the variety. Here that spot is unresolved too.
-- **Does a tree that follows an empty spot need a note?** Here it doesn't. The empty spot shows that
-  the old tree was gone, so the new one is a replacement, if any chart shows the old one.
-- **What if a rootstock or a planting year isn't known?** Here every tree needs both, so the manager
-  writes a name such as `unknown`, and an estimated year.
+None.
 
 ## Rules that must always hold
 1. A replacement is a new tree. Its age starts over, and it inherits nothing from the old one.
@@ -31,6 +11,10 @@
 4. A gap or a removed tree never shifts its neighbors.
 5. No tree drops out of the record, and each standing tree counts once, under its present variety.
 6. A malformed chart gets an error with a line and a column, and never an inventory.
+7. Old trees never enter the inventory under a new row name, unless the chart says that the row was
+   added.
+8. Every `at` in an accepted chart is true, and removing them all changes no tree's position or
+   history.
 
 ## Other rules that a user would notice
 - A row that a later chart leaves out stays as it was, and the report says when it was last charted.
@@ -40,6 +24,10 @@
   after that.
 - A tree whose position a later chart covers with a gap, or no longer has a spot at, was removed.
 - A tree is "original" if it has no `replanted` note and no chart shows an earlier tree at its spot.
+- A tree that follows an empty spot needs no note, and `replanted` is allowed where no chart shows a
+  tree.
+- Every tree needs a rootstock and a year, so one that isn't known gets a name such as `unknown`, or
+  an estimated year.
 - A new `regrafted` note with a different rootstock or planting year is an error.
 - A note that's dated no later than the row's previous chart is an error, unless an earlier chart
   has it too, or it's a `replanted` note for a tree that's already known to be a replacement.
@@ -47,9 +35,11 @@
 - Two charts of the same season are an error, and so is a row that's in one chart twice.
 - The first mistake on each badly written line is reported, but nothing is read after an unreadable
   season, and a file that isn't UTF-8 gets one error, at its first bad byte.
+- Only the first `at` that doesn't match is reported in each row, and none after a badly written
+  line in that row. The error is at the length, and gives both figures.
 - Lines end in LF or CR LF. Any other line break is an error, even in a comment.
 - Contradictions between charts are reported for the earliest chart that has any, and only the first
-  in each row.
+  in each row. A row that's shorter, or lacks its `added` note, is reported at its `row` line.
 - Rows are listed in the order that they were first charted, and varieties by name. An accent only
-  breaks a tie, but a letter of its own, such as Ø or Ł, comes after Z.
+  breaks a tie, but a letter of its own, such as Ø or Ł, comes after Z. ‘ and ’ are ordered as '.
 - The totals spell each variety as its first tree in the inventory does.
