@@ -31,6 +31,7 @@ This is examples/2024.chart:
 | `season YEAR` | Comes first. |
 | `units m` or `units ft` | Comes before the rows, and is the same in every chart. Without it, lengths are in meters. |
 | `row NAME spacing LENGTH` | Begins a row. The lines after it walk along the row from its start. |
+| that, and then `added YEAR` | A row that was first charted that year. |
 | `tree VARIETY on ROOTSTOCK planted YEAR` | A tree. |
 | `tree VARIETY on ROOTSTOCK replanted YEAR` | A replacement: a new tree, whose age starts over. |
 | either of those, and then `regrafted YEAR` | The same tree, which has borne this variety since that year. |

@@ -1,13 +1,14 @@
 // Reads one season's chart. README.md describes the notation.
 import ./layout { Distance, Mark, Walk }
 import ./names { Name, read_name }
-import ./sighting { Year, read_sighting, read_year }
+import ./sighting { Year, read_past_year, read_sighting, read_year }
 import ./source { Location, Malformed, Mistake }
 import ./words { Words }
 
 pub type Unit = m | ft
 
-pub data Row { name: Name, at: Location, walk: Walk }
+// `added` is the year that the row was first charted, if its line says so.
+pub data Row { name: Name, at: Location, added: Year?, walk: Walk }
 
 pub type Chart {
   pub readonly file: Text,
@@ -119,7 +120,8 @@ fn Reader.read_row(edit self, edit words: Words, at: Location) {
   @row_lines[name.key] = at.line
   if not words.eat("spacing") { fail words.expected("'spacing'") }
   spacing = read_length(edit words)
-  @chart.rows.push(Row { name, at, walk: Walk(spacing) })
+  added = if words.eat("added") { read_past_year(edit words, @chart.season) } else { none }
+  @chart.rows.push(Row { name, at, added, walk: Walk(spacing) })
   @place = :row
 }
 

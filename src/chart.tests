@@ -62,6 +62,13 @@ test "units come once, before the rows" {
     == "3:1: the units are given just once, before the first row"
 }
 
+test "a row may say when it was added, which can't be after the season" {
+  rows = parse("test", "season 2024\nrow A spacing 4 added 2024\nrow added spacing 4").rows
+  expect rows[0].added == 2024 and rows[1].added is none
+  expect mistakes("season 2024\nrow A spacing 4 added 2025\ntree Gala on M9 planted 2015")
+    == "2:23: 2025 is after this chart's season, 2024"
+}
+
 test "every bad line is reported" {
   text = """
     season 2024

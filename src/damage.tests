@@ -14,6 +14,8 @@ table Word      | sound: Str       | unsound: Str {
   row_name      | "Côté"           | `""`
   spacing       | "spacing"        | "spaced"
   distance      | "2.5"            | "0"
+  added         | "added"          | "new"
+  added_year    | "2024"           | "2025"
   tree          | "tree"           | "tre"
   plain_name    | "Élan🍎"         | `" "`
   quoted_name   | `"Pink #2 Lady"` | `""`
@@ -29,11 +31,12 @@ table Word      | sound: Str       | unsound: Str {
   count         | "x12"            | "x1000"
 }
 
-type Kind = row | tree | noted_tree | empty | run_of_empties | gap | blank
+type Kind = row | added_row | tree | noted_tree | empty | run_of_empties | gap | blank
 
 fn words_of(kind: Kind) -> List<Word> {
   match kind {
     :row => [:row, :row_name, :spacing, :distance]
+    :added_row => [:row, :row_name, :spacing, :distance, :added, :added_year]
     :tree => [:tree, :plain_name, :on, :quoted_name, :planted, :planting_year, :count]
     :noted_tree => [
       :tree,
@@ -89,7 +92,7 @@ fn Draft.add(edit self, words: [Word], style: Style) {
   var line = ""
   for index, word in words {
     harm = if index == Int(style.word) % words.size { style.harm } else { none }
-    if harm == :cut_off and index > 0 and word is not :count | :regrafted {
+    if harm == :cut_off and index > 0 and word is not :count | :regrafted | :added {
       @mark(line, :cut_off)
       break
     }

@@ -57,7 +57,7 @@ pub fn read_sighting(edit words: Words, at: Location, season: Year) -> Sighting 
   Sighting { at, variety, rootstock, planted, is_replanted, regrafted }
 }
 
-fn read_past_year(edit words: Words, season: Year) -> Year {
+pub fn read_past_year(edit words: Words, season: Year) -> Year {
   at = words.location()
   year = read_year(edit words)
   if year > season {
