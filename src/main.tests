@@ -60,6 +60,66 @@ test "charts that contradict each other give no inventory" with scenarios {
   })
 }
 
+// Runs the command on these charts, each in a file that's named for its season. Semicolons separate
+// their lines.
+fn run_on(charts: [Str]) -> CommandResult {
+  names = charts.map(text => "{text.trim_prefix("season ")[..4]}.chart")
+  for index, text in charts { write_file("./{names[index]}", text.replace("; ", "\n")) }
+  run_command(names.join(" "))
+}
+
+const galas_2021 = "season 2021; row 1 spacing 4; tree Gala on M9 planted 2015 x3"
+
+test "a mistyped row is refused, and isn't counted twice" with scenarios {
+  with_examples(() => {
+    mistyped = "season 2024; row 01 spacing 4; tree Gala on M9 planted 2015 x3"
+    expect run_on([galas_2021, mistyped]) == CommandResult {
+      exit_code: 2,
+      stderr: "2024.chart:2:1: row 01 isn't in any earlier chart, but has a tree that was planted "
+        + "by 2021. Either correct the name, or write 'added YEAR' on this line, with a year after "
+        + "2021\n",
+    }
+  })
+}
+
+test "a note that's copied forward doesn't excuse a later change of name" with scenarios {
+  with_examples(() => {
+    ended = run_on([
+      galas_2021,
+      "season 2024; row 2 spacing 5 added 2024; tree Cox on MM106 planted 1998",
+      "season 2025; ; row Two spacing 5 added 2024; tree Cox on MM106 planted 1998",
+    ])
+    expect ended.exit_code == 2 and ended.stdout == ""
+    expect ended.stderr.starts_with("2025.chart:3:1: row Two isn't in any earlier chart")
+  })
+}
+
+test "a new row needs a note only for old trees, and the report never shows it" with scenarios {
+  with_examples(() => {
+    rows = "row 1 spacing 4; tree Gala on M9 planted 2015 x3; row 2 spacing 5 added 2024; "
+      + "tree Cox on MM106 planted 2021; row 3 spacing 3; tree Fuji on G41 planted 2022"
+    stdout = """
+      Inventory for 2025
+      Row  Position  Variety  Rootstock  Planted  Age  Status    Graft history
+      1         0 m  Gala     M9         2015      10  original  Gala 2015
+      1         4 m  Gala     M9         2015      10  original  Gala 2015
+      1         8 m  Gala     M9         2015      10  original  Gala 2015
+      2         0 m  Cox      MM106      2021       4  original  Cox 2021
+      3         0 m  Fuji     G41        2022       3  original  Fuji 2022
+
+      Totals by variety
+      Variety        Trees  Of them unresolved
+      Cox                1                   0
+      Fuji               1                   0
+      Gala               3                   0
+      All varieties      5                   0
+
+      """
+    expect run_on([galas_2021, "season 2024; {rows}", "season 2025; {rows}"])
+      == CommandResult { exit_code: 0, stdout }
+  })
+}
+
 test "it needs a chart, and its help shows the notation" with scenarios {
   with_examples(() => {
     expect run_command("").exit_code == 2
