@@ -47,6 +47,13 @@ spec fn Orchard.remembers_chart(self, given: Chart) -> Bool {
   }
 }
 
+// The row has a tree that was in the ground by that season, and doesn't say that it was added
+// since.
+spec fn hides_old_tree(charted: chart.Row, season: Year) -> Bool {
+  (charted.added else 0) <= season
+    and any stop in charted.walk.stops { stop.mark is :tree(seen) and seen.planted <= season }
+}
+
 // Takes the charts in any order. Fails with the mistakes of the first that contradicts the earlier
 // ones, since those after it can't be judged.
 pub fn build(take charts: List<Chart>) -> Orchard {
@@ -72,6 +79,11 @@ pub fn build(take charts: List<Chart>) -> Orchard {
     every given in old charts { result.remembers_chart(given) }
   }
 
+  // Another: a tree that any earlier chart could have shown comes in under a new row name, unnoted.
+  claim if succeeds {
+    every given in old charts { has_known_names(given, old charts) }
+  }
+
   charts.sort_by(each => each.season)
   var orchard = Orchard { season: charts[0].season, unit: charts[0].unit }
   for index, next in charts {
@@ -87,6 +99,18 @@ pub fn build(take charts: List<Chart>) -> Orchard {
   }
 
   orchard
+}
+
+spec fn has_known_names(given: Chart, charts: [Chart]) -> Bool {
+  every charted in given.rows {
+    if any earlier in charts {
+      earlier.season < given.season and hides_old_tree(charted, earlier.season)
+    } {
+      any earlier in charts {
+        earlier.season < given.season and has_row(earlier.rows, charted.name.key)
+      }
+    }
+  }
 }
 
 // The orchard has each of the chart's rows, either as that chart has it or from a later season.

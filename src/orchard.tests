@@ -114,3 +114,41 @@ test "adding or deleting any line before a tree is refused" (
   expect outcome([row_a(2023, long), row_a(2024, short)]).contains("long here, but was")
   expect outcome([row_a(2023, short), row_a(2024, long)]).contains("chart has no tree here")
 }
+
+// Years are drawn as how long before the chart's season they are.
+type YearsAgo = Int where 0 <= it <= 5
+
+data DrawnTree { age: YearsAgo, is_replanted: Bool, is_regrafted: Bool }
+data NewRow { added: YearsAgo?, spots: List<DrawnTree?> }
+
+fn DrawnTree.line(self) -> Text {
+  "tree Cox on M9 {if @is_replanted { "re" } else { "" }}planted {2024 - @age}"
+    + if @is_regrafted { " regrafted 2024" } else { "" }
+}
+
+test "a new row is refused just if it has an old tree and no new note" (
+  earlier: List<(YearsAgo, Bool)>,
+  rows: List<NewRow>,
+) {
+  // The earlier charts come in any order, and needn't have any rows.
+  var texts = Map<Int, Text>()
+  for (ago, has_rows) in earlier {
+    season = 2023 - ago
+    texts[season] = if has_rows { row_a(season, "empty") } else { "season {season}" }
+  }
+
+  previous = texts.keys().max() else 0
+  var lines: List<Text> = ["season 2024"], expected = List<Text>()
+  for number, row in rows {
+    note = row.added.map(ago => " added {2024 - ago}") else ""
+    lines.push("row {number} spacing 4{note}")
+    has_old_tree = row.spots.any(each => each is some(tree) and 2024 - tree.age <= previous)
+    has_new_note = row.added is some(ago) and 2024 - ago > previous
+    if has_old_tree and not has_new_note { expected.push("c0:{lines.size}:1: row {number}") }
+    lines.append(row.spots.map(each => each?.line() else "empty"))
+  }
+
+  reported =
+    outcome([lines.join("; ")] + texts.values()).lines().filter(line => line.starts_with("c"))
+  expect reported.map(line => Text(line.cut_text(" isn't in any earlier chart").0)) == expected
+}
