@@ -54,6 +54,11 @@ a closer spacing isn't shorter if it still reaches its last spot.
 that's done after a season's walk the next year. You can start each chart from a copy of the last,
 and keep its old notes or drop them.
 
+**New rows.** After the earliest chart, a row that no earlier chart has may be an old one with a
+mistyped name. So if any of its trees was planted or replanted no later than the season of the chart
+just before, it's refused unless it has an `added` note that's dated after that season, as in
+`row C spacing 4 added 2024`. Anywhere else the note changes nothing, so it can be copied forward.
+
 **Unresolved spots.** If a tree's variety, rootstock or planting year changes with no such note, its
 planting year and age are shown as `?`. To settle it, add the note to the chart line that the report
 names, and correct any later charts that were copied from it. A note goes for every tree on its
@@ -123,17 +128,20 @@ Proved of positions:
 - The charts are applied in order of season. Each tree's line goes to the spot with the same row and
   position, and is judged by when that row was last charted. A tree that stood at any other position
   in the row is recorded as removed in that season. A row that's left out stays as it was.
-- A row is refused just if it has got shorter, or one of its lines is refused as above. It's shorter
-  if it stops short of one of its old spots, or has the same spacing and less length. If it ended
-  with a spot, and still has one there or beyond, it isn't.
+- A row that no earlier chart has never brings in a tree that was planted by an earlier chart's
+  season, unless it has an `added` note that's dated after that season.
+- Apart from that note, a row is refused just if it has got shorter, or one of its lines is refused
+  as above. It's shorter if it stops short of one of its old spots, or has the same spacing and less
+  length. If it ended with a spot, and still has one there or beyond, it isn't.
 - The trees that stand in the end are just those of each row's latest chart. Every tree that any
   chart shows is on record at that row and position, with that variety, rootstock and planting year.
 
 These don't rule out a slip in a chart that looks like a real change:
 - If a line is added or deleted, but the row is no shorter and every old tree lands where some tree
   stood, the trees are judged at their new positions. Among like trees, nothing is flagged.
-- A row whose name changes is taken for a second row, so its trees are counted twice. The old name
-  is then listed under "Rows as they were last charted".
+- A misnamed row still passes if it has only new trees, or a new `added` note. It's taken for a
+  second row, so the trees under its old name are counted too. That name is then listed under "Rows
+  as they were last charted".
 
 Proved of the report and the command:
 - The inventory has one line for each standing tree, with its row, its position, its variety and
@@ -152,7 +160,7 @@ Only tested:
 - The lines and columns of errors. Tests draw charts, damage them or make them contradict each
   other, and expect errors at exactly those places.
 - Reading each file that's named, refusing charts in different units, and accepting a sound set of
-  charts as a whole.
+  charts as a whole, which includes asking for `added` only where it's needed.
 - The report's other cells, such as ages, statuses and graft histories, the tables of former trees
   and of rows that were left out, what each unresolved line says, how a length is written, the order
   of the totals, and putting the lines and totals into the printed tables. The report is compared

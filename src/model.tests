@@ -98,6 +98,7 @@ table Plot | start: Int | pitch: Int {
 // One row's season. The chart's spacing is `slack` less than the row's pitch, and a gap after each
 // spot makes up the difference.
 // A row's first turn settles whether its last spot gets such a gap too.
+// `keeps_added` writes the row's `added` note even where it isn't needed.
 data Turn {
   jobs: [Job; 4],
   is_skipped: Bool,
@@ -105,6 +106,7 @@ data Turn {
   pads_end: Bool,
   grows: Bool,
   is_in_capitals: Bool,
+  keeps_added: Bool,
 }
 
 type Slack = Int where 0 <= it <= 3
@@ -112,7 +114,14 @@ type Slack = Int where 0 <= it <= 3
 data Season { turns: [Turn; 3], is_reversed: Bool, is_named_first: Bool }
 type Seasons = List<Season> where 1 <= it.size <= 13
 
-data RealRow { plot: Plot, name: Text, spots: List<RealSpot>, pads_end: Bool, charted_in: Int }
+data RealRow {
+  plot: Plot,
+  name: Text,
+  spots: List<RealSpot>,
+  pads_end: Bool,
+  added: Int,
+  charted_in: Int,
+}
 
 // A chart that's being written, as each line and its repeat count.
 data Sheet { season: Int, lines: List<(Text, Int)> = [] }
@@ -138,7 +147,7 @@ fn Sheet.text(self) -> Text {
 fn RealRow.play(edit self, turn: Turn, name: Str, edit sheet: Sheet) {
   if turn.grows and @spots.size < turn.jobs.size { @spots.push(RealSpot {}) }
   spacing = @plot.pitch - turn.slack
-  _ = sheet.add("row {name} spacing {meters(spacing)}")
+  row_line = sheet.add("row {name} spacing {meters(spacing)}")
   if @plot.start > 0 { _ = sheet.add("gap {meters(@plot.start)}") }
   last = @spots.size - 1
   for index, edit spot in @spots {
@@ -150,11 +159,16 @@ fn RealRow.play(edit self, turn: Turn, name: Str, edit sheet: Sheet) {
     if turn.slack > 0 and (index < last or @pads_end) { _ = sheet.add("gap {meters(turn.slack)}") }
   }
 
+  has_old_tree = @spots.any(spot => spot.tree is some(tree) and tree.planted <= sheet.season - 2)
+  needs_note = @added == sheet.season and sheet.season > first_season and has_old_tree
+  if needs_note or turn.keeps_added { sheet.lines[row_line - 2].0 += " added {@added}" }
   @charted_in = sheet.season
 }
 
+const first_season = 2002  // There's a chart every other year.
+
 // `rows` is in the order that they were first charted.
-data RealOrchard { season: Int = 2000, rows: List<RealRow> = [] }
+data RealOrchard { season: Int = first_season - 2, rows: List<RealRow> = [] }
 
 // Returns the season's chart.
 fn RealOrchard.play(edit self, plan: Season) -> Text {
@@ -167,7 +181,14 @@ fn RealOrchard.play(edit self, plan: Season) -> Text {
     index = @rows.find_where(row => row.plot == plot) else @rows.size
     if index == @rows.size {
       spots = List.filled(3, RealSpot {})
-      @rows.push(RealRow { plot, name, spots, pads_end: turn.pads_end, charted_in: 1990 })
+      @rows.push(RealRow {
+        plot,
+        name,
+        spots,
+        pads_end: turn.pads_end,
+        added: @season,
+        charted_in: 1990,
+      })
     }
 
     @rows[index].play(turn, name, edit sheet)

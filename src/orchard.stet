@@ -94,6 +94,9 @@ pub fn build(take charts: List<Chart>) -> Orchard {
       any done in charts[..index] { done.season == row.season and has_row(done.rows, key) }
     }
 
+    invariant orchard.season == charts[max(index - 1, 0)].season
+    invariant every done in charts[..index] { has_known_names(done, charts) }
+
     if index > 0 { check_sequence(charts[index - 1], next) }
     orchard.apply(next)
   }
@@ -171,6 +174,13 @@ fn Orchard.apply(edit self, next: Chart) {
     has_row(next.rows, key) or identical(@rows.get(key), before.get(key))
   }
 
+  // A new row with an old tree needs its note, in any chart but the earliest.
+  claim if succeeds and old @season < next.season {
+    every charted in next.rows {
+      before.has(charted.name.key) or not hides_old_tree(charted, old @season)
+    }
+  }
+
   claim @season == next.season
   claim if succeeds { @remembers_chart(next) }
   claim if succeeds {
@@ -181,6 +191,7 @@ fn Orchard.apply(edit self, next: Chart) {
 
   claim if succeeds and (old self).stands_as_charted() { @stands_as_charted() }
 
+  last_season = @season  // For the earliest chart, this is its own.
   @season = next.season
   var mistakes = List<Mistake>()
   for index, charted in next.rows {
@@ -194,6 +205,12 @@ fn Orchard.apply(edit self, next: Chart) {
       }
     }
 
+    invariant if mistakes.is_empty() and last_season < next.season {
+      every done in next.rows[..index] {
+        before.has(done.name.key) or not hides_old_tree(done, last_season)
+      }
+    }
+
     prove not has_row(next.rows[..index], charted.name.key)
     previous = @rows.get(charted.name.key)?.season
     visit = Visit { file: next.file, season: next.season, previous }
@@ -201,10 +218,29 @@ fn Orchard.apply(edit self, next: Chart) {
       Row { name: charted.name, season: next.season, walk: Walk(charted.walk.spacing) }
     })
 
-    row.update(charted, visit, next.unit) catch mistake { mistakes.push(mistake) }
+    {
+      if previous is none and last_season < next.season { check_new_row(charted, last_season) }
+      row.update(charted, visit, next.unit)
+    } catch mistake {
+      mistakes.push(mistake)
+    }
   }
 
   if not mistakes.is_empty() { fail Malformed { file: next.file, mistakes } }
+}
+
+// A row that no earlier chart has may be an old one whose name was mistyped.
+fn check_new_row(charted: chart.Row, last_season: Year) {
+  claim fails == hides_old_tree(charted, last_season)
+
+  if charted.added is some(year) and year > last_season { return }
+  if charted.walk.stops.any(stop => stop.mark is :tree(seen) and seen.planted <= last_season) {
+    message =
+      "row {charted.name.text} isn't in any earlier chart, but has a tree that was planted by "
+        + "{last_season}. Either correct the name, or write 'added YEAR' on this line, with a year "
+        + "after {last_season}"
+    fail Mistake { at: charted.at, message }
+  }
 }
 
 // Each tree's line has been applied to the spot at the same position, and to no other.

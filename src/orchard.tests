@@ -38,7 +38,7 @@ test "charts are applied by season, whatever their order" {
 }
 
 test "a row that a chart leaves out stays as it was" {
-  charts: List<Text> = [row_a(2021, gala), "season 2023; row B spacing 3; {gala}"]
+  charts: List<Text> = [row_a(2021, gala), "season 2023; row B spacing 3 added 2023; {gala}"]
   expect outcome(charts) == "A0=Gala B0=Gala"
 
   // Its notes are judged by when the row was last charted.
