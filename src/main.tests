@@ -120,6 +120,36 @@ test "a new row needs a note only for old trees, and the report never shows it" 
   })
 }
 
+test "a curly apostrophe doesn't make another row or variety" with scenarios {
+  with_examples(() => {
+    row = `row "Miller's" spacing 4; tree "Cox's Orange" on M9 planted 2015 x2`
+    stdout = """
+      Inventory for 2024
+      Row       Position  Variety       Rootstock  Planted  Age  Status    Graft history
+      Miller's       0 m  Cox's Orange  M9         2015       9  original  Cox's Orange 2015
+      Miller's       4 m  Cox's Orange  M9         2015       9  original  Cox's Orange 2015
+
+      Totals by variety
+      Variety        Trees  Of them unresolved
+      Cox's Orange       2                   0
+      All varieties      2                   0
+
+      """
+    expect run_on(["season 2021; {row}", "season 2024; {row.replace("'", "’")}"])
+      == CommandResult { exit_code: 0, stdout }
+  })
+}
+
+test "a name in curly quotes is refused" with scenarios {
+  with_examples(() => {
+    trees = "tree Fuji on M9 planted 2015; tree “Fuji” on M9 planted 2015"
+    expect run_on(["season 2024; row A spacing 4; {trees}"]) == CommandResult {
+      exit_code: 2,
+      stderr: "2024.chart:4:6: use straight quotes (\") around a name, and not curly ones\n",
+    }
+  })
+}
+
 test "it needs a chart, and its help shows the notation" with scenarios {
   with_examples(() => {
     expect run_command("").exit_code == 2
