@@ -68,6 +68,8 @@ type Harm =
   | cut_off
   | extra_word
   | open_quote
+  | curly_quotes
+  | mixed_quotes
   | control_character
   | bad_byte
   | break_in_comment
@@ -112,6 +114,14 @@ fn Draft.add(edit self, words: [Word], style: Style) {
         @mark(line, :open_quote)
         line += "\"{sound.replace("\"", "")}"
         break
+      }
+      some(:curly_quotes) => {
+        @mark(line, :curly_quotes)
+        line += "“{sound.replace("\"", "")}”"
+      }
+      some(:mixed_quotes) => {
+        @mark(line, :mixed_quotes)
+        line += "”{sound.replace("\"", "")}\""
       }
       some(:control_character) | some(:bad_byte) => {
         chars = sound.char_list()

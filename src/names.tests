@@ -37,6 +37,53 @@ test "a name's key depends only on what can be seen" (pieces: List<(Piece, Invis
   expect Name("{pasted}é").key != Name(shown).key
 }
 
+table Apostrophe | text: Str {
+  straight       | "'"
+  opening        | "‘"
+  closing        | "’"
+}
+
+test "any apostrophe is compared and ordered as a straight one" (
+  pieces: List<(Piece, Apostrophe?)>,
+) {
+  typed = pieces.map(((piece, mark)) => "{mark?.text else ""}{piece.text}").join("")
+  straight =
+    pieces.map(((piece, mark)) => "{if mark is none { "" } else { "'" }}{piece.text}").join("")
+  name = Name(typed)
+  expect name.key == Name(straight).key
+  expect sort_key(name.key) == sort_key(Name(straight).key)
+
+  // It still counts, and is shown as it was typed.
+  expect name.key.count("'") == straight.count("'")
+  expect name.text.replace(" ", "") == typed.replace(" ", "")
+}
+
+table Ending | text: Str {
+  nothing    | ""
+  curly      | "”"
+  two_words  | " Lady”"
+  straight   | ` Lady"`
+  hash       | " #2”"
+}
+
+test "a curly quote is refused just where it opens a name, however that ends" (
+  hidden: List<Invisible>,
+  is_reversed: Bool,
+  ending: Ending,
+) {
+  // A mark that changes the text's direction would be the line's first mistake.
+  start =
+    hidden.map(each => each.text()).filter(text => not text.char_list()[0].is_unsafe_to_print())
+  quote = if is_reversed { "”" } else { "“" }
+  expect first_mistake("{start.join("")}{quote}Pink{ending.text}") == Mistake {
+    at: Location { line: 1, column: start.size + 1 },
+    message: `use straight quotes (") around a name, and not curly ones`,
+  }
+
+  expect read_first_name("\"{quote}Pink”\"").text == "{quote}Pink”"
+  expect read_first_name("Pink{quote}").text == "Pink{quote}"
+}
+
 test "a name that can't be seen is refused" (hidden: List<Invisible>, has_spaces: Bool) {
   typed = hidden.map(each => each.text()).join(if has_spaces { " " } else { "" })
   expect read_first_name("\"{typed}\"") fails Mistake { at: Location { line: 1, .. }, .. }
@@ -45,4 +92,9 @@ test "a name that can't be seen is refused" (hidden: List<Invisible>, has_spaces
 fn read_first_name(line: Str) -> Name {
   var words = Words(line, 1)
   read_name(edit words, "a name")
+}
+
+fn first_mistake(line: Str) -> Mistake? {
+  _ = read_first_name(line) catch mistake { return mistake }
+  none
 }
