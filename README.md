@@ -40,8 +40,10 @@ This is examples/2024.chart:
 
 - End a `tree` or `empty` line with a count, such as `x12`, to repeat it. A run of more than 999
   takes another line.
-- Put a name with spaces or `#` in quotes. `#` begins a comment.
-- Case doesn't matter in names, and nor do invisible characters, such as a zero-width space.
+- Put a name with spaces or `#` in straight quotes. Outside them, a name can't begin with “ or ”,
+  and `#` begins a comment.
+- Case doesn't matter in names, and nor do invisible characters, such as a zero-width space. ‘ and ’
+  count as ', so `Cox’s` is the same as `Cox's`.
 - A length has up to three decimals.
 
 **Positions.** A row starts at 0. Each tree or empty spot takes one spacing, and each gap takes its

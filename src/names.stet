@@ -1,5 +1,6 @@
 // The names of varieties, rootstocks and rows.
 import unicode
+import ./source { Mistake }
 import ./words { Words }
 
 // Names are compared by key, so that "gala" after "Gala" isn't a change of variety.
@@ -7,15 +8,16 @@ pub type Name { pub readonly text: Text, pub readonly key: Text }
 
 pub fn Name.new(typed: Str) -> Name {
   text = single_spaced(typed)
-  Name { key: unicode.name_key(visible(text)), text }
+  Name { key: unicode.name_key(plain(text)), text }
 }
 
 fn single_spaced(text: Str) -> Text { unicode.words(text).join(" ") }
 
-// Pasted text may have zero-width spaces, soft hyphens and the like.
-fn visible(text: Str) -> Text {
+// Pasted text may have zero-width spaces, soft hyphens and the like, and a phone curls apostrophes.
+fn plain(text: Str) -> Text {
   if text.is_ascii() { return text }
-  single_spaced(unicode.split_where(text, unicode.is_default_ignorable).join(""))
+  visible = unicode.split_where(text, unicode.is_default_ignorable).join("")
+  single_spaced(visible.replace("‘", "'").replace("’", "'"))
 }
 
 // Puts a name's key in alphabetical order, where an accent only breaks a tie.
@@ -26,6 +28,10 @@ pub fn sort_key(key: Str) -> (Text, Text) {
 fn is_accent(c: Char) -> Bool { unicode.category(c) is :nonspacing_mark }
 
 pub fn read_name(edit words: Words, wanted: Str) -> Name {
+  if words.curly_quote() is some(at) {
+    fail Mistake { at, message: `use straight quotes (") around a name, and not curly ones` }
+  }
+
   typed = words.eat_any() else fail words.expected(wanted)
   Name(typed)
 }

@@ -1,4 +1,4 @@
-import ./source { Location, Mistake }
+import ./source { Location }
 
 test "case, spaces and the way an accent is typed don't make another name" {
   expect Name(" Pink  Lady").text == "Pink Lady"

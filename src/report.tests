@@ -98,6 +98,11 @@ test "a variety with an accent is listed among its neighbors" {
     == ["Elstar", "Eva", "Éva", "Fuji", "Zestar"]
 }
 
+test "a curly apostrophe is totaled and listed as a straight one, and spelled as it first was" {
+  expect listed_varieties(["Coxa", "Cox’s", "Cox's", "Cox't", "Cox‘a"])
+    == ["Cox‘a", "Cox’s", "Cox't", "Coxa"]
+}
+
 table Letter | plain: Str | marked: Str {
   a          | "a"        | "Ä"
   c          | "c"        | "č"

@@ -5,6 +5,14 @@ import ./source { Location, Mistake }
 // A word in quotes is always a name, and never a keyword or a number.
 pub data Word { text: Text, is_quoted: Bool, at: Location }
 
+// Where the curly double quote is, if one is the first that can be seen of an unquoted word.
+fn Word.curly_quote(self) -> Location? {
+  if @is_quoted or @text.is_ascii() { return none }
+  chars = @text.char_list()
+  offset = try chars.find_where(c => not unicode.is_default_ignorable(c))
+  if chars[offset] is '“' | '”' { Location { ..@at, column: @at.column + offset } } else { none }
+}
+
 pub type Words { all: List<Word>, end: Location, next: Size = 0 }
 
 pub fn Words.new(line: Str, line_number: Int) -> Words {
@@ -17,9 +25,14 @@ pub fn Words.new(line: Str, line_number: Int) -> Words {
     }
 
     (word, after) = read_word(chars, index, line_number)
+    is_curly = word.curly_quote() is not none
     all.push(word)
     index = after
     end = Location { line: line_number, column: after + 1 }
+
+    // Such a word is a mistake anywhere, and a straight quote that closes it mustn't be blamed
+    // first.
+    if is_curly { return Words { all, end } }
   }
 
   // An editor may show what follows such a character as a line of its own, so it can't be skipped.
@@ -68,6 +81,9 @@ pub fn Words.is_at_end(self) -> Bool { @next >= @all.size }
 
 // Where the next word is, or else the place just after the last one.
 pub fn Words.location(self) -> Location { @all.get(@next)?.at else @end }
+
+// Where the curly double quote is, if the next word opens with one.
+pub fn Words.curly_quote(self) -> Location? { (try @all.get(@next)).curly_quote() }
 
 // Takes the next word if it's this keyword.
 pub fn Words.eat(edit self, keyword: Str) -> Bool {
