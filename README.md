@@ -37,6 +37,7 @@ This is examples/2024.chart:
 | either of those, and then `regrafted YEAR` | The same tree, which has borne this variety since that year. |
 | `empty` | A spot with no tree. |
 | `gap LENGTH` | Extra ground, such as a ditch or a track. |
+| `at LENGTH` | A check that the row's lines above come to exactly this length, so the next begins there. |
 
 - End a `tree` or `empty` line with a count, such as `x12`, to repeat it. A run of more than 999
   takes another line.
@@ -51,6 +52,11 @@ length, so the trees on either side of `gap 6.5` are one spacing plus 6.5 apart.
 write `empty` in its place. A chart is refused if a row gets shorter, or if an old tree turns up
 where the previous chart had none, since both mean that trees have been shifted. A row that's given
 a closer spacing isn't shorter if it still reaches its last spot.
+
+**Checks.** A miscounted run of like trees can shift them in a way that neither of those rules sees.
+To catch it, write what the tape measure says, as in `at 20`, and the chart is refused if it doesn't
+match. A check may stand anywhere among a row's lines, any number of times, and may be `at 0`. It
+takes no ground and no count, and isn't in the report.
 
 **Notes.** Only a note that's dated after the row's previous chart explains a change, so give work
 that's done after a season's walk the next year. You can start each chart from a copy of the last,
@@ -140,7 +146,8 @@ Proved of positions:
 
 These don't rule out a slip in a chart that looks like a real change:
 - If a line is added or deleted, but the row is no shorter and every old tree lands where some tree
-  stood, the trees are judged at their new positions. Among like trees, nothing is flagged.
+  stood, the trees are judged at their new positions. Among like trees, nothing is flagged. So such
+  a shift can still go unseen, without an `at` check.
 - A misnamed row still passes if it has only new trees, or a new `added` note. It's taken for a
   second row, so the trees under its old name are counted too. That name is then listed under "Rows
   as they were last charted".

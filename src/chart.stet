@@ -47,6 +47,7 @@ pub fn parse(file: Str, bytes: [u8]) -> Chart {
       // Without a season, every later line would be reported as well.
       edit started = reader else break
       if started.place is :header { started.place = :broken_header }
+      started.is_row_sound = false
     }
   }
 
@@ -69,6 +70,8 @@ type Reader {
   chart: Chart,
   row_lines: Map<Text, Int> = Map(),  // Where each row began, by its name's key.
   place: Place = :header,
+  // A row has begun and has had no mistake. After one, any later `at` would be blamed for it too.
+  is_row_sound: Bool = false,
 }
   claim every row in @chart.rows { @row_lines.has(row.name.key) }
 
@@ -80,23 +83,49 @@ fn Reader.read_line(edit self, edit words: Words) {
   at = words.location()
   if words.eat("units") { return @read_units(edit words, at) }
   if words.eat("row") { return @read_row(edit words, at) }
+  if words.eat("at") { return @read_check(edit words, at) }
 
   mark = read_mark(edit words, @chart.season)
   count = if mark is :gap(_) { 1 } else { read_count(edit words) }
+  @leave_header(at)
+  if @place is :broken_row { return }
+
+  edit row = @chart.rows[@chart.rows.size - 1]
+  for _ in 0..count {
+    row.walk.add(mark) catch _ {
+      fail Mistake { at, message: "the row is too long to measure" }
+    }
+  }
+}
+
+// For a line that belongs in a row. Fails if it's the first to show that the row's line is missing.
+fn Reader.leave_header(edit self, at: Location) {
   match @place {
     :header => {
       @place = :broken_row
       fail Mistake { at, message: "a line such as 'row A spacing 4' has to come before this" }
     }
-    :broken_header | :broken_row => @place = :broken_row
-    :row => {
-      edit row = @chart.rows[@chart.rows.size - 1]
-      for _ in 0..count {
-        row.walk.add(mark) catch _ {
-          fail Mistake { at, message: "the row is too long to measure" }
-        }
-      }
-    }
+    :broken_header => @place = :broken_row
+    :row | :broken_row => {}
+  }
+}
+
+// Reads what follows the word "at", which is at `at`.
+fn Reader.read_check(edit self, edit words: Words, at: Location) {
+  // It's only a check.
+  claim identical(@chart, old @chart)
+
+  length_at = words.location()
+  stated = words.eat_as(layout.parse_position)
+    else fail words.expected("a length with at most three decimals, such as 0 or 4.5")
+  @leave_header(at)
+  if not @is_row_sound { return }
+
+  length = @chart.rows[@chart.rows.size - 1].walk.length
+  if stated != length {
+    message = "the row's lines above come to {layout.show(length)} {@chart.unit}, and not "
+      + "{layout.show(stated)} {@chart.unit}. Check their counts, empty spots and gaps"
+    fail Mistake { at: length_at, message }
   }
 }
 
@@ -123,6 +152,7 @@ fn Reader.read_row(edit self, edit words: Words, at: Location) {
   added = if words.eat("added") { read_past_year(edit words, @chart.season) } else { none }
   @chart.rows.push(Row { name, at, added, walk: Walk(spacing) })
   @place = :row
+  @is_row_sound = true
 }
 
 fn read_mark(edit words: Words, season: Year) -> Mark {
@@ -130,7 +160,7 @@ fn read_mark(edit words: Words, season: Year) -> Mark {
   if words.eat("tree") { return :tree(read_sighting(edit words, at, season)) }
   if words.eat("empty") { return :empty }
   if words.eat("gap") { return :gap(read_length(edit words)) }
-  fail words.expected("'row', 'tree', 'empty' or 'gap'")
+  fail words.expected("'row', 'tree', 'empty', 'gap' or 'at'")
 }
 
 fn read_length(edit words: Words) -> Distance {

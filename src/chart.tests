@@ -81,7 +81,7 @@ test "every bad line is reported" {
     row a spacing 4
     """
   expect mistakes(text) == """
-    3:3: expected 'row', 'tree', 'empty' or 'gap', but found 'tre'
+    3:3: expected 'row', 'tree', 'empty', 'gap' or 'at', but found 'tre'
     4:7: expected a length above 0 with at most three decimals, such as 4.5, but found '-2'
     5:9: expected the end of the line, but found 'x3'
     6:9: expected a count from x1 to x999, or the end of the line, but found 'x1000'
@@ -99,7 +99,7 @@ test "a missing or broken row line is reported once" {
 
 test "the lines after an unreadable first row line aren't blamed for it" {
   expect mistakes("season 2024\nrwo A spacing 4\nempty")
-    == "2:1: expected 'row', 'tree', 'empty' or 'gap', but found 'rwo'"
+    == "2:1: expected 'row', 'tree', 'empty', 'gap' or 'at', but found 'rwo'"
   expect mistakes("season 2024\nrow \"A spacing 4\nempty") == "2:5: this quote is never closed"
   expect mistakes("season 2024\nnorth\nunits m\nempty\nunits m")
       .lines()
@@ -118,4 +118,54 @@ test "a comment can't hide the lines after a stray line break" {
 test "a row can't overflow" {
   expect mistakes("season 2024\nrow A spacing 9000000000000000\n empty x2")
     == "3:2: the row is too long to measure"
+}
+
+test "a check may stand anywhere in a row, and takes no ground" {
+  text = "season 2024\nrow A spacing 4\nat 0\nat 0.0\nempty x2\ngap 0.5\nat 8.500\nempty\nat 12.5"
+  expect parse("test", text).rows.map(outline) == ["A: 0=empty 4=empty 8=gap 8.5=empty"]
+}
+
+test "a check needs a row and a plain length, and takes no count" {
+  text = """
+    season 2024
+    at 0
+    row A spacing 4
+      at 0 x2
+      at
+      at -0
+      at 0.0001
+    """
+  expect mistakes(text) == """
+    2:1: a line such as 'row A spacing 4' has to come before this
+    4:8: expected the end of the line, but found 'x2'
+    5:5: expected a length with at most three decimals, such as 0 or 4.5, but found the end of the line
+    6:6: expected a length with at most three decimals, such as 0 or 4.5, but found '-0'
+    7:6: expected a length with at most three decimals, such as 0 or 4.5, but found '0.0001'
+    """
+}
+
+test "each row reports its first mismatch, unless a bad line came before it" {
+  text = """
+    season 2024
+    units ft
+    row A spacing 4
+      empty
+      at 4.001
+      at 5
+      empty x0
+    row B spacing 4
+      empty x0
+      at 4
+    row C spacing 4 oops
+      at 4
+    row D spacing 4
+      at 4
+    """
+  expect mistakes(text) == """
+    5:6: the row's lines above come to 4 ft, and not 4.001 ft. Check their counts, empty spots and gaps
+    7:9: expected a count from x1 to x999, or the end of the line, but found 'x0'
+    9:9: expected a count from x1 to x999, or the end of the line, but found 'x0'
+    11:17: expected the end of the line, but found 'oops'
+    14:6: the row's lines above come to 0 ft, and not 4 ft. Check their counts, empty spots and gaps
+    """
 }

@@ -86,11 +86,15 @@ pub fn Walk.is_shorter_than(self, earlier: Walk) -> Bool {
 }
 
 // Takes only plain decimals, and not the signs and exponents that `Distance.read` allows.
+pub fn parse_position(text: Str) -> Distance? {
+  if not text.bytes.all(byte => byte.is_digit() or byte == '.') { return none }
+  Distance.read(text)
+}
+
 pub fn parse_length(text: Str) -> Distance? {
   claim if result is some(length) { length > 0 }
 
-  if not text.bytes.all(byte => byte.is_digit() or byte == '.') { return none }
-  length = try Distance.read(text)
+  length = try parse_position(text)
   if length > 0 { length } else { none }
 }
 

@@ -21,6 +21,8 @@ const exit_output_lost: u8 = 3
 //     tree "Pink Lady" on G41 replanted 2022
 //     empty
 //     gap 6.5
+//     at 30.5
+//   row B spacing 5 added 2024
 //
 // Exits with 1 if a spot is unresolved, and with 2 if a chart is malformed or can't be read.
 data Options { charts: Files }

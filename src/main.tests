@@ -150,6 +150,52 @@ test "a name in curly quotes is refused" with scenarios {
   })
 }
 
+const four_galas = "season 2021; row A spacing 4; tree Gala on M9 planted 2015 x4; empty"
+
+test "a check catches a miscounted run" with scenarios {
+  with_examples(() => {
+    miscounted = "season 2024; row A spacing 4; tree Gala on M9 planted 2015 x3; empty; at 20; "
+      + "tree Fuji on M9 planted 2023; at 24"
+    expect run_on([four_galas, miscounted]) == CommandResult {
+      exit_code: 2,
+      stderr: "2024.chart:5:4: the row's lines above come to 16 m, and not 20 m. Check their "
+        + "counts, empty spots and gaps\n",
+    }
+  })
+}
+
+test "true checks aren't in the report" with scenarios {
+  with_examples(() => {
+    (gala, fuji) = ("tree Gala on M9 planted 2015", "tree Fuji on M9 planted 2023")
+    checked = "season 2024; row A spacing 4; at 0; {gala}; empty; {gala} x2; empty; at 20; {fuji}; "
+      + "gap 6.5; at 30.500; {fuji}; at 34.5"
+    stdout = """
+      Inventory for 2024
+      Row  Position  Variety         Rootstock  Planted  Age  Status    Graft history
+      A         0 m  Gala            M9         2015       9  original  Gala 2015
+      A         4 m  (empty)
+      A         8 m  Gala            M9         2015       9  original  Gala 2015
+      A        12 m  Gala            M9         2015       9  original  Gala 2015
+      A        16 m  (empty)
+      A        20 m  Fuji            M9         2023       1  original  Fuji 2023
+      A        24 m  (gap of 6.5 m)
+      A      30.5 m  Fuji            M9         2023       1  original  Fuji 2023
+
+      Former trees
+      Row  Position  Rootstock  Planted  Fate             Graft history
+      A         4 m  M9         2015     removed by 2024  Gala 2015
+
+      Totals by variety
+      Variety        Trees  Of them unresolved
+      Fuji               2                   0
+      Gala               3                   0
+      All varieties      5                   0
+
+      """
+    expect run_on([four_galas, checked]) == CommandResult { exit_code: 0, stdout }
+  })
+}
+
 test "it needs a chart, and its help shows the notation" with scenarios {
   with_examples(() => {
     expect run_command("").exit_code == 2
