@@ -1,6 +1,7 @@
 // Draws a sound chart, damages some of its lines, and checks that the errors point at the damage
 // and at nothing else. The expected places are counted as the text is written.
 import ./chart
+import ./layout { Distance }
 import ./orchard
 import ./source { Location }
 
@@ -257,4 +258,59 @@ test "each row's first contradiction is located" (rows: List<EditedRow>) {
   }
 
   expect expected.is_empty()
+}
+
+// A line in a row whose spacing is 4, and the ground that it takes, in thousandths.
+table Step   | text: Str    | ground: Int | wrong_column: Int? {
+  tree       | gala         | 4000        | none
+  run        | "empty x3"   | 12000       | none
+  gap        | "gap 0.125"  | 125         | none
+  comment    | "# at 1"     | 0           | none
+  misspelled | "emty"       | 0           | 1
+  extra_word | "gap 1 m"    | 0           | 7
+  open_quote | `tree "Gala` | 0           | 6
+  bad_check  | "at 1,5"     | 0           | 4
+}
+
+// How far a check is from the truth, in thousandths.
+type Slip = Int where -4000 <= it <= 4000
+type RowLine = step(Step) | true_check | check(Slip)
+
+// Each row's positions and length.
+fn measurements(text: Str) -> List<List<Distance>> {
+  chart.parse("test", text).rows
+    .map(row => row.walk.stops.map(stop => stop.position) + [row.walk.length])
+}
+
+test "a chart is accepted only if every check is true, and the checks move nothing" (
+  rows: List<List<RowLine>>,
+) {
+  var lines: List<Text> = ["season 2024"], expected = List<Location>()
+  for number, row in rows {
+    lines.push("row {number} spacing 4")
+    var ground = 0, has_mistake = false
+    for line in row {
+      var column: Int? = none
+      if line is :step(step) {
+        lines.push(step.text)
+        ground += step.ground
+        column = step.wrong_column
+      } else {
+        stated = if line is :check(slip) { (ground + slip).abs() } else { ground }
+        lines.push("at {stated / 1000}.{(stated % 1000).zero_pad(3)}")
+        if stated != ground and not has_mistake { column = 4 }
+      }
+
+      if column is some(wrong) {
+        expected.push(Location { line: lines.size, column: wrong })
+        has_mistake = true
+      }
+    }
+  }
+
+  expect reported(lines.join("\n")) == expected
+  if expected.is_empty() {
+    unchecked = lines.filter(line => not line.starts_with("at "))
+    expect measurements(lines.join("\n")) == measurements(unchecked.join("\n"))
+  }
 }

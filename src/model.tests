@@ -8,7 +8,14 @@ type Variety = cox | fuji | gala
 type Work = rest | regraft(Variety) | replace(Variety) | remove
 
 // `forgets_note` leaves the note out, and `copies_notes` keeps the old ones in the chart.
-data Job { work: Work, forgets_note: Bool, copies_notes: Bool, is_gap_if_bare: Bool }
+// `is_measured` writes the spot's real position before its line.
+data Job {
+  work: Work,
+  forgets_note: Bool,
+  copies_notes: Bool,
+  is_gap_if_bare: Bool,
+  is_measured: Bool,
+}
 
 data RealTree {
   variety: Variety,
@@ -154,6 +161,10 @@ fn RealRow.play(edit self, turn: Turn, name: Str, edit sheet: Sheet) {
     year = if index < 2 { sheet.season } else { @charted_in + 1 }
     changes = spot.changes.size
     spot.carry_out(turn.jobs[index], year, sheet.season)
+    if turn.jobs[index].is_measured {
+      _ = sheet.add("at {meters(@plot.start + index * @plot.pitch)}")
+    }
+
     line = sheet.add(spot.chart_line(turn.jobs[index], @charted_in, year, spacing))
     if spot.changes.size > changes { spot.changes[changes] += " {sheet.season}:{line}:1" }
     if turn.slack > 0 and (index < last or @pads_end) { _ = sheet.add("gap {meters(turn.slack)}") }

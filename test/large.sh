@@ -1,6 +1,6 @@
 #!/bin/sh
 # Runs $PROGRAM on ten seasons of 100,000 trees, with a line for each tree. Every season, a tenth of
-# the trees are regrafted.
+# the trees are regrafted. Each row has a check before every tenth tree.
 set -eu
 
 for season in 2011 2012 2013 2014 2015 2016 2017 2018 2019 2020; do
@@ -9,6 +9,7 @@ for season in 2011 2012 2013 2014 2015 2016 2017 2018 2019 2020; do
     for (row = 1; row <= 200; row++) {
       print "row " row " spacing 0.9"
       for (tree = 0; tree < 500; tree++) {
+        if (tree % 10 == 0) print "at " tree * 9 / 10
         year = 2011 + tree % 10
         if (year <= season) print "tree Fuji on M9 planted 2005 regrafted " year
         else print "tree Gala on M9 planted 2005"
