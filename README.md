@@ -114,7 +114,8 @@ The command above prints:
 | 141 | The output went to a pipe that was closed early, as by `head`. |
 
 ## What's proved, and what's tested
-The proofs begin with the charts as they've been read, and end before the report is put together.
+Apart from the `at` checks, the proofs begin with the charts as they've been read. They end before
+the report is put together.
 
 Proved, for every line that's applied to a spot:
 - A new `replanted` note makes a new tree, with the line's rootstock and year and no earlier grafts.
@@ -133,6 +134,9 @@ Proved, for every line that's applied to a spot:
 Proved of positions:
 - Within one chart, each position is the sum of the spacings and gaps before it, whether those spots
   have trees or are empty. No two spots share a position, and no row is there twice.
+- In an accepted chart, each `at` that was read gives just the length that its row had reached, and
+  reading one changes nothing in the chart. Finding those lines and reading their figures is only
+  tested, and so is getting the same positions and histories without them.
 - The charts are applied in order of season. Each tree's line goes to the spot with the same row and
   position, and is judged by when that row was last charted. A tree that stood at any other position
   in the row is recorded as removed in that season. A row that's left out stays as it was.

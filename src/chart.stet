@@ -28,9 +28,17 @@ type Count = Int where 1 <= it <= 999
 
 // Fails with the first mistake on each line that has one.
 pub fn parse(file: Str, bytes: [u8]) -> Chart {
+  // Every `at` in an accepted chart is true.
+  claim if succeeds { checks_are_true() }
+
   lines = source.lines(bytes) catch mistake { fail Malformed { file, mistakes: [mistake] } }
   var reader: Reader? = none, mistakes = List<Mistake>()
   for index, line in lines {
+    invariant if mistakes.is_empty() { checks_are_true() }
+    invariant if mistakes.is_empty() and reader is some(started) {
+      started.place is :header or started.is_row_sound
+    }
+
     {
       var words = Words(line, index + 1)
       if words.is_at_end() { continue }
@@ -60,6 +68,12 @@ pub fn parse(file: Str, bytes: [u8]) -> Chart {
   take finished.chart
 }
 
+// Each `at` that has been read gave the length that its row had reached.
+spec fn checks_are_true() -> Bool {
+  Reader.check_length never failed
+    and every Reader.check_length(reader, stated, _) returned _ { reader.has_row_of_length(stated) }
+}
+
 fn read_season(edit words: Words, file: Str) -> Chart {
   if not words.eat("season") { fail words.expected("a first line such as 'season 2024'") }
   season_at = words.location()
@@ -78,6 +92,11 @@ type Reader {
 // In a row whose first line is wrong, marks are checked but have nowhere to go. The same goes
 // for a header with a wrong line, since that may have been meant to begin a row.
 type Place = header | broken_header | row | broken_row
+
+// The lines of the row that's being read come to this length so far.
+spec fn Reader.has_row_of_length(self, length: Distance) -> Bool {
+  @chart.rows.last() is some(row) and row.walk.length == length
+}
 
 fn Reader.read_line(edit self, edit words: Words) {
   at = words.location()
@@ -119,13 +138,18 @@ fn Reader.read_check(edit self, edit words: Words, at: Location) {
   stated = words.eat_as(layout.parse_position)
     else fail words.expected("a length with at most three decimals, such as 0 or 4.5")
   @leave_header(at)
-  if not @is_row_sound { return }
+  @check_length(stated, length_at)
+}
 
+fn Reader.check_length(self, stated: Distance, at: Location) {
+  claim fails == (@is_row_sound and not @has_row_of_length(stated))
+
+  if not @is_row_sound { return }
   length = @chart.rows[@chart.rows.size - 1].walk.length
   if stated != length {
     message = "the row's lines above come to {layout.show(length)} {@chart.unit}, and not "
       + "{layout.show(stated)} {@chart.unit}. Check their counts, empty spots and gaps"
-    fail Mistake { at: length_at, message }
+    fail Mistake { at, message }
   }
 }
 
