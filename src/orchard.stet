@@ -87,6 +87,7 @@ pub fn build(take charts: List<Chart>) -> Orchard {
   charts.sort_by(each => each.season)
   var orchard = Orchard { season: charts[0].season, unit: charts[0].unit }
   for index, next in charts {
+    // What's claimed of all the charts holds of those that have been applied so far.
     invariant orchard.stands_as_charted()
     invariant every done in charts[..index] { orchard.remembers_chart(done) }
     invariant every done in charts[..index] { is_no_older(orchard, done) }
@@ -104,6 +105,7 @@ pub fn build(take charts: List<Chart>) -> Orchard {
   orchard
 }
 
+// A row that hides a tree from before some earlier chart has a name that an earlier chart has too.
 spec fn has_known_names(given: Chart, charts: [Chart]) -> Bool {
   every charted in given.rows {
     if any earlier in charts {
