@@ -16,8 +16,16 @@ fn single_spaced(text: Str) -> Text { unicode.words(text).join(" ") }
 // Pasted text may have zero-width spaces, soft hyphens and the like, and a phone curls apostrophes.
 fn plain(text: Str) -> Text {
   if text.is_ascii() { return text }
-  visible = unicode.split_where(text, unicode.is_default_ignorable).join("")
-  single_spaced(visible.replace("‘", "'").replace("’", "'"))
+  var kept = ""
+  for c in text.chars {
+    if c is '‘' | '’' {
+      kept.add("'")
+    } else if not unicode.is_default_ignorable(c) {
+      kept.push_char(c)
+    }
+  }
+
+  single_spaced(kept)
 }
 
 // Puts a name's key in alphabetical order, where an accent only breaks a tie.

@@ -8,9 +8,14 @@ pub data Word { text: Text, is_quoted: Bool, at: Location }
 // Where the curly double quote is, if one is the first that can be seen of an unquoted word.
 fn Word.curly_quote(self) -> Location? {
   if @is_quoted or @text.is_ascii() { return none }
-  chars = @text.char_list()
-  offset = try chars.find_where(c => not unicode.is_default_ignorable(c))
-  if chars[offset] is '“' | '”' { Location { ..@at, column: @at.column + offset } } else { none }
+  var column = @at.column
+  for c in @text.chars {
+    if c is '“' | '”' { return Location { ..@at, column } }
+    if not unicode.is_default_ignorable(c) { break }
+    column += 1
+  }
+
+  none
 }
 
 pub type Words { all: List<Word>, end: Location, next: Size = 0 }
