@@ -62,16 +62,16 @@ takes no ground and no count, and isn't in the report.
 that's done after a season's walk the next year. You can start each chart from a copy of the last,
 and keep its old notes or drop them.
 
-**New rows.** After the earliest chart, a row that no earlier chart has may be an old one with a
-mistyped name. So if any of its trees was planted or replanted no later than the season of the chart
-just before, it's refused unless it has an `added` note that's dated after that season, as in
-`row C spacing 4 added 2024`. Anywhere else the note changes nothing, so it can be copied forward.
-
 **Unresolved spots.** If a tree's variety, rootstock or planting year changes with no such note, its
 planting year and age are shown as `?`. To settle it, add the note to the chart line that the report
 names, and correct any later charts that were copied from it. A note goes for every tree on its
 line, so if the line has a count, first split off the trees that changed. If the change was only a
 slip of the pen, correct that instead.
+
+**New rows.** After the earliest chart, a row that no earlier chart has may be an old one with a
+mistyped name. So if any of its trees was planted or replanted no later than the season of the chart
+just before, it's refused unless it has an `added` note that's dated after that season, as in
+`row C spacing 4 added 2024`. Anywhere else the note changes nothing, so it can be copied forward.
 
 ## The inventory
 The command above prints:
@@ -151,7 +151,7 @@ Proved of positions:
 These don't rule out a slip in a chart that looks like a real change:
 - If a line is added or deleted, but the row is no shorter and every old tree lands where some tree
   stood, the trees are judged at their new positions. Among like trees, nothing is flagged. So such
-  a shift can still go unseen, without an `at` check.
+  a shift can still go unseen without an `at` check.
 - A misnamed row still passes if it has only new trees, or a new `added` note. It's taken for a
   second row, so the trees under its old name are counted too. That name is then listed under "Rows
   as they were last charted".
