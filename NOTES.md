@@ -15,15 +15,22 @@ None.
    added.
 8. Every `at` in an accepted chart is true, and removing them all changes no tree's position or
    history.
+9. Grubbing ends just the trees in its stretch. Each stays on record, none is counted, and no new
+   tree inherits from one.
+10. Dropping a copied `grubbed` line changes no tree's position or history.
+11. A position is the sum of the ground before it, whatever the spacings.
 
 ## Other rules that a user would notice
-- A row that a later chart leaves out stays as it was, and the report says when it was last charted.
+- A row that a later chart leaves out stays as it was, and the report says when it was last charted,
+  unless that chart gave it no tree, empty spot or gap.
 - Ages count to the latest chart's season, even in such a row.
 - A row may get longer or change its spacing, as long as every old tree keeps its position.
   With a closer spacing it needn't be as long, but has to reach its old last spot, and keep any gap
-  after that.
-- A tree whose position a later chart covers with a gap, or no longer has a spot at, was removed.
-- A tree is "original" if it has no `replanted` note and no chart shows an earlier tree at its spot.
+  after that. It may only get shorter in a chart that has a new `grubbed` line with no `to`.
+- A tree whose position a later chart covers with a gap, or no longer has a spot at, was removed,
+  unless it's in the stretch of a new `grubbed` line.
+- A tree is "original" if it has no `replanted` note and no chart shows an earlier tree at its spot
+  since that ground was last grubbed.
 - A tree that follows an empty spot needs no note, and `replanted` is allowed where no chart shows a
   tree.
 - Every tree needs a rootstock and a year, so one that isn't known gets a name such as `unknown`, or
@@ -35,11 +42,14 @@ None.
 - Two charts of the same season are an error, and so is a row that's in one chart twice.
 - The first mistake on each badly written line is reported, but nothing is read after an unreadable
   season, and a file that isn't UTF-8 gets one error, at its first bad byte.
-- Only the first `at` that doesn't match is reported in each row, and none after a badly written
-  line in that row. The error is at the length, and gives both figures.
+- Some mistakes depend on the lines above: a false `at`, a `to` that isn't beyond its stretch's
+  start, a `grubbed` line inside a stretch, and a tree that's older than its stretch. Only the first
+  of these is reported in each row, and none after a badly written line in that row. The error for
+  an `at` or a `to` is at the length, and gives both figures.
 - Lines end in LF or CR LF. Any other line break is an error, even in a comment.
 - Contradictions between charts are reported for the earliest chart that has any, and only the first
   in each row. A row that's shorter, or lacks its `added` note, is reported at its `row` line.
+  An old `grubbed` line that no earlier chart has comes ahead of any other, at its own line.
 - Rows are listed in the order that they were first charted, and varieties by name. An accent only
   breaks a tie, but a letter of its own, such as Ø or Ł, comes after Z. ‘ and ’ are ordered as '.
 - The totals spell each variety as its first tree in the inventory does.
