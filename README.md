@@ -37,6 +37,7 @@ This is examples/2024.chart:
 | either of those, and then `regrafted YEAR` | The same tree, which has borne this variety since that year. |
 | `empty` | A spot with no tree. |
 | `gap LENGTH` | Extra ground, such as a ditch or a track. |
+| `spacing LENGTH` | The spacing from here on, until the next such line or the row's end. |
 | `at LENGTH` | A check that the row's lines above come to exactly this length, so the next begins there. |
 
 - End a `tree` or `empty` line with a count, such as `x12`, to repeat it. A run of more than 999
@@ -52,6 +53,10 @@ length, so the trees on either side of `gap 6.5` are one spacing plus 6.5 apart.
 write `empty` in its place. A chart is refused if a row gets shorter, or if an old tree turns up
 where the previous chart had none, since both mean that trees have been shifted. A row that's given
 a closer spacing isn't shorter if it still reaches its last spot.
+
+**Spacings.** A `spacing` line takes no ground and no count, and isn't in the report. It isn't a
+note, so later charts have to repeat it. In judging whether a row has got shorter, its spacing is
+that of its last tree or empty spot, or its row line's if it has none.
 
 **Checks.** A miscounted run of like trees can shift them in a way that neither of those rules sees.
 To catch it, write what the tape measure says, as in `at 20`, and the chart is refused if it doesn't

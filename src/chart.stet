@@ -103,6 +103,7 @@ fn Reader.read_line(edit self, edit words: Words) {
   if words.eat("units") { return @read_units(edit words, at) }
   if words.eat("row") { return @read_row(edit words, at) }
   if words.eat("at") { return @read_check(edit words, at) }
+  if words.eat("spacing") { return @read_spacing(edit words, at) }
 
   mark = read_mark(edit words, @chart.season)
   count = if mark is :gap(_) { 1 } else { read_count(edit words) }
@@ -153,6 +154,13 @@ fn Reader.check_length(self, stated: Distance, at: Location) {
   }
 }
 
+// Reads what follows the word "spacing", which is at `at`.
+fn Reader.read_spacing(edit self, edit words: Words, at: Location) {
+  spacing = read_length(edit words)
+  @leave_header(at)
+  if @place is :row { @chart.rows[@chart.rows.size - 1].walk.set_spacing(spacing) }
+}
+
 fn Reader.read_units(edit self, edit words: Words, at: Location) {
   if @place is :row | :broken_row or @chart.units_at is not none {
     fail Mistake { at, message: "the units are given just once, before the first row" }
@@ -184,7 +192,7 @@ fn read_mark(edit words: Words, season: Year) -> Mark {
   if words.eat("tree") { return :tree(read_sighting(edit words, at, season)) }
   if words.eat("empty") { return :empty }
   if words.eat("gap") { return :gap(read_length(edit words)) }
-  fail words.expected("'row', 'tree', 'empty', 'gap' or 'at'")
+  fail words.expected("'row', 'tree', 'empty', 'gap', 'spacing' or 'at'")
 }
 
 fn read_length(edit words: Words) -> Distance {

@@ -81,7 +81,7 @@ test "every bad line is reported" {
     row a spacing 4
     """
   expect mistakes(text) == """
-    3:3: expected 'row', 'tree', 'empty', 'gap' or 'at', but found 'tre'
+    3:3: expected 'row', 'tree', 'empty', 'gap', 'spacing' or 'at', but found 'tre'
     4:7: expected a length above 0 with at most three decimals, such as 4.5, but found '-2'
     5:9: expected the end of the line, but found 'x3'
     6:9: expected a count from x1 to x999, or the end of the line, but found 'x1000'
@@ -99,7 +99,7 @@ test "a missing or broken row line is reported once" {
 
 test "the lines after an unreadable first row line aren't blamed for it" {
   expect mistakes("season 2024\nrwo A spacing 4\nempty")
-    == "2:1: expected 'row', 'tree', 'empty', 'gap' or 'at', but found 'rwo'"
+    == "2:1: expected 'row', 'tree', 'empty', 'gap', 'spacing' or 'at', but found 'rwo'"
   expect mistakes("season 2024\nrow \"A spacing 4\nempty") == "2:5: this quote is never closed"
   expect mistakes("season 2024\nnorth\nunits m\nempty\nunits m")
       .lines()
@@ -167,5 +167,43 @@ test "each row reports its first mismatch, unless a bad line came before it" {
     9:9: expected a count from x1 to x999, or the end of the line, but found 'x0'
     11:17: expected the end of the line, but found 'oops'
     14:6: the row's lines above come to 0 ft, and not 4 ft. Check their counts, empty spots and gaps
+    """
+}
+
+test "a spacing lasts until the next one or the row's end, and takes no ground" {
+  text = """
+    season 2024
+    row A spacing 4
+      empty
+      spacing 9
+      spacing 2.5
+      at 4
+      empty x2
+      gap 1
+      tree Gala on M9 planted 2015
+      spacing 3
+      empty
+      at 15.5
+    row B spacing 4
+      empty x2
+    """
+  expect parse("test", text).rows.map(outline)
+    == ["A: 0=empty 4=empty 6.5=empty 9=gap 10=Gala 12.5=empty", "B: 0=empty 4=empty"]
+}
+
+test "a spacing needs a row and a length above 0, and takes no count" {
+  text = """
+    season 2024
+    spacing 2
+    spacing 2
+    row A spacing 4
+      spacing 0
+      spacing 2 x2
+      at 1
+    """
+  expect mistakes(text) == """
+    2:1: a line such as 'row A spacing 4' has to come before this
+    5:11: expected a length above 0 with at most three decimals, such as 4.5, but found '0'
+    6:13: expected the end of the line, but found 'x2'
     """
 }

@@ -32,7 +32,7 @@ table Word      | sound: Str       | unsound: Str {
   count         | "x12"            | "x1000"
 }
 
-type Kind = row | added_row | tree | noted_tree | empty | run_of_empties | gap | blank
+type Kind = row | added_row | tree | noted_tree | empty | run_of_empties | gap | spacing | blank
 
 fn words_of(kind: Kind) -> List<Word> {
   match kind {
@@ -52,6 +52,7 @@ fn words_of(kind: Kind) -> List<Word> {
     :empty => [:empty]
     :run_of_empties => [:empty, :count]
     :gap => [:gap, :length]
+    :spacing => [:spacing, :distance]
     :blank => []
   }
 }

@@ -6,23 +6,27 @@ pub type Distance = Decimal(3)
 
 pub type Mark = tree(Sighting) | empty | gap(Distance)
 
-pub data Stop { position: Distance, mark: Mark }
+// `spacing` is the one in force here, which a gap makes no use of.
+pub data Stop { position: Distance, spacing: Distance, mark: Mark }
 
-// A walk along one row. Its length is where the next mark would go.
+// A walk along one row. Its length is where the next mark would go, and its spacing is the ground
+// that the next spot would take.
 pub type Walk {
+  pub readonly first_spacing: Distance,
   pub readonly spacing: Distance,
   pub readonly stops: List<Stop> = [],
   pub readonly length: Distance = 0,
 }
-  claim @spacing > 0 and @length.units == ground(@stops, @spacing)
+  claim @first_spacing > 0 and @spacing > 0 and @length.units == ground(@stops)
+  claim every stop in @stops { stop.spacing > 0 }
   // A position depends only on the ground before it, and not on what grows there.
-  claim every index, stop in @stops { stop.position.units == ground(@stops[..index], @spacing) }
+  claim every index, stop in @stops { stop.position.units == ground(@stops[..index]) }
   // A spot has a whole spacing before the row ends, and the last one has no more.
   claim every stop in @stops {
-    stop.mark is :gap(_) or stop.position.units + @spacing.units <= @length.units
+    stop.mark is :gap(_) or stop.position.units + stop.spacing.units <= @length.units
   }
   claim if @stops.last() is some(end) and end.mark is not :gap(_) {
-    end.position.units + @spacing.units == @length.units
+    end.position.units + end.spacing.units == @length.units
   }
   // No two marks share a position.
   claim every stop in @stops { stop.position < @length }
@@ -31,8 +35,8 @@ pub type Walk {
   }
 
 // A tree and an empty spot each take one spacing, and a gap takes its stated length.
-spec fn ground(stops: [Stop], spacing: Distance) -> Int {
-  stops.sum(stop => if stop.mark is :gap(length) { length.units } else { spacing.units })
+spec fn ground(stops: [Stop]) -> Int {
+  stops.sum(stop => if stop.mark is :gap(length) { length.units } else { stop.spacing.units })
 }
 
 pub spec fn has_tree_at(stops: [Stop], position: Distance) -> Bool {
@@ -44,16 +48,24 @@ pub data TooLong {}
 pub fn Walk.new(spacing: Distance) -> Walk {
   require spacing > 0
 
-  Walk { spacing }
+  Walk { first_spacing: spacing, spacing }
+}
+
+// Sets the ground that each later spot takes.
+pub fn Walk.set_spacing(edit self, spacing: Distance) {
+  require spacing > 0
+  claim identical(self, Walk { ..old self, spacing })
+
+  @spacing = spacing
 }
 
 pub fn Walk.add(edit self, mark: Mark) {
   require if mark is :gap(length) { length > 0 } else { true }
   claim if succeeds {
-    @stops == old @stops + [Stop { position: old @length, mark }]
+    @stops == old @stops + [Stop { position: old @length, spacing: old @spacing, mark }]
   }
 
-  claim @spacing == old @spacing
+  claim @spacing == old @spacing and @first_spacing == old @first_spacing
 
   width = match mark {
     :tree(_) | :empty => @spacing
@@ -61,13 +73,18 @@ pub fn Walk.add(edit self, mark: Mark) {
   }
 
   end = @length.checked_add(width) else fail TooLong {}
-  @stops.push(Stop { position: @length, mark })
+  @stops.push(Stop { position: @length, spacing: @spacing, mark })
   @length = end
+}
+
+// The spacing of the row's last tree or empty spot, or the one that it began with if it has none.
+fn Walk.last_spacing(self) -> Distance {
+  @stops.last_where(stop => stop.mark is not :gap(_))?.spacing else @first_spacing
 }
 
 // Whether a row that was once walked as `earlier` has lost ground, as when a line is deleted.
 pub fn Walk.is_shorter_than(self, earlier: Walk) -> Bool {
-  claim if @spacing == earlier.spacing { result == (@length < earlier.length) }
+  claim if @last_spacing() == earlier.last_spacing() { result == (@length < earlier.length) }
 
   // One harm: a row stops short of a spot that it used to have.
   claim if any stop in earlier.stops { stop.mark is not :gap(_) and stop.position >= @length } {
@@ -82,7 +99,7 @@ pub fn Walk.is_shorter_than(self, earlier: Walk) -> Bool {
   }
 
   // A length takes in one spacing beyond the last spot, so a closer spacing alone would shrink it.
-  @length < earlier.length and @length - @spacing < earlier.length - earlier.spacing
+  @length < earlier.length and @length - @last_spacing() < earlier.length - earlier.last_spacing()
 }
 
 // Takes only plain decimals, and not the signs and exponents that `Distance.read` allows.

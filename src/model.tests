@@ -9,12 +9,14 @@ type Work = rest | regraft(Variety) | replace(Variety) | remove
 
 // `forgets_note` leaves the note out, and `copies_notes` keeps the old ones in the chart.
 // `is_measured` writes the spot's real position before its line.
+// With a `slack`, a `spacing` line comes before it too.
 data Job {
   work: Work,
   forgets_note: Bool,
   copies_notes: Bool,
   is_gap_if_bare: Bool,
   is_measured: Bool,
+  slack: Slack?,
 }
 
 data RealTree {
@@ -102,8 +104,8 @@ table Plot | start: Int | pitch: Int {
   south    | 0          | 4
 }
 
-// One row's season. The chart's spacing is `slack` less than the row's pitch, and a gap after each
-// spot makes up the difference.
+// One row's season. A spacing in the chart is its `slack` less than the row's pitch, and a gap
+// after each spot makes up the difference.
 // A row's first turn settles whether its last spot gets such a gap too.
 // `keeps_added` writes the row's `added` note even where it isn't needed.
 data Turn {
@@ -153,7 +155,8 @@ fn Sheet.text(self) -> Text {
 // this one.
 fn RealRow.play(edit self, turn: Turn, name: Str, edit sheet: Sheet) {
   if turn.grows and @spots.size < turn.jobs.size { @spots.push(RealSpot {}) }
-  spacing = @plot.pitch - turn.slack
+  var spacing = @plot.pitch - turn.slack
+  var ground = spacing  // What the last spot took. A gap in a spot's place takes the same.
   row_line = sheet.add("row {name} spacing {meters(spacing)}")
   if @plot.start > 0 { _ = sheet.add("gap {meters(@plot.start)}") }
   last = @spots.size - 1
@@ -165,9 +168,17 @@ fn RealRow.play(edit self, turn: Turn, name: Str, edit sheet: Sheet) {
       _ = sheet.add("at {meters(@plot.start + index * @plot.pitch)}")
     }
 
-    line = sheet.add(spot.chart_line(turn.jobs[index], @charted_in, year, spacing))
+    if turn.jobs[index].slack is some(slack) {
+      spacing = @plot.pitch - slack
+      _ = sheet.add("spacing {meters(spacing)}")
+    }
+
+    if spot.tree is not none or not turn.jobs[index].is_gap_if_bare { ground = spacing }
+    line = sheet.add(spot.chart_line(turn.jobs[index], @charted_in, year, ground))
     if spot.changes.size > changes { spot.changes[changes] += " {sheet.season}:{line}:1" }
-    if turn.slack > 0 and (index < last or @pads_end) { _ = sheet.add("gap {meters(turn.slack)}") }
+    if ground < @plot.pitch and (index < last or @pads_end) {
+      _ = sheet.add("gap {meters(@plot.pitch - ground)}")
+    }
   }
 
   has_old_tree = @spots.any(spot => spot.tree is some(tree) and tree.planted <= sheet.season - 2)

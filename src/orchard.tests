@@ -62,6 +62,27 @@ test "a row that's interplanted still ends at the same tree" {
   expect outcome([row_a(2023, "{gala} x2; empty"), closer]).contains("long here, but was")
 }
 
+test "a later chart has to repeat a spacing, or the old trees would move" {
+  before = row_a(2023, "{gala}; spacing 2; {gala} x2")
+  expect outcome([before, before.replace("2023", "2024")]) == "A0=Gala A4=Gala A6=Gala"
+  expect outcome([before, row_a(2024, "{gala} x3")]).starts_with("c1:3:1: row A at 8 m: the 2023")
+}
+
+test "whether a row is shorter goes by the spacing of its last spot, or else its row line's" {
+  (before, after, is_shorter) = each(
+    ("empty x3", "empty x2; spacing 1; empty", false),
+    ("empty x3", "empty x2; spacing 1; empty; spacing 4", false),
+    ("empty x3", "empty; spacing 1; empty x4", true),
+    ("empty x3; gap 2", "empty x2; spacing 1; empty; spacing 4; gap 2", false),
+    ("empty x3; gap 2", "empty x3; spacing 1", true),
+    ("empty x3; gap 2", "empty x3; spacing 1; gap 1", true),
+    ("empty x3; gap 2; spacing 9", "empty x3", true),
+    ("gap 12", "spacing 1; gap 9", true),
+    ("gap 12; spacing 1", "gap 8; spacing 1; empty", false),
+  )
+  expect outcome([row_a(2023, before), row_a(2024, after)]).contains("long here") == is_shorter
+}
+
 test "deleting a tree's line or a gap is refused" {
   expect outcome([row_a(2023, "{gala}; {each(gala, "gap 4")}; {gala}"), row_a(2024, "{gala} x2")])
     .starts_with("c1:2:1: row A is 8 m long here, but was 12 m in 2023.")
