@@ -1,5 +1,5 @@
 // Reads one season's chart. README.md describes the notation.
-import ./layout { Distance, Mark, Walk }
+import ./layout { Clash, Distance, Mark, TooLong, Walk }
 import ./names { Name, read_name }
 import ./sighting { Year, read_past_year, read_sighting, read_year }
 import ./source { Location, Malformed, Mistake }
@@ -84,7 +84,8 @@ type Reader {
   chart: Chart,
   row_lines: Map<Text, Int> = Map(),  // Where each row began, by its name's key.
   place: Place = :header,
-  // A row has begun and has had no mistake. After one, any later `at` would be blamed for it too.
+  // A row has begun and has had no mistake. After one, any later `at` or stretch would be blamed
+  // for it too.
   is_row_sound: Bool = false,
 }
   claim every row in @chart.rows { @row_lines.has(row.name.key) }
@@ -104,16 +105,20 @@ fn Reader.read_line(edit self, edit words: Words) {
   if words.eat("row") { return @read_row(edit words, at) }
   if words.eat("at") { return @read_check(edit words, at) }
   if words.eat("spacing") { return @read_spacing(edit words, at) }
+  if words.eat("grubbed") { return @read_grubbing(edit words, at) }
 
   mark = read_mark(edit words, @chart.season)
   count = if mark is :gap(_) { 1 } else { read_count(edit words) }
   @leave_header(at)
   if @place is :broken_row { return }
 
-  edit row = @chart.rows[@chart.rows.size - 1]
-  for _ in 0..count {
-    row.walk.add(mark) catch _ {
-      fail Mistake { at, message: "the row is too long to measure" }
+  {
+    edit row = @chart.rows[@chart.rows.size - 1]
+    for _ in 0..count { row.walk.add(mark) }
+  } catch e {
+    match e {
+      TooLong(_) => fail Mistake { at, message: "the row is too long to measure" }
+      Clash(clash) => @refuse(clash, at)
     }
   }
 }
@@ -136,8 +141,7 @@ fn Reader.read_check(edit self, edit words: Words, at: Location) {
   claim identical(@chart, old @chart)
 
   length_at = words.location()
-  stated = words.eat_as(layout.parse_position)
-    else fail words.expected("a length with at most three decimals, such as 0 or 4.5")
+  stated = read_position(edit words)
   @leave_header(at)
   @check_length(stated, length_at)
 }
@@ -159,6 +163,36 @@ fn Reader.read_spacing(edit self, edit words: Words, at: Location) {
   spacing = read_length(edit words)
   @leave_header(at)
   if @place is :row { @chart.rows[@chart.rows.size - 1].walk.set_spacing(spacing) }
+}
+
+// Reads what follows the word "grubbed", which is at `at`.
+fn Reader.read_grubbing(edit self, edit words: Words, at: Location) {
+  year = read_past_year(edit words, @chart.season)
+  has_end = words.eat("to")
+  end_at = words.location()
+  end = if has_end { read_position(edit words) } else { none }
+  @leave_header(at)
+  if @place is :broken_row { return }
+
+  @chart.rows[@chart.rows.size - 1].walk.grub(at, year, end) catch clash {
+    @refuse(clash, if clash is :ends_too_soon(_) { end_at } else { at })
+  }
+}
+
+// Fails, unless an earlier mistake in the row may be to blame. The chart is refused either way.
+fn Reader.refuse(self, clash: Clash, at: Location) {
+  if not @is_row_sound { return }
+  here = "{layout.show(@chart.rows[@chart.rows.size - 1].walk.length)} {@chart.unit}"
+  message = match clash {
+    :ends_too_soon(end) => "this stretch begins at {here}, so it can't end at {layout.show(end)} "
+      + "{@chart.unit}. Give the position where it ends, measured from the row's start"
+    :inside(above) => "this line, at {here}, is inside the stretch that line {above.at.line} "
+      + "grubs. End that one sooner with 'to LENGTH', or drop it if it's a copy"
+    :older_than(above) => "this tree, at {here}, is in the stretch that line {above.at.line} "
+      + "grubs, but was planted before {above.year}. Check its year, and where the stretch ends"
+  }
+
+  fail Mistake { at, message }
 }
 
 fn Reader.read_units(edit self, edit words: Words, at: Location) {
@@ -192,12 +226,17 @@ fn read_mark(edit words: Words, season: Year) -> Mark {
   if words.eat("tree") { return :tree(read_sighting(edit words, at, season)) }
   if words.eat("empty") { return :empty }
   if words.eat("gap") { return :gap(read_length(edit words)) }
-  fail words.expected("'row', 'tree', 'empty', 'gap', 'spacing' or 'at'")
+  fail words.expected("'row', 'tree', 'empty', 'gap', 'spacing', 'grubbed' or 'at'")
 }
 
 fn read_length(edit words: Words) -> Distance {
   words.eat_as(layout.parse_length)
     else fail words.expected("a length above 0 with at most three decimals, such as 4.5")
+}
+
+fn read_position(edit words: Words) -> Distance {
+  words.eat_as(layout.parse_position)
+    else fail words.expected("a length with at most three decimals, such as 0 or 4.5")
 }
 
 fn read_count(edit words: Words) -> Count {

@@ -81,7 +81,7 @@ test "every bad line is reported" {
     row a spacing 4
     """
   expect mistakes(text) == """
-    3:3: expected 'row', 'tree', 'empty', 'gap', 'spacing' or 'at', but found 'tre'
+    3:3: expected 'row', 'tree', 'empty', 'gap', 'spacing', 'grubbed' or 'at', but found 'tre'
     4:7: expected a length above 0 with at most three decimals, such as 4.5, but found '-2'
     5:9: expected the end of the line, but found 'x3'
     6:9: expected a count from x1 to x999, or the end of the line, but found 'x1000'
@@ -99,7 +99,7 @@ test "a missing or broken row line is reported once" {
 
 test "the lines after an unreadable first row line aren't blamed for it" {
   expect mistakes("season 2024\nrwo A spacing 4\nempty")
-    == "2:1: expected 'row', 'tree', 'empty', 'gap', 'spacing' or 'at', but found 'rwo'"
+    == "2:1: expected 'row', 'tree', 'empty', 'gap', 'spacing', 'grubbed' or 'at', but found 'rwo'"
   expect mistakes("season 2024\nrow \"A spacing 4\nempty") == "2:5: this quote is never closed"
   expect mistakes("season 2024\nnorth\nunits m\nempty\nunits m")
       .lines()
@@ -206,4 +206,77 @@ test "a spacing needs a row and a length above 0, and takes no count" {
     5:11: expected a length above 0 with at most three decimals, such as 4.5, but found '0'
     6:13: expected the end of the line, but found 'x2'
     """
+}
+
+test "a stretch begins where the lines above have reached, and takes no ground" {
+  text = """
+    season 2024
+    row A spacing 4
+      tree Cox on M9 planted 1998
+      grubbed 2023 to 8
+      tree Gala on M9 planted 2023
+      grubbed 2010 to 8.001
+      gap 0.001
+      tree Cox on M9 planted 1998
+      grubbed 2024
+    row B spacing 4
+      tree Cox on M9 planted 1998
+    """
+  rows = parse("test", text).rows
+  expect rows.map(outline) == ["A: 0=Cox 4=Gala 8=gap 8.001=Cox", "B: 0=Cox"]
+  stretches = rows[0].walk.grubbings.map(each => {
+    "{each.year} {layout.show(each.stretch.start)}-{each.stretch.end.map(layout.show) else ""}"
+  })
+
+  expect stretches == ["2023 4-8", "2010 8-8.001", "2024 12.001-"]
+}
+
+test "a grubbed line needs a row and a year up to the season, and takes no count" {
+  text = """
+    season 2024
+    grubbed 2024
+    grubbed 2024
+    row A spacing 4
+      grubbed 2024 to 4 x2
+      grubbed 2025
+      grubbed 2024 to
+      grubbed 2024 x2
+    """
+  expect mistakes(text) == """
+    2:1: a line such as 'row A spacing 4' has to come before this
+    5:21: expected the end of the line, but found 'x2'
+    6:11: 2025 is after this chart's season, 2024
+    7:18: expected a length with at most three decimals, such as 0 or 4.5, but found the end of the line
+    8:16: expected the end of the line, but found 'x2'
+    """
+}
+
+test "each row reports the first line that contradicts a stretch" {
+  text = """
+    season 2024
+    row A spacing 4
+      empty x2
+      grubbed 2023 to 8
+      at 1
+    row B spacing 4
+      grubbed 2020 to 4.001
+      empty
+      grubbed 2023
+      tree Cox on M9 planted 1998
+    row C spacing 4
+      grubbed 2023
+      gap 100
+      tree Cox on M9 replanted 2022 regrafted 2024 x2
+      grubbed 2023 to 0
+    row D spacing 4
+      at 1
+      grubbed 2023
+      tree Cox on M9 planted 1998
+    """
+  expect mistakes(text).lines().map(line => Text(line.cut('.').0)) == [
+    "4:19: this stretch begins at 8 m, so it can't end at 8 m",
+    "9:3: this line, at 4 m, is inside the stretch that line 7 grubs",
+    "14:3: this tree, at 100 m, is in the stretch that line 12 grubs, but was planted before 2023",
+    "17:6: the row's lines above come to 0 m, and not 1 m",
+  ]
 }

@@ -30,9 +30,23 @@ table Word      | sound: Str       | unsound: Str {
   gap           | "gap"            | "gaps"
   length        | "6.125"          | "6.1255"
   count         | "x12"            | "x1000"
+  grubbed       | "grubbed"        | "grubed"
+  grubbing_year | "2015"           | "2025"
+  to            | "to"             | "until"
+  end           | "9000"           | "-4"
 }
 
-type Kind = row | added_row | tree | noted_tree | empty | run_of_empties | gap | spacing | blank
+type Kind =
+  | row
+  | added_row
+  | tree
+  | noted_tree
+  | empty
+  | run_of_empties
+  | gap
+  | spacing
+  | grubbed
+  | blank
 
 fn words_of(kind: Kind) -> List<Word> {
   match kind {
@@ -53,6 +67,7 @@ fn words_of(kind: Kind) -> List<Word> {
     :run_of_empties => [:empty, :count]
     :gap => [:gap, :length]
     :spacing => [:spacing, :distance]
+    :grubbed => [:grubbed, :grubbing_year, :to, :end]
     :blank => []
   }
 }
@@ -96,7 +111,7 @@ fn Draft.add(edit self, words: [Word], style: Style) {
   var line = ""
   for index, word in words {
     harm = if index == Int(style.word) % words.size { style.harm } else { none }
-    if harm == :cut_off and index > 0 and word is not :count | :regrafted | :added {
+    if harm == :cut_off and index > 0 and word is not :count | :regrafted | :added | :to {
       @mark(line, :cut_off)
       break
     }
@@ -184,7 +199,11 @@ fn check(header: Header, body: [(Kind, Style)], has_crlf: Bool) {
   season_line = draft.lines.size
   if header.units is some(style) { draft.add([:units, :unit], style) }
   draft.add(words_of(:row), header.row)
-  for (kind, style) in body { draft.add(words_of(kind), style) }
+  for (kind, style) in body {
+    // Each stretch gets a row of its own, so that it can't be inside another.
+    if kind is :grubbed { draft.add(words_of(:row), plain) }
+    draft.add(words_of(kind), style)
+  }
 
   start = if header.has_mark { "\u{feff}" } else { "" }
   text = start + draft.lines.join(if has_crlf { "\r\n" } else { "\n" })
@@ -314,4 +333,63 @@ test "a chart is accepted only if every check is true, and the checks move nothi
     unchecked = lines.filter(line => not line.starts_with("at "))
     expect measurements(lines.join("\n")) == measurements(unchecked.join("\n"))
   }
+}
+
+// Lengths are whole meters, and years are counted from 2020, so that ties are common.
+type Small = Int where 0 <= it <= 4
+
+// `to` is counted from a meter before the line's own position.
+type StretchLine =
+  | grubbed(year: Small, to: Small?)
+  | tree(planted: Small, is_replanted: Bool, is_pair: Bool)
+  | empty
+  | spacing(Small)
+  | false_check
+
+test "a chart is accepted only if no line contradicts a stretch" (rows: List<List<StretchLine>>) {
+  var lines: List<Text> = ["season 2024"], expected = List<Location>()
+  for number, row in rows {
+    lines.append(["row {number} spacing 1", "gap 1"])
+    var here = 1, spacing = 1, has_mistake = false, stretches = List<(Int, Int, Int)>()
+    for line in row {
+      // The years of all the stretches that the line is in.
+      years = stretches.filter(((_, start, end)) => start <= here < end).map(each => each.0)
+      var column: Int? = none
+      match line {
+        :grubbed(year, to) => {
+          end = to.map(offset => here - 1 + offset)
+          lines.push("grubbed {2020 + year}{end.map(length => " to {length}") else ""}")
+          if not years.is_empty() { column = 1 }
+          if end is some(length) and length <= here { column = 17 }
+          stretches.push((year, here, end else Int.max_value()))
+        }
+        :tree(planted, is_replanted, is_pair) => {
+          count = if is_pair { 2 } else { 1 }
+          verb = if is_replanted { "replanted" } else { "planted" }
+          lines.push("tree Cox on M9 {verb} {2020 + planted} x{count}")
+          if years.any(year => planted < year) { column = 1 }
+          here += count * spacing
+        }
+        :empty => {
+          lines.push("empty")
+          here += spacing
+        }
+        :spacing(extra) => {
+          spacing = 1 + extra
+          lines.push("spacing {spacing}")
+        }
+        :false_check => {
+          lines.push("at 0")
+          column = 4
+        }
+      }
+
+      if column is some(wrong) and not has_mistake {
+        expected.push(Location { line: lines.size, column: wrong })
+        has_mistake = true
+      }
+    }
+  }
+
+  expect reported(lines.join("\n")) == expected
 }

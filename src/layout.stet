@@ -1,5 +1,6 @@
 // Works out how far along a row each tree, empty spot and gap lies.
-import ./sighting { Sighting }
+import ./sighting { Sighting, Year }
+import ./source { Location }
 
 // Exact, so that a spot has the same position in every chart however its row's gaps are divided.
 pub type Distance = Decimal(3)
@@ -9,12 +10,23 @@ pub type Mark = tree(Sighting) | empty | gap(Distance)
 // `spacing` is the one in force here, which a gap makes no use of.
 pub data Stop { position: Distance, spacing: Distance, mark: Mark }
 
+// It takes in its start and stops just short of its end, if it has one.
+pub data Stretch { start: Distance, end: Distance? }
+
+pub fn Stretch.covers(self, position: Distance) -> Bool {
+  @start <= position and not (@end is some(end) and end <= position)
+}
+
+// A chart's line that says that every tree in the stretch was pulled out that year.
+pub data Grubbing { at: Location, year: Year, stretch: Stretch }
+
 // A walk along one row. Its length is where the next mark would go, and its spacing is the ground
 // that the next spot would take.
 pub type Walk {
   pub readonly first_spacing: Distance,
   pub readonly spacing: Distance,
   pub readonly stops: List<Stop> = [],
+  pub readonly grubbings: List<Grubbing> = [],
   pub readonly length: Distance = 0,
 }
   claim @first_spacing > 0 and @spacing > 0 and @length.units == ground(@stops)
@@ -33,6 +45,23 @@ pub type Walk {
   claim every later in 0..@stops.size {
     every earlier in 0..later { @stops[earlier].position < @stops[later].position }
   }
+  // The stretches are in walking order. Each has some ground, and no two share any.
+  claim every each in @grubbings {
+    each.stretch.start <= @length and each.stretch.covers(each.stretch.start)
+  }
+  claim every later in 0..@grubbings.size {
+    every earlier in 0..later {
+      @grubbings[earlier].stretch.end is some(end) and end <= @grubbings[later].stretch.start
+    }
+  }
+  // No tree in a stretch was planted before it was grubbed.
+  claim every stop in @stops {
+    every each in @grubbings { not predates(stop.mark, stop.position, each) }
+  }
+
+spec fn predates(mark: Mark, position: Distance, grubbing: Grubbing) -> Bool {
+  mark is :tree(seen) and grubbing.stretch.covers(position) and seen.planted < grubbing.year
+}
 
 // A tree and an empty spot each take one spacing, and a gap takes its stated length.
 spec fn ground(stops: [Stop]) -> Int {
@@ -44,6 +73,9 @@ pub spec fn has_tree_at(stops: [Stop], position: Distance) -> Bool {
 }
 
 pub data TooLong {}
+
+// The ways that a line can contradict a stretch.
+pub type Clash = ends_too_soon(end: Distance) | inside(Grubbing) | older_than(Grubbing)
 
 pub fn Walk.new(spacing: Distance) -> Walk {
   require spacing > 0
@@ -66,6 +98,12 @@ pub fn Walk.add(edit self, mark: Mark) {
   }
 
   claim @spacing == old @spacing and @first_spacing == old @first_spacing
+  claim @grubbings == old @grubbings
+  claim (fails Clash) == any each in old @grubbings { predates(mark, old @length, each) }
+
+  if mark is :tree(seen) and @grubbing_here() is some(above) and seen.planted < above.year {
+    fail Clash.older_than(above)
+  }
 
   width = match mark {
     :tree(_) | :empty => @spacing
@@ -75,6 +113,28 @@ pub fn Walk.add(edit self, mark: Mark) {
   end = @length.checked_add(width) else fail TooLong {}
   @stops.push(Stop { position: @length, spacing: @spacing, mark })
   @length = end
+}
+
+// Begins a grubbed stretch where the next mark would go.
+pub fn Walk.grub(edit self, at: Location, year: Year, end: Distance?) {
+  claim identical(self, Walk { ..old self, grubbings: @grubbings })
+  claim if succeeds {
+    @grubbings == old @grubbings + [Grubbing { at, year, stretch: Stretch { start: @length, end } }]
+  }
+
+  claim fails
+    == ((end is some(stated) and stated <= @length)
+      or any each in old @grubbings { each.stretch.covers(@length) })
+
+  if end is some(stated) and stated <= @length { fail Clash.ends_too_soon(stated) }
+  if @grubbing_here() is some(above) { fail Clash.inside(above) }
+  @grubbings.push(Grubbing { at, year, stretch: Stretch { start: @length, end } })
+}
+
+// Only the last stretch can reach as far as the next mark.
+fn Walk.grubbing_here(self) -> Grubbing? {
+  last = try @grubbings.last()
+  if last.stretch.covers(@length) { last } else { none }
 }
 
 // The spacing of the row's last tree or empty spot, or the one that it began with if it has none.
