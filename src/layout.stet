@@ -13,7 +13,13 @@ pub data Stop { position: Distance, spacing: Distance, mark: Mark }
 // It takes in its start and stops just short of its end, if it has one.
 pub data Stretch { start: Distance, end: Distance? }
 
-pub fn Stretch.covers(self, position: Distance) -> Bool {
+pub spec fn is_within(position: Distance, stretch: Stretch) -> Bool {
+  position >= stretch.start and if stretch.end is some(end) { position < end } else { true }
+}
+
+fn Stretch.covers(self, position: Distance) -> Bool {
+  claim result == is_within(position, self)
+
   @start <= position and not (@end is some(end) and end <= position)
 }
 
@@ -47,7 +53,7 @@ pub type Walk {
   }
   // The stretches are in walking order. Each has some ground, and no two share any.
   claim every each in @grubbings {
-    each.stretch.start <= @length and each.stretch.covers(each.stretch.start)
+    each.stretch.start <= @length and is_within(each.stretch.start, each.stretch)
   }
   claim every later in 0..@grubbings.size {
     every earlier in 0..later {
@@ -60,7 +66,7 @@ pub type Walk {
   }
 
 spec fn predates(mark: Mark, position: Distance, grubbing: Grubbing) -> Bool {
-  mark is :tree(seen) and grubbing.stretch.covers(position) and seen.planted < grubbing.year
+  mark is :tree(seen) and is_within(position, grubbing.stretch) and seen.planted < grubbing.year
 }
 
 // A tree and an empty spot each take one spacing, and a gap takes its stated length.
@@ -101,7 +107,7 @@ pub fn Walk.add(edit self, mark: Mark) {
   claim @grubbings == old @grubbings
   claim (fails Clash) == any each in old @grubbings { predates(mark, old @length, each) }
 
-  if mark is :tree(seen) and @grubbing_here() is some(above) and seen.planted < above.year {
+  if mark is :tree(seen) and @grubbing_at(@length) is some(above) and seen.planted < above.year {
     fail Clash.older_than(above)
   }
 
@@ -124,17 +130,23 @@ pub fn Walk.grub(edit self, at: Location, year: Year, end: Distance?) {
 
   claim fails
     == ((end is some(stated) and stated <= @length)
-      or any each in old @grubbings { each.stretch.covers(@length) })
+      or any each in old @grubbings { is_within(@length, each.stretch) })
 
   if end is some(stated) and stated <= @length { fail Clash.ends_too_soon(stated) }
-  if @grubbing_here() is some(above) { fail Clash.inside(above) }
+  if @grubbing_at(@length) is some(above) { fail Clash.inside(above) }
   @grubbings.push(Grubbing { at, year, stretch: Stretch { start: @length, end } })
 }
 
-// Only the last stretch can reach as far as the next mark.
-fn Walk.grubbing_here(self) -> Grubbing? {
-  last = try @grubbings.last()
-  if last.stretch.covers(@length) { last } else { none }
+// The one whose stretch has this position, if any does.
+pub fn Walk.grubbing_at(self, position: Distance) -> Grubbing? {
+  claim if result is some(found) { @grubbings.has(found) and is_within(position, found.stretch) }
+  claim every each in @grubbings {
+    if is_within(position, each.stretch) { result == each }
+  }
+
+  begun = @grubbings.partition_point(each => each.stretch.start <= position)
+  last = try @grubbings[..begun].last()
+  if last.stretch.covers(position) { last } else { none }
 }
 
 // The spacing of the row's last tree or empty spot, or the one that it began with if it has none.

@@ -196,6 +196,94 @@ test "true checks aren't in the report" with scenarios {
   })
 }
 
+test "part of a row is grubbed and planted more closely" with scenarios {
+  with_examples(() => {
+    ended = run_on([
+      "season 2021; row A spacing 4; tree Cox on MM106 planted 1998 x4",
+      "season 2024; row A spacing 4; tree Cox on MM106 planted 1998; grubbed 2023 to 12; spacing 2.5; tree Gala on M9 planted 2023 x2; tree Gala on M9 replanted 2024; gap 0.5; spacing 4; at 12; tree Fuji on MM106 planted 1998 regrafted 2022",
+    ])
+    expect ended.exit_code == 0
+    expect ended.stdout == """
+      Inventory for 2024
+      Row  Position  Variety         Rootstock  Planted  Age  Status       Graft history
+      A         0 m  Cox             MM106      1998      26  original     Cox 1998
+      A         4 m  Gala            M9         2023       1  original     Gala 2023
+      A       6.5 m  Gala            M9         2023       1  original     Gala 2023
+      A         9 m  Gala            M9         2024       0  replacement  Gala 2024
+      A      11.5 m  (gap of 0.5 m)
+      A        12 m  Fuji            MM106      1998      26  regrafted    Cox 1998 > Fuji 2022
+
+      Former trees
+      Row  Position  Rootstock  Planted  Fate             Graft history
+      A         4 m  MM106      1998     grubbed in 2023  Cox 1998
+      A         8 m  MM106      1998     grubbed in 2023  Cox 1998
+
+      Totals by variety
+      Variety        Trees  Of them unresolved
+      Cox                1                   0
+      Fuji               1                   0
+      Gala               3                   0
+      All varieties      5                   0
+
+      """
+  })
+}
+
+test "grubbed ground starts over, and an unresolved change there stays flagged" with scenarios {
+  with_examples(() => {
+    ended = run_on([
+      "season 2019; row A spacing 4; tree Cox on M9 planted 2000 x2",
+      "season 2021; row A spacing 4; tree Fuji on M9 planted 2000; empty",
+      "season 2022; row A spacing 4; grubbed 2022",
+      "season 2024; row A spacing 4; tree Gala on G41 planted 2024 x2",
+    ])
+    expect ended.exit_code == 1
+    expect ended.stdout == """
+      Inventory for 2024
+      Row  Position  Variety  Rootstock  Planted  Age  Status    Graft history
+      A         0 m  Gala     G41        2024       0  original  Gala 2024
+      A         4 m  Gala     G41        2024       0  original  Gala 2024
+
+      Former trees
+      Row  Position  Rootstock  Planted  Fate                Graft history
+      A         0 m  M9         2000     unresolved in 2021  Cox 2000
+      A         0 m  M9         ?        grubbed in 2022     ? > Fuji by 2021
+      A         4 m  M9         2000     removed by 2021     Cox 2000
+
+      Totals by variety
+      Variety        Trees  Of them unresolved
+      Gala               2                   0
+      All varieties      2                   0
+
+      Unresolved: note 'regrafted YEAR' or 'replanted YEAR' on each of these chart lines
+      Row  Position  Was              Became            Chart line
+      A         0 m  Cox on M9, 2000  Fuji on M9, 2000  2021.chart:3:1
+
+      """
+  })
+}
+
+test "an old tree in a stretch is refused" with scenarios {
+  with_examples(() => {
+    ended = run_on([
+      "season 2024; row A spacing 4; grubbed 2023 to 8; tree Gala on M9 planted 2023; tree Cox on MM106 planted 1998 x2",
+    ])
+    expect ended.exit_code == 2 and ended.stdout == ""
+    expect ended.stderr.starts_with("2024.chart:5:1: this tree, at 4 m, is in the stretch")
+  })
+}
+
+test "a row that's only grubbed part of the way can't get shorter" with scenarios {
+  with_examples(() => {
+    ended = run_on([
+      "season 2021; row A spacing 4; tree Cox on MM106 planted 1998 x3; gap 2",
+      "season 2024; row A spacing 4; grubbed 2023 to 4; empty; tree Cox on MM106 planted 1998 x2; spacing 1",
+    ])
+    expect ended.exit_code == 2 and ended.stdout == ""
+    expect ended.stderr.starts_with("2024.chart:2:1: row A is 12 m long here, but was 14 m")
+  })
+}
+
 test "it needs a chart, and its help shows the notation" with scenarios {
   with_examples(() => {
     expect run_command("").exit_code == 2

@@ -1,6 +1,6 @@
 // Follows every spot through the seasons' charts. A spot is known by its row and its position.
 import ./chart { Chart, Unit }
-import ./layout { Distance, Stop, Walk, has_tree_at }
+import ./layout { Distance, Grubbing, Stop, Walk, has_tree_at, is_within }
 import ./names { Name }
 import ./sighting { Sighting, Year }
 import ./source { Malformed, Mistake }
@@ -151,11 +151,11 @@ spec fn is_updated(before: Row?, after: Row?, charted: chart.Row, next: Chart) -
   after is some(row)
     and row.walk == charted.walk
     and row.season == next.season
-    and not (before is some(was) and charted.walk.is_shorter_than(was.walk))
+    and not (before is some(was) and is_cut_short(was.walk, charted.walk, visit))
     and row.stands_as_charted()
     and forgets_nothing(spots, row.spots)
-    and applies_trees(spots, row.spots, charted.walk.stops, visit)
-    and clears_the_rest(spots, row.spots, charted.walk.stops, next.season)
+    and starts_over(spots, row.spots, charted.walk, visit)
+    and judges_the_rest(spots, row.spots, charted.walk, visit)
 }
 
 // Only a row's first mistake is reported, because one wrong gap misplaces all that follows it.
@@ -264,7 +264,9 @@ spec fn clears_the_rest(before: Spots, after: Spots, stops: [Stop], season: Year
 }
 
 spec fn is_cleared(before: Spot, after: Spot, season: Year) -> Bool {
-  after.standing is none and is_retired(before, after, :removed, season)
+  after.standing is none
+    and is_retired(before, after, :removed, season)
+    and after.is_fresh == before.is_fresh
 }
 
 spec fn forgets_nothing(before: Spots, after: Spots) -> Bool {
@@ -273,22 +275,79 @@ spec fn forgets_nothing(before: Spots, after: Spots) -> Bool {
   }
 }
 
+// The line is dated after the row's previous chart.
+spec fn is_new(grubbing: Grubbing, visit: Visit) -> Bool { grubbing.year > (visit.previous else 0) }
+
+spec fn is_newly_grubbed(position: Distance, walk: Walk, visit: Visit) -> Bool {
+  any each in walk.grubbings { is_new(each, visit) and is_within(position, each.stretch) }
+}
+
+// The row has got shorter, and hasn't been newly grubbed to its end.
+spec fn is_cut_short(earlier: Walk, walk: Walk, visit: Visit) -> Bool {
+  walk.is_shorter_than(earlier)
+    and not any each in walk.grubbings { is_new(each, visit) and each.stretch.end is none }
+}
+
+// In each new stretch, every tree that stood is on record as grubbed. One that stands there now is
+// no older than the stretch, and has only what its own line gives it.
+spec fn starts_over(before: Spots, after: Spots, walk: Walk, visit: Visit) -> Bool {
+  every each in walk.grubbings {
+    if is_new(each, visit) {
+      ends_each = every position: Distance {
+        if is_within(position, each.stretch) {
+          now = spot_at(after, position)
+          is_retired(spot_at(before, position), now, :grubbed(each.year), visit.season)
+            and (now.is_fresh or has_tree_at(walk.stops, position))
+        }
+      }
+
+      ends_each and every stop in walk.stops {
+        if stop.mark is :tree(seen) and is_within(stop.position, each.stretch) {
+          spot_at(after, stop.position).standing is some(new)
+            and new.planted >= each.year
+            and new.is_replacement == seen.is_replanted
+            and new.earlier_grafts.is_empty()
+            and new.doubt is none
+        }
+      }
+    }
+  }
+}
+
+// Everywhere else, even in the stretch of a copied line, it's as if nothing had been grubbed.
+spec fn judges_the_rest(before: Spots, after: Spots, walk: Walk, visit: Visit) -> Bool {
+  applies_each = every stop in walk.stops {
+    if stop.mark is :tree(seen) and not is_newly_grubbed(stop.position, walk, visit) {
+      spot_at(before, stop.position).observed(seen, visit) == spot_at(after, stop.position)
+    }
+  }
+
+  applies_each and every position: Distance {
+    if not has_tree_at(walk.stops, position) and not is_newly_grubbed(position, walk, visit) {
+      is_cleared(spot_at(before, position), spot_at(after, position), visit.season)
+    }
+  }
+}
+
 fn Row.update(edit self, charted: chart.Row, visit: Visit, unit: Unit) {
   spec before = old @spots
   spec stops = charted.walk.stops
 
-  claim if succeeds { applies_trees(before, @spots, stops, visit) }
-  claim if succeeds { clears_the_rest(before, @spots, stops, visit.season) }
+  claim if succeeds { starts_over(before, @spots, charted.walk, visit) }
+  claim if succeeds { judges_the_rest(before, @spots, charted.walk, visit) }
   claim if succeeds {
     @walk == charted.walk and @season == visit.season and @stands_as_charted()
   }
 
   claim if succeeds { forgets_nothing(before, @spots) }
 
-  // A row is refused just if it has got shorter, or one of its lines is refused at its own spot.
+  // A row is refused just if it's cut short, or a line outside the new stretches is refused at its
+  // own spot.
   claim fails
-    == (charted.walk.is_shorter_than(old @walk) or any stop in stops {
-      stop.mark is :tree(seen) and spot_at(before, stop.position).observed(seen, visit) is none
+    == (is_cut_short(old @walk, charted.walk, visit) or any stop in stops {
+      stop.mark is :tree(seen)
+        and not is_newly_grubbed(stop.position, charted.walk, visit)
+        and spot_at(before, stop.position).observed(seen, visit) is none
     })
 
   // The harm: a tree that was already planted turns up where no tree stood.
@@ -300,16 +359,80 @@ fn Row.update(edit self, charted: chart.Row, visit: Visit, unit: Unit) {
     }
   }
 
+  is_grubbed_to_end =
+    charted.walk.grubbings.any(each => each.stretch.end is none and visit.is_news(each.year))
+
   // Deleting a dead tree's line would move every tree after it, and leave the row short.
-  if charted.walk.is_shorter_than(@walk) {
+  if not is_grubbed_to_end and charted.walk.is_shorter_than(@walk) {
     message = "row {@name.text} is {layout.show(charted.walk.length)} {unit} long here, but was "
       + "{layout.show(@walk.length)} {unit} in {@season}. Write 'empty' where a tree was removed, "
       + "and keep the gaps, so that the other trees keep their positions"
     fail Mistake { at: charted.at, message }
   }
 
+  grub_stretches(edit @spots, charted.walk, visit)
+  @record_trees(charted.walk, visit, unit)
+}
+
+// Grubs each spot that's in the stretch of a new line.
+fn grub_stretches(edit spots: Spots, walk: Walk, visit: Visit) {
+  spec before = old spots
+
+  claim every position: Distance {
+    is_grubbed_at(position, spot_at(before, position), spot_at(spots, position), walk, visit)
+  }
+
+  if not walk.grubbings.any(each => visit.is_news(each.year)) { return }
+  for position, edit each in spots {
+    invariant every other: Distance {
+      if _rest.has(other) {
+        spot_at(spots, other) == spot_at(before, other)
+      } else {
+        is_grubbed_at(other, spot_at(before, other), spot_at(spots, other), walk, visit)
+      }
+    }
+
+    if walk.grubbing_at(position) is some(grubbing) and visit.is_news(grubbing.year) {
+      each.grub(grubbing.year, visit.season)
+    }
+  }
+}
+
+// The spot has been grubbed if it's in a new stretch, and otherwise left alone.
+spec fn is_grubbed_at(
+  position: Distance,
+  before: Spot,
+  after: Spot,
+  walk: Walk,
+  visit: Visit,
+) -> Bool {
+  (is_newly_grubbed(position, walk, visit) or after == before)
+    and after.remembers_all_of(before)
+    and every each in walk.grubbings {
+      if is_new(each, visit) and is_within(position, each.stretch) {
+        after.is_fresh and is_retired(before, after, :grubbed(each.year), visit.season)
+      }
+    }
+}
+
+// Applies each tree's line to its spot, and clears the other spots.
+fn Row.record_trees(edit self, walk: Walk, visit: Visit, unit: Unit) {
+  spec before = old @spots
+  spec stops = walk.stops
+
+  claim if succeeds { applies_trees(before, @spots, stops, visit) }
+  claim if succeeds { clears_the_rest(before, @spots, stops, visit.season) }
+  claim if succeeds {
+    @walk == walk and @season == visit.season and @stands_as_charted()
+  }
+
+  claim if succeeds { forgets_nothing(before, @spots) }
+  claim fails == any stop in stops {
+    stop.mark is :tree(seen) and spot_at(before, stop.position).observed(seen, visit) is none
+  }
+
   var has_tree = Set<Distance>()
-  for index, stop in charted.walk.stops {
+  for index, stop in walk.stops {
     invariant every position: Distance {
       has_tree.has(position) == has_tree_at(stops[..index], position)
     }
@@ -345,7 +468,7 @@ fn Row.update(edit self, charted: chart.Row, visit: Visit, unit: Unit) {
   }
 
   @season = visit.season
-  @walk = charted.walk
+  @walk = walk
 }
 
 fn explain(conflict: Conflict, previous: Year) -> Text {

@@ -173,3 +173,41 @@ test "a new row is refused just if it has an old tree and no new note" (
     outcome([lines.join("; ")] + texts.values()).lines().filter(line => line.starts_with("c"))
   expect reported.map(line => Text(line.cut_text(" isn't in any earlier chart").0)) == expected
 }
+
+test "grubbing ends just the trees in its stretch" {
+  (marks, expected) = each(
+    ("grubbed 2024", "A0=none/grubbed(2024) A4=none/grubbed(2024) A8=none/grubbed(2024)"),
+    ("{gala}; grubbed 2022 to 8; empty; {gala}", "A0=Gala A4=none/grubbed(2022) A8=Gala"),
+    ("{gala}; grubbed 2022 to 4.001; empty x2", "A0=Gala A4=none/grubbed(2022) A8=none/removed"),
+    ("gap 0.001; grubbed 2022", "A0=none/removed A4=none/grubbed(2022) A8=none/grubbed(2022)"),
+    (
+      "grubbed 2023 to 4; empty; {gala}; grubbed 2022",
+      "A0=none/grubbed(2023) A4=Gala A8=none/grubbed(2022)",
+    ),
+    ("{gala} x3; grubbed 2022", "A0=Gala A4=Gala A8=Gala"),
+  )
+  expect outcome([row_a(2021, "{gala} x3"), row_a(2024, marks)]) == expected
+}
+
+test "only a new line with no end lets a row get shorter" {
+  var charts: List<Text> = [row_a(2021, "{gala} x3")]
+  expect outcome(charts + [row_a(2024, "{gala}; grubbed 2022 to {each(8, 12, 99)}; empty")])
+    .starts_with("c1:2:1: row A is 8 m long here, but was 12 m in 2021.")
+
+  charts.push(row_a(2023, "{gala}; grubbed 2022; empty x2"))
+  expect outcome(charts + [row_a(2024, "{each(gala, "grubbed 2024 to 4; empty")}; grubbed 2022")])
+    .starts_with("c2:2:1: row A is 4 m long here, but was 12 m in 2023.")
+}
+
+test "a grubbed line is judged by when its row was last charted" {
+  expect outcome([row_a(2021, gala), "season 2023", row_a(2024, "grubbed 2022")])
+    == "A0=none/grubbed(2022)"
+}
+
+test "a stretch doesn't excuse the trees outside it" {
+  before = row_a(2021, "{gala} x3")
+  expect outcome([before, row_a(2024, "grubbed 2022 to 8; gap 8.5; {gala}")])
+    .starts_with("c1:5:1: row A at 8.5 m: the 2021 chart has no tree here.")
+  expect outcome([before, row_a(2024, "tree Fuji on M9 planted 2022; grubbed 2022 to 8; gap 8")])
+    == "A0=Fuji/unresolved A4=none/grubbed(2022) A8=none/removed"
+}

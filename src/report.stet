@@ -182,6 +182,7 @@ fn former_cells(former: FormerTree) -> Cells {
     :removed => "removed by {former.season}"
     :replaced => "replaced by {former.season}"
     :unresolved => "unresolved in {former.season}"
+    :grubbed(year) => "grubbed in {year}"
   }
 
   [former.tree.rootstock.text, planting_year(former.tree), fate, history(former.tree)]

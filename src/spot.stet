@@ -19,12 +19,18 @@ pub data Tree {
   doubt: Doubt? = none,
 }
 
-pub type Fate = removed | replaced | unresolved
+pub type Fate = removed | replaced | unresolved | grubbed(Year)
 
 // `season` is that of the first chart that no longer showed it.
 pub data FormerTree { tree: Tree, fate: Fate, season: Year }
 
-pub type Spot { pub readonly standing: Tree? = none, pub readonly former: List<FormerTree> = [] }
+pub type Spot {
+  pub readonly standing: Tree? = none,
+  pub readonly former: List<FormerTree> = [],
+  // No tree has stood here yet, or none has since the ground was grubbed.
+  pub readonly is_fresh: Bool = true,
+}
+  claim if @standing is not none { not @is_fresh } else if @former.is_empty() { @is_fresh }
   // The report flags a tree by its doubt, and lists a change by its fate. They always come in
   // pairs: a tree has a doubt just when the one before it has an unresolved fate, from the same
   // season.
@@ -40,7 +46,7 @@ spec fn Spot.doubt_season(self, index: Int) -> Year? {
 }
 
 pub fn Spot.new() -> Spot {
-  claim result.standing is none and result.former.is_empty()
+  claim result.standing is none and result.former.is_empty() and result.is_fresh
 
   Spot {}
 }
@@ -53,7 +59,7 @@ pub type Conflict = old_tree_on_bare_ground | note_too_late | regraft_changes_ba
 
 type Change = unchanged | regrafted | replaced | unresolved
 
-fn Visit.is_news(self, year: Year) -> Bool {
+pub fn Visit.is_news(self, year: Year) -> Bool {
   if @previous is some(previous) { year > previous } else { true }
 }
 
@@ -243,7 +249,7 @@ pub fn Spot.observe(edit self, seen: Sighting, visit: Visit) {
   }
 
   // On bare ground, an old tree is refused. A new one inherits nothing, and is a replacement just
-  // if its line says so or the spot has had a tree.
+  // if its line says so or the spot has had a tree since it was last grubbed.
   claim if before.standing is none {
     if seen.planted <= (visit.previous else 0) {
       fails Conflict.old_tree_on_bare_ground
@@ -251,7 +257,7 @@ pub fn Spot.observe(edit self, seen: Sighting, visit: Visit) {
       succeeds
         and @former == before.former
         and @standing is some(new)
-        and new.is_replacement == (seen.is_replanted or not before.trees().is_empty())
+        and new.is_replacement == (seen.is_replanted or not before.is_fresh)
         and new.earlier_grafts.is_empty()
         and new.doubt is none
     }
@@ -284,7 +290,8 @@ pub fn Spot.observe(edit self, seen: Sighting, visit: Visit) {
   some(tree) = @standing else {
     // An old tree can't appear on bare ground. The chart must have shifted it.
     if not visit.is_news(seen.planted) { fail Conflict.old_tree_on_bare_ground }
-    @standing = Tree { ..tree_of(seen), is_replacement: seen.is_replanted or @former.size > 0 }
+    @standing = Tree { ..tree_of(seen), is_replacement: seen.is_replanted or not @is_fresh }
+    @is_fresh = false
     return
   }
 
@@ -309,10 +316,20 @@ pub fn Spot.observe(edit self, seen: Sighting, visit: Visit) {
 // Records that a chart shows no tree here.
 pub fn Spot.clear(edit self, season: Year) {
   claim @standing is none and @trees() == (old self).trees()
-  claim is_retired(old self, self, :removed, season)
+  claim is_retired(old self, self, :removed, season) and @is_fresh == old @is_fresh
   claim @remembers_all_of(old self)
 
   retire(edit @standing, edit @former, :removed, season)
+}
+
+// Records that the ground was grubbed in `year`, whether or not a tree stood here.
+pub fn Spot.grub(edit self, year: Year, season: Year) {
+  claim @standing is none and @trees() == (old self).trees()
+  claim is_retired(old self, self, :grubbed(year), season) and @is_fresh
+  claim @remembers_all_of(old self)
+
+  retire(edit @standing, edit @former, :grubbed(year), season)
+  @is_fresh = true
 }
 
 // A claim can't make a call that edits, so the claims about rows name `observe` through this. It's

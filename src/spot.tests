@@ -7,6 +7,8 @@ fn after(lines: [Str]) -> Spot {
     season = Year(2021 + index)
     if line == "empty" {
       spot.clear(season)
+    } else if line == "grubbed" {
+      spot.grub(season, season)
     } else {
       var words = Words(line, 1)
       seen = sighting.read_sighting(edit words, words.location(), season)
@@ -56,6 +58,16 @@ test "a replacement starts over, even if it's the same kind" {
 test "a tree after an empty season is a replacement" {
   expect gala_then(["empty", "empty", "Fuji on M9 planted 2024"])
     == "M9 2015: Gala 2015 removed 2022; M9 2024: Fuji 2024 (new)"
+}
+
+test "after grubbing, the first tree is a replacement only if its line says so" {
+  grubbed = "M9 2015: Gala 2015 grubbed(2022) 2022; M9 2024: Fuji 2024"
+  expect gala_then(["grubbed", "empty", "Fuji on M9 planted 2024"]) == grubbed
+  expect gala_then(["grubbed", "empty", "Fuji on M9 replanted 2024"]) == "{grubbed} (new)"
+  expect gala_then(["empty", "grubbed", "Fuji on M9 planted 2024"])
+    == "M9 2015: Gala 2015 removed 2022; M9 2024: Fuji 2024"
+  expect gala_then(["grubbed", "Cox on M9 planted 2023", "empty", "Fuji on M9 planted 2025"])
+    .ends_with("Fuji 2025 (new)")
 }
 
 test "a note that's copied forward or dropped changes nothing" {
