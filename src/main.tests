@@ -284,6 +284,47 @@ test "a row that's only grubbed part of the way can't get shorter" with scenario
   })
 }
 
+test "a copied grubbed line changes nothing, even after a chart has dropped it" with scenarios {
+  with_examples(() => {
+    ended = run_on([
+      "season 2019; row A spacing 4; tree Cox on M9 planted 2000 x2",
+      "season 2021; row A spacing 4; grubbed 2020; tree Gala on G41 planted 2020 x2",
+      "season 2022; row A spacing 4; tree Gala on G41 planted 2020; empty",
+      "season 2024; row A spacing 4; grubbed 2020; tree Gala on G41 planted 2020; tree Gala on G41 planted 2023",
+    ])
+    expect ended.exit_code == 0
+    expect ended.stdout == """
+      Inventory for 2024
+      Row  Position  Variety  Rootstock  Planted  Age  Status       Graft history
+      A         0 m  Gala     G41        2020       4  original     Gala 2020
+      A         4 m  Gala     G41        2023       1  replacement  Gala 2023
+
+      Former trees
+      Row  Position  Rootstock  Planted  Fate             Graft history
+      A         0 m  M9         2000     grubbed in 2020  Cox 2000
+      A         4 m  M9         2000     grubbed in 2020  Cox 2000
+      A         4 m  G41        2020     removed by 2022  Gala 2020
+
+      Totals by variety
+      Variety        Trees  Of them unresolved
+      Gala               2                   0
+      All varieties      2                   0
+
+      """
+  })
+}
+
+test "an old grubbed line that no earlier chart has is refused" with scenarios {
+  with_examples(() => {
+    ended = run_on([
+      "season 2021; row A spacing 4; tree Cox on MM106 planted 1998 x3",
+      "season 2024; row A spacing 4; tree Cox on MM106 planted 1998; grubbed 2021",
+    ])
+    expect ended.exit_code == 2 and ended.stdout == ""
+    expect ended.stderr.starts_with("2024.chart:4:1: row A: the charts up to 2021 don't have")
+  })
+}
+
 test "it needs a chart, and its help shows the notation" with scenarios {
   with_examples(() => {
     expect run_command("").exit_code == 2

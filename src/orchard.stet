@@ -1,6 +1,6 @@
 // Follows every spot through the seasons' charts. A spot is known by its row and its position.
 import ./chart { Chart, Unit }
-import ./layout { Distance, Grubbing, Stop, Walk, has_tree_at, is_within }
+import ./layout { Distance, Grubbing, Stop, Stretch, Walk, has_tree_at, is_within }
 import ./names { Name }
 import ./sighting { Sighting, Year }
 import ./source { Malformed, Mistake }
@@ -8,8 +8,17 @@ import ./spot { Conflict, Spot, Visit, is_retired }
 
 type Spots = Map<Distance, Spot>
 
+// What each `grubbed` line said, in all of a row's charts so far.
+type Grubbed = Set<(Year, Stretch)>
+
 // `season` and `walk` are from the latest chart that has this row.
-pub data Row { name: Name, season: Year, walk: Walk, spots: Spots = Map() }
+pub data Row {
+  name: Name,
+  season: Year,
+  walk: Walk,
+  spots: Spots = Map(),
+  grubbed: Grubbed = Set(),
+}
 
 // A position that has never had a tree has a blank spot.
 pub spec fn spot_at(spots: Spots, position: Distance) -> Spot { spots.get(position) else Spot() }
@@ -148,10 +157,13 @@ spec fn has_row(rows: [chart.Row], key: Text) -> Bool {
 spec fn is_updated(before: Row?, after: Row?, charted: chart.Row, next: Chart) -> Bool {
   visit = Visit { file: next.file, season: next.season, previous: before?.season }
   spots = before?.spots else Map()
+  grubbed = before?.grubbed else Set()
   after is some(row)
     and row.walk == charted.walk
     and row.season == next.season
     and not (before is some(was) and is_cut_short(was.walk, charted.walk, visit))
+    and not has_false_copy(grubbed, charted.walk, visit)
+    and adds_grubbings(grubbed, row.grubbed, charted.walk)
     and row.stands_as_charted()
     and forgets_nothing(spots, row.spots)
     and starts_over(spots, row.spots, charted.walk, visit)
@@ -282,6 +294,23 @@ spec fn is_newly_grubbed(position: Distance, walk: Walk, visit: Visit) -> Bool {
   any each in walk.grubbings { is_new(each, visit) and is_within(position, each.stretch) }
 }
 
+// An old line has a year and stretch that no earlier chart gave in this row.
+spec fn has_false_copy(grubbed: Grubbed, walk: Walk, visit: Visit) -> Bool {
+  any each in walk.grubbings {
+    not is_new(each, visit) and not grubbed.has((each.year, each.stretch))
+  }
+}
+
+spec fn has_grubbing(walk: Walk, year: Year, stretch: Stretch) -> Bool {
+  any each in walk.grubbings { each.year == year and each.stretch == stretch }
+}
+
+spec fn adds_grubbings(before: Grubbed, after: Grubbed, walk: Walk) -> Bool {
+  every year: Year, stretch: Stretch {
+    after.has((year, stretch)) == (before.has((year, stretch)) or has_grubbing(walk, year, stretch))
+  }
+}
+
 // The row has got shorter, and hasn't been newly grubbed to its end.
 spec fn is_cut_short(earlier: Walk, walk: Walk, visit: Visit) -> Bool {
   walk.is_shorter_than(earlier)
@@ -335,20 +364,23 @@ fn Row.update(edit self, charted: chart.Row, visit: Visit, unit: Unit) {
 
   claim if succeeds { starts_over(before, @spots, charted.walk, visit) }
   claim if succeeds { judges_the_rest(before, @spots, charted.walk, visit) }
+  claim if succeeds { adds_grubbings(old @grubbed, @grubbed, charted.walk) }
   claim if succeeds {
     @walk == charted.walk and @season == visit.season and @stands_as_charted()
   }
 
   claim if succeeds { forgets_nothing(before, @spots) }
 
-  // A row is refused just if it's cut short, or a line outside the new stretches is refused at its
-  // own spot.
+  // A row is refused just if it has a false copy or is cut short, or a line outside the new
+  // stretches is refused at its own spot.
   claim fails
-    == (is_cut_short(old @walk, charted.walk, visit) or any stop in stops {
-      stop.mark is :tree(seen)
-        and not is_newly_grubbed(stop.position, charted.walk, visit)
-        and spot_at(before, stop.position).observed(seen, visit) is none
-    })
+    == (has_false_copy(old @grubbed, charted.walk, visit)
+      or is_cut_short(old @walk, charted.walk, visit)
+      or any stop in stops {
+        stop.mark is :tree(seen)
+          and not is_newly_grubbed(stop.position, charted.walk, visit)
+          and spot_at(before, stop.position).observed(seen, visit) is none
+      })
 
   // The harm: a tree that was already planted turns up where no tree stood.
   claim if succeeds {
@@ -359,6 +391,7 @@ fn Row.update(edit self, charted: chart.Row, visit: Visit, unit: Unit) {
     }
   }
 
+  @check_copies(charted.walk, visit, unit)
   is_grubbed_to_end =
     charted.walk.grubbings.any(each => each.stretch.end is none and visit.is_news(each.year))
 
@@ -372,6 +405,22 @@ fn Row.update(edit self, charted: chart.Row, visit: Visit, unit: Unit) {
 
   grub_stretches(edit @spots, charted.walk, visit)
   @record_trees(charted.walk, visit, unit)
+  @grubbed.extend(charted.walk.grubbings.map(each => (each.year, each.stretch)))
+}
+
+// A `grubbed` line that's no newer than the row's previous chart can only have been copied forward.
+fn Row.check_copies(self, walk: Walk, visit: Visit, unit: Unit) {
+  claim fails == has_false_copy(@grubbed, walk, visit)
+
+  for each in walk.grubbings {
+    if visit.is_news(each.year) or @grubbed.has((each.year, each.stretch)) { continue }
+    end = each.stretch.end.map(end => "to {layout.show(end)} {unit}") else "on"
+    message = "row {@name.text}: the charts up to {@season} don't have a grubbing in {each.year} "
+      + "from {layout.show(each.stretch.start)} {unit} {end}. If this is a copy, check its year "
+      + "and the lines above it. Otherwise add it to the chart that first shows the work, or date "
+      + "it after {@season}"
+    fail Mistake { at: each.at, message }
+  }
 }
 
 // Grubs each spot that's in the stretch of a new line.
@@ -420,6 +469,7 @@ fn Row.record_trees(edit self, walk: Walk, visit: Visit, unit: Unit) {
   spec before = old @spots
   spec stops = walk.stops
 
+  claim identical(@grubbed, old @grubbed)
   claim if succeeds { applies_trees(before, @spots, stops, visit) }
   claim if succeeds { clears_the_rest(before, @spots, stops, visit.season) }
   claim if succeeds {

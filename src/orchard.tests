@@ -211,3 +211,27 @@ test "a stretch doesn't excuse the trees outside it" {
   expect outcome([before, row_a(2024, "tree Fuji on M9 planted 2022; grubbed 2022 to 8; gap 8")])
     == "A0=Fuji/unresolved A4=none/grubbed(2022) A8=none/removed"
 }
+
+test "an old grubbed line needs an earlier one with the same row, year and stretch" {
+  charts: List<Text> = [
+    row_a(2021, "{gala} x3; row B spacing 4; grubbed 2019 to 4"),
+    row_a(2022, "{gala}; grubbed 2022 to 8; empty; {gala}"),
+    row_a(2023, "{gala}; empty; {gala}"),
+  ]
+  copied = "{gala}; grubbed 2022 to 8.0; empty; {gala}; row b spacing 4; grubbed 2019 to 4"
+  expect outcome(charts + [row_a(2024, copied)]) == outcome(charts)
+
+  // Each of these rows is too short as well, and has a contradiction on an earlier line.
+  wrong = each(
+    "grubbed 2023 to 8",
+    "grubbed 2021 to 8",
+    "grubbed 2022 to 12",
+    "grubbed 2022",
+    "gap 1; grubbed 2022 to 8",
+  )
+  reported = outcome(charts + [row_a(2024, "{gala} regrafted 2020; {wrong}")])
+  expect reported.starts_with("c3:{4 + wrong.count(";")}:1: row A: the charts up to 2023 don't")
+  expect reported.lines().size == 1
+  expect outcome(charts + [row_a(2024, "grubbed 2019 to 4; gap 12")])
+    .starts_with("c3:3:1: row A: the charts up to 2023 don't have a grubbing in 2019 from 0 m to 4")
+}
