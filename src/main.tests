@@ -325,6 +325,19 @@ test "an old grubbed line that no earlier chart has is refused" with scenarios {
   })
 }
 
+test "a mistyped row is refused even if it's been grubbed" with scenarios {
+  with_examples(() => {
+    ended = run_on([
+      "season 2021; row 1 spacing 4; tree Cox on MM106 planted 1998 x3",
+      "season 2024; row 01 spacing 2; grubbed 2022; tree Gala on M9 planted 2023 x6",
+    ])
+    expect ended.exit_code == 2 and ended.stdout == ""
+    expect ended.stderr.starts_with(
+      "2024.chart:2:1: row 01 isn't in any earlier chart, but has a 'grubbed'"
+    )
+  })
+}
+
 test "it needs a chart, and its help shows the notation" with scenarios {
   with_examples(() => {
     expect run_command("").exit_code == 2

@@ -56,11 +56,12 @@ spec fn Orchard.remembers_chart(self, given: Chart) -> Bool {
   }
 }
 
-// The row has a tree that was in the ground by that season, and doesn't say that it was added
-// since.
+// The row has a tree that was in the ground by that season, or a `grubbed` line that may stand for
+// some, and doesn't say that it was added since.
 spec fn hides_old_tree(charted: chart.Row, season: Year) -> Bool {
   (charted.added else 0) <= season
-    and any stop in charted.walk.stops { stop.mark is :tree(seen) and seen.planted <= season }
+    and (not charted.walk.grubbings.is_empty()
+      or any stop in charted.walk.stops { stop.mark is :tree(seen) and seen.planted <= season })
 }
 
 // Takes the charts in any order. Fails with the mistakes of the first that contradicts the earlier
@@ -188,7 +189,7 @@ fn Orchard.apply(edit self, next: Chart) {
     has_row(next.rows, key) or identical(@rows.get(key), before.get(key))
   }
 
-  // A new row with an old tree needs its note, in any chart but the earliest.
+  // A new row with an old tree or a `grubbed` line needs its note, in any chart but the earliest.
   claim if succeeds and old @season < next.season {
     every charted in next.rows {
       before.has(charted.name.key) or not hides_old_tree(charted, old @season)
@@ -248,13 +249,14 @@ fn check_new_row(charted: chart.Row, last_season: Year) {
   claim fails == hides_old_tree(charted, last_season)
 
   if charted.added is some(year) and year > last_season { return }
-  if charted.walk.stops.any(stop => stop.mark is :tree(seen) and seen.planted <= last_season) {
-    message =
-      "row {charted.name.text} isn't in any earlier chart, but has a tree that was planted by "
-        + "{last_season}. Either correct the name, or write 'added YEAR' on this line, with a year "
-        + "after {last_season}"
-    fail Mistake { at: charted.at, message }
-  }
+  has_old_tree =
+    charted.walk.stops.any(stop => stop.mark is :tree(seen) and seen.planted <= last_season)
+  if not has_old_tree and charted.walk.grubbings.is_empty() { return }
+
+  sign = if has_old_tree { "a tree that was planted by {last_season}" } else { "a 'grubbed' line" }
+  message = "row {charted.name.text} isn't in any earlier chart, but has {sign}. Either correct "
+    + "the name, or write 'added YEAR' on this line, with a year after {last_season}"
+  fail Mistake { at: charted.at, message }
 }
 
 // Each tree's line has been applied to the spot at the same position, and to no other.

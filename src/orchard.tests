@@ -140,14 +140,14 @@ test "adding or deleting any line before a tree is refused" (
 type YearsAgo = Int where 0 <= it <= 5
 
 data DrawnTree { age: YearsAgo, is_replanted: Bool, is_regrafted: Bool }
-data NewRow { added: YearsAgo?, spots: List<DrawnTree?> }
+data NewRow { added: YearsAgo?, spots: List<DrawnTree?>, grubbed: YearsAgo? }
 
 fn DrawnTree.line(self) -> Text {
   "tree Cox on M9 {if @is_replanted { "re" } else { "" }}planted {2024 - @age}"
     + if @is_regrafted { " regrafted 2024" } else { "" }
 }
 
-test "a new row is refused just if it has an old tree and no new note" (
+test "a new row is refused just if it has an old tree or a grubbed line, and no new note" (
   earlier: List<(YearsAgo, Bool)>,
   rows: List<NewRow>,
 ) {
@@ -165,8 +165,13 @@ test "a new row is refused just if it has an old tree and no new note" (
     lines.push("row {number} spacing 4{note}")
     has_old_tree = row.spots.any(each => each is some(tree) and 2024 - tree.age <= previous)
     has_new_note = row.added is some(ago) and 2024 - ago > previous
-    if has_old_tree and not has_new_note { expected.push("c0:{lines.size}:1: row {number}") }
+    is_grubbed_later = row.grubbed is not none and not texts.is_empty()
+    if (has_old_tree or is_grubbed_later) and not has_new_note {
+      expected.push("c0:{lines.size}:1: row {number}")
+    }
+
     lines.append(row.spots.map(each => each?.line() else "empty"))
+    if row.grubbed is some(ago) { lines.push("grubbed {2024 - ago}") }
   }
 
   reported =
