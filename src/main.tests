@@ -338,6 +338,37 @@ test "a mistyped row is refused even if it's been grubbed" with scenarios {
   })
 }
 
+test "one row is grubbed and planted more closely, and another is retired" with scenarios {
+  with_examples(() => {
+    ended = run_on([
+      "season 2021; row A spacing 4; tree Cox on MM106 planted 1998 x3; row B spacing 5; tree Bramley on M25 planted 1970",
+      "season 2024; row A spacing 2; grubbed 2022; tree Gala on M9 planted 2023 x3; row B spacing 5; grubbed 2024",
+      "season 2025; row A spacing 2; grubbed 2022; tree Gala on M9 planted 2023 x3",
+    ])
+    expect ended.exit_code == 0
+    expect ended.stdout == """
+      Inventory for 2025
+      Row  Position  Variety  Rootstock  Planted  Age  Status    Graft history
+      A         0 m  Gala     M9         2023       2  original  Gala 2023
+      A         2 m  Gala     M9         2023       2  original  Gala 2023
+      A         4 m  Gala     M9         2023       2  original  Gala 2023
+
+      Former trees
+      Row  Position  Rootstock  Planted  Fate             Graft history
+      A         0 m  MM106      1998     grubbed in 2022  Cox 1998
+      A         4 m  MM106      1998     grubbed in 2022  Cox 1998
+      A         8 m  MM106      1998     grubbed in 2022  Cox 1998
+      B         0 m  M25        1970     grubbed in 2024  Bramley 1970
+
+      Totals by variety
+      Variety        Trees  Of them unresolved
+      Gala               3                   0
+      All varieties      3                   0
+
+      """
+  })
+}
+
 test "it needs a chart, and its help shows the notation" with scenarios {
   with_examples(() => {
     expect run_command("").exit_code == 2

@@ -155,9 +155,15 @@ fn history(tree: Tree) -> Text {
   steps.join(" > ")
 }
 
+// A row with nothing in it has been retired, so nobody expects it to be charted.
 fn skipped_rows(orchard: Orchard) -> List<Cells> {
   orchard.rows.filter_map((_, row) => {
-    if row.season < orchard.season { [row.name.text, "{row.season}"] } else { none }
+    is_retired = row.walk.stops.is_empty()
+    if row.season < orchard.season and not is_retired {
+      [row.name.text, "{row.season}"]
+    } else {
+      none
+    }
   })
 }
 

@@ -65,6 +65,18 @@ test "a change stays unresolved after its tree has gone" {
     """
 }
 
+test "a row that's left out is listed only if it has a tree, an empty spot or a gap" {
+  (marks, is_listed) = each(
+    ("grubbed 2023", false),
+    ("", false),
+    ("at 0; spacing 2", false),
+    ("grubbed 2023; empty", true),
+    ("gap 1; grubbed 2023", true),
+  )
+  report = report_of(["season 2023; row A spacing 4; {marks}", "season 2024"])
+  expect report.text.contains("Rows as they were last charted") == is_listed
+}
+
 test "a variety is spelled in the totals as the inventory first has it" {
   report = report_of([
     "season 2023; row A spacing 4; empty; tree GALA on M9 planted 2015",
