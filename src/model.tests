@@ -7,9 +7,14 @@ import ./report
 type Variety = cox | fuji | gala
 type Work = rest | regraft(Variety) | replace(Variety) | remove
 
+// How far a grubbing goes from its first spot. With `for_good`, the row then ends at that spot.
+type Extent = spots(SpotCount) | to_end | for_good
+type SpotCount = Int where 1 <= it <= 3
+
 // `forgets_note` leaves the note out, and `copies_notes` keeps the old ones in the chart.
 // `is_measured` writes the spot's real position before its line.
 // With a `slack`, a `spacing` line comes before it too.
+// `grubs` begins a stretch at the spot, ahead of the other work, unless it's already in one.
 data Job {
   work: Work,
   forgets_note: Bool,
@@ -17,6 +22,7 @@ data Job {
   is_gap_if_bare: Bool,
   is_measured: Bool,
   slack: Slack?,
+  grubs: Extent?,
 }
 
 data RealTree {
@@ -28,7 +34,16 @@ data RealTree {
   regraft_note: Text = "",
 }
 
-data RealSpot { tree: RealTree? = none, former: List<Text> = [], changes: List<Text> = [] }
+// `end` is the index of the first spot that was spared.
+data RealGrubbing { year: Int, end: Int? }
+
+data RealSpot {
+  tree: RealTree? = none,
+  former: List<Text> = [],
+  changes: List<Text> = [],
+  is_used: Bool = false,           // It has had a tree since it was last grubbed.
+  grubbing: RealGrubbing? = none,  // The latest that began here.
+}
 
 fn RealTree.rootstock(self) -> Text { "R{@planted % 2}" }
 
@@ -56,12 +71,15 @@ fn RealSpot.carry_out(edit self, job: Job, year: Int, season: Int) {
   young = RealTree { variety, planted: year, status: "original", history: "{variety} {year}" }
   replacement = RealTree { ..young, status: "replacement", is_replanted: true }
   some(was) = copy @tree else {
-    @tree = if @former.is_empty() {
+    @tree = if @is_used {
+      RealTree { ..replacement, is_replanted: not job.forgets_note }
+    } else if is_regraft or job.forgets_note {
       young
     } else {
-      RealTree { ..replacement, is_replanted: not job.forgets_note }
+      replacement
     }
 
+    @is_used = true
     return
   }
 
@@ -108,6 +126,7 @@ table Plot | start: Int | pitch: Int {
 // after each spot makes up the difference.
 // A row's first turn settles whether its last spot gets such a gap too.
 // `keeps_added` writes the row's `added` note even where it isn't needed.
+// Nothing is grubbed without `may_grub`, so that trees also get long histories.
 data Turn {
   jobs: [Job; 4],
   is_skipped: Bool,
@@ -116,6 +135,7 @@ data Turn {
   grows: Bool,
   is_in_capitals: Bool,
   keeps_added: Bool,
+  may_grub: Bool,
 }
 
 type Slack = Int where 0 <= it <= 3
@@ -127,6 +147,7 @@ data RealRow {
   plot: Plot,
   name: Text,
   spots: List<RealSpot>,
+  reach: Int,  // How many of the spots are still part of the row.
   pads_end: Bool,
   added: Int,
   charted_in: Int,
@@ -151,38 +172,69 @@ fn Sheet.text(self) -> Text {
   "season {@season}\n{lines.join("\n")}"
 }
 
+fn RealRow.position(self, index: Int) -> Text { meters(@plot.start + index * @plot.pitch) }
+
+fn RealRow.grub(edit self, first: Int, extent: Extent, year: Int) {
+  end = if extent is :spots(count) { first + count } else { none }
+  @spots[first].grubbing = RealGrubbing { year, end }
+  for index in first..min(end else @spots.size, @spots.size) {
+    @spots[index].lose_tree("grubbed in {year}")
+    @spots[index].is_used = false
+  }
+
+  // The gap after the spot before has already been written, and later charts have to keep it.
+  if extent is :for_good {
+    @reach = first
+    @pads_end = true
+  }
+}
+
 // The work was done just after the row's last chart, however long ago that was, or just before
 // this one.
 fn RealRow.play(edit self, turn: Turn, name: Str, edit sheet: Sheet) {
-  if turn.grows and @spots.size < turn.jobs.size { @spots.push(RealSpot {}) }
+  if turn.grows and @reach < turn.jobs.size { @reach += 1 }
+  @spots.grow_to(max(@reach, @spots.size), RealSpot {})
   var spacing = @plot.pitch - turn.slack
   var ground = spacing  // What the last spot took. A gap in a spot's place takes the same.
+  var written: RealGrubbing? = none  // The last `grubbed` line, whether it's new or a copy.
   row_line = sheet.add("row {name} spacing {meters(spacing)}")
   if @plot.start > 0 { _ = sheet.add("gap {meters(@plot.start)}") }
-  last = @spots.size - 1
-  for index, edit spot in @spots {
-    year = if index < 2 { sheet.season } else { @charted_in + 1 }
-    changes = spot.changes.size
-    spot.carry_out(turn.jobs[index], year, sheet.season)
-    if turn.jobs[index].is_measured {
-      _ = sheet.add("at {meters(@plot.start + index * @plot.pitch)}")
+  for index in 0..@spots.size {
+    job = turn.jobs[index]
+    var year = if index < 2 { sheet.season } else { @charted_in + 1 }
+    if job.is_measured { _ = sheet.add("at {@position(index)}") }
+    if written is some(above) and index < (above.end else @spots.size) {
+      year = max(year, above.year)
+    } else {
+      extent = if turn.may_grub { job.grubs } else { none }
+      if extent is some(new) { @grub(index, new, year) }
+      if (extent is not none or job.copies_notes) and @spots[index].grubbing is some(grubbing) {
+        to = grubbing.end.map(end => " to {@position(end)}") else ""
+        _ = sheet.add("grubbed {grubbing.year}{to}")
+        written = grubbing
+      }
     }
 
-    if turn.jobs[index].slack is some(slack) {
+    if job.slack is some(slack) {
       spacing = @plot.pitch - slack
       _ = sheet.add("spacing {meters(spacing)}")
     }
 
-    if spot.tree is not none or not turn.jobs[index].is_gap_if_bare { ground = spacing }
-    line = sheet.add(spot.chart_line(turn.jobs[index], @charted_in, year, ground))
+    if index == @reach { break }
+    edit spot = @spots[index]
+    changes = spot.changes.size
+    spot.carry_out(job, year, sheet.season)
+    if spot.tree is not none or not job.is_gap_if_bare { ground = spacing }
+    line = sheet.add(spot.chart_line(job, @charted_in, year, ground))
     if spot.changes.size > changes { spot.changes[changes] += " {sheet.season}:{line}:1" }
-    if ground < @plot.pitch and (index < last or @pads_end) {
+    if ground < @plot.pitch and (index < @reach - 1 or @pads_end) {
       _ = sheet.add("gap {meters(@plot.pitch - ground)}")
     }
   }
 
   has_old_tree = @spots.any(spot => spot.tree is some(tree) and tree.planted <= sheet.season - 2)
-  needs_note = @added == sheet.season and sheet.season > first_season and has_old_tree
+  needs_note =
+    @added == sheet.season and sheet.season > first_season and (has_old_tree or written is not none)
   if needs_note or turn.keeps_added { sheet.lines[row_line - 2].0 += " added {@added}" }
   @charted_in = sheet.season
 }
@@ -207,6 +259,7 @@ fn RealOrchard.play(edit self, plan: Season) -> Text {
         plot,
         name,
         spots,
+        reach: spots.size,
         pads_end: turn.pads_end,
         added: @season,
         charted_in: 1990,
@@ -271,7 +324,8 @@ test "the report tells what happened" (seasons: Seasons) {
     []
   })
 
-  skipped = real.rows.filter(row => row.charted_in < real.season)
+  skipped =
+    real.rows.filter(row => row.charted_in < real.season and (row.reach > 0 or row.plot.start > 0))
   changes = real.lines(spot => copy spot.changes)
 
   written = report.write(orchard.build(charts))
