@@ -334,15 +334,20 @@ spec fn starts_over(before: Spots, after: Spots, walk: Walk, visit: Visit) -> Bo
 
       ends_each and every stop in walk.stops {
         if stop.mark is :tree(seen) and is_within(stop.position, each.stretch) {
-          spot_at(after, stop.position).standing is some(new)
-            and new.planted >= each.year
-            and new.is_replacement == seen.is_replanted
-            and new.earlier_grafts.is_empty()
-            and new.doubt is none
+          seen.planted >= each.year and has_only(spot_at(after, stop.position), seen)
         }
       }
     }
   }
+}
+
+// The standing tree is the line's, and has inherited nothing.
+spec fn has_only(now: Spot, seen: Sighting) -> Bool {
+  now.standing is some(new)
+    and new.is_as_seen(seen)
+    and new.is_replacement == seen.is_replanted
+    and new.earlier_grafts.is_empty()
+    and new.doubt is none
 }
 
 // Everywhere else, even in the stretch of a copied line, it's as if nothing had been grubbed.
@@ -406,8 +411,24 @@ fn Row.update(edit self, charted: chart.Row, visit: Visit, unit: Unit) {
   }
 
   grub_stretches(edit @spots, charted.walk, visit)
+  spec bared = @spots
   @record_trees(charted.walk, visit, unit)
-  @grubbed.extend(charted.walk.grubbings.map(each => (each.year, each.stretch)))
+
+  // Recording a tree on fresh ground, or the lack of one, adds no former tree.
+  prove every position: Distance {
+    if spot_at(bared, position).is_fresh {
+      spot_at(@spots, position).former == spot_at(bared, position).former
+        and (spot_at(@spots, position).is_fresh or has_tree_at(stops, position))
+    }
+  }
+
+  remember_grubbings(edit @grubbed, charted.walk)
+}
+
+fn remember_grubbings(edit grubbed: Grubbed, walk: Walk) {
+  claim adds_grubbings(old grubbed, grubbed, walk)
+
+  for each in walk.grubbings { grubbed.add((each.year, each.stretch)) }
 }
 
 // A `grubbed` line that's no newer than the row's previous chart can only have been copied forward.
@@ -466,6 +487,16 @@ spec fn is_grubbed_at(
     }
 }
 
+// A tree on fresh ground has only what its own line gives it, and ends no other.
+spec fn plants_afresh(before: Spots, after: Spots, stops: [Stop]) -> Bool {
+  every stop in stops {
+    if stop.mark is :tree(seen) and spot_at(before, stop.position).is_fresh {
+      now = spot_at(after, stop.position)
+      now.former == spot_at(before, stop.position).former and has_only(now, seen)
+    }
+  }
+}
+
 // Applies each tree's line to its spot, and clears the other spots.
 fn Row.record_trees(edit self, walk: Walk, visit: Visit, unit: Unit) {
   spec before = old @spots
@@ -474,6 +505,7 @@ fn Row.record_trees(edit self, walk: Walk, visit: Visit, unit: Unit) {
   claim identical(@grubbed, old @grubbed)
   claim if succeeds { applies_trees(before, @spots, stops, visit) }
   claim if succeeds { clears_the_rest(before, @spots, stops, visit.season) }
+  claim if succeeds { plants_afresh(before, @spots, stops) }
   claim if succeeds {
     @walk == walk and @season == visit.season and @stands_as_charted()
   }
@@ -494,6 +526,7 @@ fn Row.record_trees(edit self, walk: Walk, visit: Visit, unit: Unit) {
     }
 
     invariant applies_trees(before, @spots, stops[..index], visit)
+    invariant plants_afresh(before, @spots, stops[..index])
 
     :tree(seen) = stop.mark else continue
     prove not has_tree.has(stop.position)
