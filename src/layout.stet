@@ -151,6 +151,14 @@ pub fn Walk.grubbing_at(self, position: Distance) -> Grubbing? {
 
 // The spacing of the row's last tree or empty spot, or the one that it began with if it has none.
 fn Walk.last_spacing(self) -> Distance {
+  claim if @stops.all(stop => stop.mark is :gap(_)) { result == @first_spacing }
+  claim every index, stop in @stops {
+    if stop.mark is not :gap(_)
+        and every later in index + 1..@stops.size { @stops[later].mark is :gap(_) } {
+      result == stop.spacing
+    }
+  }
+
   @stops.last_where(stop => stop.mark is not :gap(_))?.spacing else @first_spacing
 }
 

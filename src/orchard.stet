@@ -94,6 +94,11 @@ pub fn build(take charts: List<Chart>) -> Orchard {
     every given in old charts { has_known_names(given, old charts) }
   }
 
+  // Another: a `grubbed` line is passed over as a copy, though no earlier chart has it.
+  claim if succeeds {
+    every given in old charts { has_true_copies(given, old charts) }
+  }
+
   charts.sort_by(each => each.season)
   var orchard = Orchard { season: charts[0].season, unit: charts[0].unit }
   for index, next in charts {
@@ -107,6 +112,12 @@ pub fn build(take charts: List<Chart>) -> Orchard {
 
     invariant orchard.season == charts[max(index - 1, 0)].season
     invariant every done in charts[..index] { has_known_names(done, charts) }
+    invariant every done in charts[..index] { has_true_copies(done, charts) }
+    invariant every key: Text, year: Year, stretch: Stretch {
+      if orchard.knows_grubbing(key, year, stretch) {
+        any done in charts[..index] { charts_grubbing(done, key, year, stretch) }
+      }
+    }
 
     if index > 0 { check_sequence(charts[index - 1], next) }
     orchard.apply(next)
@@ -126,6 +137,32 @@ spec fn has_known_names(given: Chart, charts: [Chart]) -> Bool {
       }
     }
   }
+}
+
+// If a `grubbed` line is dated no later than an earlier chart of its row, an earlier chart has it.
+spec fn has_true_copies(given: Chart, charts: [Chart]) -> Bool {
+  every charted in given.rows {
+    every each in charted.walk.grubbings {
+      if any earlier in charts {
+        each.year <= earlier.season < given.season and has_row(earlier.rows, charted.name.key)
+      } {
+        any earlier in charts {
+          earlier.season < given.season
+            and charts_grubbing(earlier, charted.name.key, each.year, each.stretch)
+        }
+      }
+    }
+  }
+}
+
+spec fn charts_grubbing(given: Chart, key: Text, year: Year, stretch: Stretch) -> Bool {
+  any charted in given.rows {
+    charted.name.key == key and has_grubbing(charted.walk, year, stretch)
+  }
+}
+
+spec fn Orchard.knows_grubbing(self, key: Text, year: Year, stretch: Stretch) -> Bool {
+  @rows.get(key) is some(row) and row.grubbed.has((year, stretch))
 }
 
 // The orchard has each of the chart's rows, either as that chart has it or from a later season.
