@@ -38,6 +38,8 @@ This is examples/2024.chart:
 | `empty` | A spot with no tree. |
 | `gap LENGTH` | Extra ground, such as a ditch or a track. |
 | `spacing LENGTH` | The spacing from here on, until the next such line or the row's end. |
+| `grubbed YEAR` | Every tree from this position on was pulled out that year. |
+| that, and then `to LENGTH` | The same, but the stretch stops just short of that position. |
 | `at LENGTH` | A check that the row's lines above come to exactly this length, so the next begins there. |
 
 - End a `tree` or `empty` line with a count, such as `x12`, to repeat it. A run of more than 999
@@ -52,7 +54,8 @@ This is examples/2024.chart:
 length, so the trees on either side of `gap 6.5` are one spacing plus 6.5 apart. When a tree goes,
 write `empty` in its place. A chart is refused if a row gets shorter, or if an old tree turns up
 where the previous chart had none, since both mean that trees have been shifted. A row that's given
-a closer spacing isn't shorter if it still reaches its last spot.
+a closer spacing isn't shorter if it still reaches its last spot, and one that's grubbed to its end
+may be shorter.
 
 **Spacings.** A `spacing` line takes no ground and no count, and isn't in the report. It isn't a
 note, so later charts have to repeat it. In judging whether a row has got shorter, its spacing is
@@ -76,7 +79,42 @@ slip of the pen, correct that instead.
 **New rows.** After the earliest chart, a row that no earlier chart has may be an old one with a
 mistyped name. So if any of its trees was planted or replanted no later than the season of the chart
 just before, it's refused unless it has an `added` note that's dated after that season, as in
-`row C spacing 4 added 2024`. Anywhere else the note changes nothing, so it can be copied forward.
+`row C spacing 4 added 2024`. So is a new row with a `grubbed` line. Anywhere else the note changes
+nothing, so it can be copied forward.
+
+**Grubbing.** A `grubbed` line's stretch begins at the position that the lines above have reached.
+The line takes no ground and no count, and the lines after it chart what's there now. Here the trees
+at 4 and 8 were pulled out, and three were planted in their place:
+
+    row A spacing 4
+      tree Cox on MM106 planted 1998
+      at 4
+      grubbed 2023 to 12
+      spacing 2.5
+      tree Gala on M9 planted 2023 x3
+      gap 0.5
+      spacing 4
+      tree Cox on MM106 planted 1998
+
+A row may have several. It's an error if the year is after the chart's season, if a `to` isn't
+beyond the stretch's start, if the line is inside the stretch of one above it, or if a tree in the
+stretch was planted or replanted before that year.
+
+- If the line is dated after the row's previous chart, each tree that stood in the stretch becomes a
+  former tree, `grubbed in YEAR`, and any unresolved change there stays flagged. The ground starts
+  over, even where it was empty: a spot's next tree, whenever it's planted, needs no note, inherits
+  nothing, and is a replacement only if its line says `replanted`. Without `to`, the row may get
+  shorter.
+- An older line is a copy, and changes nothing. An earlier chart must have it in that row, with the
+  same year and stretch. You can keep it or drop it, but drop it to grub that ground again.
+- In a row's first chart there's nothing to grub, and any year up to the season will do.
+
+A miscount above a `grubbed` line moves its stretch, which can go unseen without an `at` check. So
+write one just before it.
+
+**Retiring a row.** A row whose latest chart gives it no tree, empty spot or gap isn't listed under
+"Rows as they were last charted". So `grubbed 2023` alone retires a row, and later charts can leave
+it out. Its former trees are still listed, and a later chart may plant it again.
 
 ## The inventory
 The command above prints:
@@ -131,35 +169,54 @@ Proved, for every line that's applied to a spot:
   and names that chart line. A former tree's fate is "unresolved" just when the next tree is so
   marked.
 - On bare ground, a tree that's no newer than the row's previous chart is refused. A new one
-  inherits nothing, and is a replacement just if its line says so or the spot has had a tree.
+  inherits nothing, and is a replacement just if its line says so or the spot has had a tree since it
+  was last grubbed.
 - The only other lines that are refused have an old note that isn't on record, or a new `regrafted`
   note with another rootstock or planting year.
 - No tree drops out of the spot's history, or has its rootstock, planting year or fate rewritten.
 
 Proved of positions:
 - Within one chart, each position is the sum of the spacings and gaps before it, whether those spots
-  have trees or are empty. No two spots share a position, and no row is there twice.
+  have trees or are empty. Each spot takes the spacing that was last set. No two spots share a
+  position, and no row is there twice.
 - In an accepted chart, each `at` that was read gives just the length that its row had reached, and
   reading one changes nothing in the chart. Finding those lines and reading their figures is only
   tested, and so is getting the same positions and histories without them.
 - The charts are applied in order of season. Each tree's line goes to the spot with the same row and
   position, and is judged by when that row was last charted. A tree that stood at any other position
-  in the row is recorded as removed in that season. A row that's left out stays as it was.
+  in the row is recorded as removed in that season, unless it was grubbed. A row that's left out
+  stays as it was.
 - A row that no earlier chart has never brings in a tree that was planted by an earlier chart's
-  season, unless it has an `added` note that's dated after that season.
-- Apart from that note, a row is refused just if it has got shorter, or one of its lines is refused
-  as above. It's shorter if it stops short of one of its old spots, or has the same spacing and less
-  length. If it ended with a spot, and still has one there or beyond, it isn't.
+  season, or a `grubbed` line after the earliest chart, unless it has an `added` note that's dated
+  after that season.
+- Apart from that note, a row is refused just if it has an old `grubbed` line that isn't on record,
+  has got shorter with no new `grubbed` line that lacks a `to`, or has a line that's refused as
+  above. It's shorter if it stops short of one of its old spots, or has less length and the same
+  spacing at its last spot. If it ended with a spot, and still has one there or beyond, it isn't.
 - The trees that stand in the end are just those of each row's latest chart. Every tree that any
   chart shows is on record at that row and position, with that variety, rootstock and planting year.
+
+Proved of grubbing:
+- A stretch begins at the length that its row had reached, and moves nothing. No two in a row
+  overlap, and no tree in one was planted before its year.
+- Each tree that stood in a new stretch is recorded as grubbed in that year, with any doubt about
+  it, and no longer stands. A tree that's charted there is a new one with no earlier grafts and no
+  doubt, and is a replacement just if its line says so. The other spots in the stretch start
+  over too, however long they stay empty.
+- Everywhere else, even in the stretch of a copied line, each spot is judged as if there were no
+  `grubbed` line. Getting the same report with and without the copies is only tested.
+- In an accepted set of charts, an earlier chart has each old `grubbed` line in that row, with the
+  same year and stretch.
 
 These don't rule out a slip in a chart that looks like a real change:
 - If a line is added or deleted, but the row is no shorter and every old tree lands where some tree
   stood, the trees are judged at their new positions. Among like trees, nothing is flagged. So such
   a shift can still go unseen without an `at` check.
-- A misnamed row still passes if it has only new trees, or a new `added` note. It's taken for a
-  second row, so the trees under its old name are counted too. That name is then listed under "Rows
-  as they were last charted".
+- A miscount above a `grubbed` line moves its stretch, so the wrong trees are grubbed. That too can
+  go unseen without an `at` check.
+- A misnamed row still passes if it has only new trees and no `grubbed` line, or a new `added` note.
+  It's taken for a second row, so the trees under its old name are counted too. That name is then
+  listed under "Rows as they were last charted", unless it was retired.
 
 Proved of the report and the command:
 - The inventory has one line for each standing tree, with its row, its position, its variety and
@@ -173,8 +230,8 @@ Proved of the report and the command:
   was read is used.
 
 Only tested:
-- Reading the notation, apart from the order of a tree's years, and telling which names are the
-  same.
+- Reading the notation, including `spacing` and `grubbed` lines, apart from the order of a tree's
+  years, and telling which names are the same.
 - The lines and columns of errors. Tests draw charts, damage them or make them contradict each
   other, and expect errors at exactly those places.
 - Reading each file that's named, refusing charts in different units, and accepting a sound set of
@@ -182,8 +239,8 @@ Only tested:
 - The report's other cells, such as ages, statuses and graft histories, the tables of former trees
   and of rows that were left out, what each unresolved line says, how a length is written, the order
   of the totals, and putting the lines and totals into the printed tables. The report is compared
-  with a model orchard over generated seasons, in which rows are left out, grow and change their
-  spacing.
+  with a model orchard over generated seasons, in which rows are left out, grow, change their
+  spacing, and are grubbed, retired and planted again.
 
 It isn't proved that the program never panics. Indexes, arithmetic and a few assumptions in the
 report are checked as it runs. Ten seasons of 100,000 trees take about a second and 300 MB.

@@ -22,7 +22,9 @@ const exit_output_lost: u8 = 3
 //     empty
 //     gap 6.5
 //     at 30.5
+//     grubbed 2023 to 35.5
 //     spacing 2.5
+//     tree Gala on M9 planted 2024 x2
 //   row B spacing 5 added 2024
 //
 // Exits with 1 if a spot is unresolved, and with 2 if a chart is malformed or can't be read.
