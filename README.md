@@ -169,8 +169,8 @@ Proved, for every line that's applied to a spot:
   and names that chart line. A former tree's fate is "unresolved" just when the next tree is so
   marked.
 - On bare ground, a tree that's no newer than the row's previous chart is refused. A new one
-  inherits nothing, and is a replacement just if its line says so or the spot has had a tree since it
-  was last grubbed.
+  inherits nothing, and is a replacement just if its line says so or the spot has had a tree since
+  it was last grubbed.
 - The only other lines that are refused have an old note that isn't on record, or a new `regrafted`
   note with another rootstock or planting year.
 - No tree drops out of the spot's history, or has its rootstock, planting year or fate rewritten.
