@@ -1,7 +1,8 @@
 # Notes
 
 ## Open questions about the spec
-None.
+- May a row take the name of a retired row? For now it may not, unless the same chart renames that
+  row too, since the two rows' former trees couldn't be told apart in the report.
 
 ## Rules that must always hold
 1. A replacement is a new tree. Its age starts over, and it inherits nothing from the old one.
@@ -12,13 +13,16 @@ None.
 5. No tree drops out of the record, and each standing tree counts once, under its present variety.
 6. A malformed chart gets an error with a line and a column, and never an inventory.
 7. Old trees never enter the inventory under a new row name, unless the chart says that the row was
-   added.
+   added or renamed.
 8. Every `at` in an accepted chart is true, and removing them all changes no tree's position or
    history.
 9. Grubbing ends just the trees in its stretch. Each stays on record, none is counted, and no new
    tree inherits from one.
 10. Dropping a copied `grubbed` line changes no tree's position or history.
 11. A position is the sum of the ground before it, whatever the spacings.
+12. A renamed row's trees have the positions, ages and graft histories that they'd have had under
+    the old name.
+13. Charts with no `renamed` note give the inventory that they did before there was such a note.
 
 ## Other rules that a user would notice
 - A row that a later chart leaves out stays as it was, and the report says when it was last charted,
@@ -48,8 +52,13 @@ None.
   an `at` or a `to` is at the length, and gives both figures.
 - Lines end in LF or CR LF. Any other line break is an error, even in a comment.
 - Contradictions between charts are reported for the earliest chart that has any, and only the first
-  in each row. A row that's shorter, or lacks its `added` note, is reported at its `row` line.
-  An old `grubbed` line that no earlier chart has comes ahead of any other, at its own line.
+  in each row. A row that's shorter, lacks its `added` note or can't be renamed is reported at its
+  `row` line. A rename that can't be carried out comes ahead of any other, and next comes an old
+  `grubbed` line that no earlier chart has, at its own line.
+- If two lines of a chart rename the same row, the second is blamed. A line isn't blamed for taking
+  a name that another line fails to give up.
+- A row is spelled as it was first charted, or as its latest rename has it. So a rename that only
+  changes the case of a name is carried out too.
 - Rows are listed in the order that they were first charted, and varieties by name. An accent only
   breaks a tie, but a letter of its own, such as Ø or Ł, comes after Z. ‘ and ’ are ordered as '.
 - The totals spell each variety as its first tree in the inventory does.
