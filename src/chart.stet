@@ -7,8 +7,11 @@ import ./words { Words }
 
 pub type Unit = m | ft
 
+// A row line's note that the row went by another name until that year.
+pub data Renaming { year: Year, from: Name }
+
 // `added` is the year that the row was first charted, if its line says so.
-pub data Row { name: Name, at: Location, added: Year?, walk: Walk }
+pub data Row { name: Name, at: Location, added: Year?, renamed: Renaming?, walk: Walk }
 
 pub type Chart {
   pub readonly file: Text,
@@ -216,9 +219,26 @@ fn Reader.read_row(edit self, edit words: Words, at: Location) {
   if not words.eat("spacing") { fail words.expected("'spacing'") }
   spacing = read_length(edit words)
   added = if words.eat("added") { read_past_year(edit words, @chart.season) } else { none }
-  @chart.rows.push(Row { name, at, added, walk: Walk(spacing) })
+  if added is not none { refuse_second_note(edit words, "renamed") }
+  renamed = if words.eat("renamed") { read_renaming(edit words, @chart.season) } else { none }
+  if renamed is not none { refuse_second_note(edit words, "added") }
+  @chart.rows.push(Row { name, at, added, renamed, walk: Walk(spacing) })
   @place = :row
   @is_row_sound = true
+}
+
+// Reads what follows the word "renamed".
+fn read_renaming(edit words: Words, season: Year) -> Renaming {
+  year = read_past_year(edit words, season)
+  if not words.eat("from") { fail words.expected("'from'") }
+  Renaming { year, from: read_name(edit words, "the row's old name") }
+}
+
+fn refuse_second_note(edit words: Words, keyword: Str) {
+  at = words.location()
+  if words.eat(keyword) {
+    fail Mistake { at, message: "a row line may have an 'added' or a 'renamed' note, but not both" }
+  }
 }
 
 fn read_mark(edit words: Words, season: Year) -> Mark {

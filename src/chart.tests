@@ -69,6 +69,33 @@ test "a row may say when it was added, which can't be after the season" {
     == "2:23: 2025 is after this chart's season, 2024"
 }
 
+test "a row may say when it was renamed, and from what" {
+  text = "season 2024\nrow from spacing 4 renamed 2024 from \"North  1\"\nrow renamed spacing 4"
+  rows = parse("test", text).rows
+  expect rows[0].renamed is some(note) and note.year == 2024 and note.from == Name("North 1")
+  expect rows[0].added is none and rows[1].renamed is none
+}
+
+test "a renamed note needs a year up to the season and a name, and is its line's only note" {
+  text = """
+    season 2024
+    row A spacing 4 renamed 2025 from Z
+    row B spacing 4 renamed 2024 Z
+    row C spacing 4 renamed 2024 from
+    row D spacing 4 renamed 2024 from North 1
+    row E spacing 4 added 2024 renamed 2024 from Z
+    row F spacing 4 renamed 2020 from Z added 2024
+    """
+  expect mistakes(text) == """
+    2:25: 2025 is after this chart's season, 2024
+    3:30: expected 'from', but found 'Z'
+    4:34: expected the row's old name, but found the end of the line
+    5:41: expected the end of the line, but found '1'
+    6:28: a row line may have an 'added' or a 'renamed' note, but not both
+    7:37: a row line may have an 'added' or a 'renamed' note, but not both
+    """
+}
+
 test "every bad line is reported" {
   text = """
     season 2024

@@ -17,6 +17,9 @@ table Word      | sound: Str       | unsound: Str {
   distance      | "2.5"            | "0"
   added         | "added"          | "new"
   added_year    | "2024"           | "2025"
+  renamed       | "renamed"        | "named"
+  renaming_year | "2023"           | "2025"
+  from          | "from"           | "form"
   tree          | "tree"           | "tre"
   plain_name    | "Élan🍎"         | `" "`
   quoted_name   | `"Pink #2 Lady"` | `""`
@@ -39,6 +42,7 @@ table Word      | sound: Str       | unsound: Str {
 type Kind =
   | row
   | added_row
+  | renamed_row
   | tree
   | noted_tree
   | empty
@@ -52,6 +56,7 @@ fn words_of(kind: Kind) -> List<Word> {
   match kind {
     :row => [:row, :row_name, :spacing, :distance]
     :added_row => [:row, :row_name, :spacing, :distance, :added, :added_year]
+    :renamed_row => words_of(:row) + [:renamed, :renaming_year, :from, :quoted_name]
     :tree => [:tree, :plain_name, :on, :quoted_name, :planted, :planting_year, :count]
     :noted_tree => [
       :tree,
@@ -111,7 +116,9 @@ fn Draft.add(edit self, words: [Word], style: Style) {
   var line = ""
   for index, word in words {
     harm = if index == Int(style.word) % words.size { style.harm } else { none }
-    if harm == :cut_off and index > 0 and word is not :count | :regrafted | :added | :to {
+    if harm == :cut_off
+        and index > 0
+        and word is not :count | :regrafted | :added | :renamed | :to {
       @mark(line, :cut_off)
       break
     }
