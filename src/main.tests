@@ -369,6 +369,190 @@ test "one row is grubbed and planted more closely, and another is retired" with 
   })
 }
 
+const two_rows_2021 = "season 2021; row A spacing 4; tree Gala on M9 planted 2015 x3; "
+  + "row B spacing 5; tree Cox on MM106 planted 1998"
+
+test "a renamed row keeps its history and its place, under its new name" with scenarios {
+  with_examples(() => {
+    ended = run_on([
+      two_rows_2021,
+      `season 2024; row B spacing 5; tree Cox on MM106 planted 1998; `
+        + `row "North 1" spacing 4 renamed 2024 from A; `
+        + `tree Fuji on M9 planted 2015 regrafted 2023; empty; tree Gala on G41 replanted 2022`,
+    ])
+    expect ended.exit_code == 0
+    expect ended.stdout == """
+      Inventory for 2024
+      Row      Position  Variety  Rootstock  Planted  Age  Status       Graft history
+      North 1       0 m  Fuji     M9         2015       9  regrafted    Gala 2015 > Fuji 2023
+      North 1       4 m  (empty)
+      North 1       8 m  Gala     G41        2022       2  replacement  Gala 2022
+      B             0 m  Cox      MM106      1998      26  original     Cox 1998
+
+      Former trees
+      Row      Position  Rootstock  Planted  Fate              Graft history
+      North 1       4 m  M9         2015     removed by 2024   Gala 2015
+      North 1       8 m  M9         2015     replaced by 2024  Gala 2015
+
+      Totals by variety
+      Variety        Trees  Of them unresolved
+      Cox                1                   0
+      Fuji               1                   0
+      Gala               1                   0
+      All varieties      3                   0
+
+      """
+  })
+}
+
+test "a row may be renamed again, and a note that's copied forward changes nothing" with scenarios {
+  with_examples(() => {
+    ended = run_on([
+      two_rows_2021,
+      `season 2022; row "North 1" spacing 4 renamed 2022 from a; `
+        + `tree Gala on M9 planted 2015 x2; tree Fuji on M9 planted 2015 regrafted 2022`,
+      `season 2023; row "North 1" spacing 4 renamed 2022 from a; `
+        + `tree Gala on M9 planted 2015 x2; tree Fuji on M9 planted 2015 regrafted 2022`,
+      `season 2024; row N1 spacing 4 renamed 2024 from "north 1"; `
+        + `tree Gala on M9 planted 2015 x2; tree Fuji on M9 planted 2015`,
+      "season 2025; row B spacing 5; tree Cox on MM106 planted 1998",
+    ])
+    expect ended.exit_code == 0
+    expect ended.stdout == """
+      Inventory for 2025
+      Row  Position  Variety  Rootstock  Planted  Age  Status     Graft history
+      N1        0 m  Gala     M9         2015      10  original   Gala 2015
+      N1        4 m  Gala     M9         2015      10  original   Gala 2015
+      N1        8 m  Fuji     M9         2015      10  regrafted  Gala 2015 > Fuji 2022
+      B         0 m  Cox      MM106      1998      27  original   Cox 1998
+
+      Rows as they were last charted
+      Row  Season
+      N1   2024
+
+      Totals by variety
+      Variety        Trees  Of them unresolved
+      Cox                1                   0
+      Fuji               1                   0
+      Gala               2                   0
+      All varieties      4                   0
+
+      """
+  })
+}
+
+test "a row that recent charts left out is renamed, and judged against its own last chart"
+    with scenarios {
+  with_examples(() => {
+    ended = run_on([
+      two_rows_2021,
+      "season 2022; row A spacing 4; tree Gala on M9 planted 2015 x2; grubbed 2022",
+      "season 2023; row B spacing 5; tree Cox on MM106 planted 1998",
+      "season 2024; row West spacing 4 renamed 2024 from A; "
+        + "tree Fuji on M9 planted 2015 regrafted 2023; tree Cox on M9 planted 2015; "
+        + "grubbed 2022; tree Jazz on G41 planted 2023",
+    ])
+    expect ended.exit_code == 1
+    expect ended.stdout == """
+      Inventory for 2024
+      Row   Position  Variety  Rootstock  Planted  Age  Status      Graft history
+      West       0 m  Fuji     M9         2015       9  regrafted   Gala 2015 > Fuji 2023
+      West       4 m  Cox      M9         ?          ?  UNRESOLVED  ? > Cox by 2024
+      West       8 m  Jazz     G41        2023       1  original    Jazz 2023
+      B          0 m  Cox      MM106      1998      26  original    Cox 1998
+
+      Rows as they were last charted
+      Row  Season
+      B    2023
+
+      Former trees
+      Row   Position  Rootstock  Planted  Fate                Graft history
+      West       4 m  M9         2015     unresolved in 2024  Gala 2015
+      West       8 m  M9         2015     grubbed in 2022     Gala 2015
+
+      Totals by variety
+      Variety        Trees  Of them unresolved
+      Cox                2                   1
+      Fuji               1                   0
+      Jazz               1                   0
+      All varieties      4                   1
+
+      Unresolved: note 'regrafted YEAR' or 'replanted YEAR' on each of these chart lines
+      Row   Position  Was               Became           Chart line
+      West       4 m  Gala on M9, 2015  Cox on M9, 2015  2024.chart:4:1
+
+      """
+  })
+}
+
+test "a renamed note in the earliest chart changes nothing" with scenarios {
+  with_examples(() => {
+    ended = run_on([
+      `season 2024; row "North 1" spacing 4 renamed 2024 from A; ` + `tree Gala on M9 planted 2015`,
+    ])
+    expect ended.exit_code == 0
+    expect ended.stdout == """
+      Inventory for 2024
+      Row      Position  Variety  Rootstock  Planted  Age  Status    Graft history
+      North 1       0 m  Gala     M9         2015       9  original  Gala 2015
+
+      Totals by variety
+      Variety        Trees  Of them unresolved
+      Gala               1                   0
+      All varieties      1                   0
+
+      """
+  })
+}
+
+test "a rename from a name that no row goes by is refused, ahead of the row's other mistakes"
+    with scenarios {
+  with_examples(() => {
+    ended = run_on([
+      two_rows_2021,
+      "season 2024; row B spacing 5; tree Cox on MM106 planted 1998; "
+        + "row West spacing 4 renamed 2024 from Z; grubbed 2020; tree Gala on M9 planted 2023",
+    ])
+    expect ended.exit_code == 2 and ended.stdout == ""
+    expect ended.stderr.starts_with("2024.chart:4:1: row Z can't be renamed West: no row goes by Z")
+  })
+}
+
+test "a renamed row's trees can't be shifted" with scenarios {
+  with_examples(() => {
+    ended = run_on([
+      two_rows_2021,
+      "season 2024; row West spacing 4 renamed 2023 from A; tree Gala on M9 planted 2015; "
+        + "gap 1; tree Gala on M9 planted 2015 x2",
+    ])
+    expect ended.exit_code == 2 and ended.stdout == ""
+    expect ended.stderr.starts_with("2024.chart:5:1: row West at 5 m: the 2021 chart has no tree")
+  })
+}
+
+test "an old renamed note doesn't excuse a new name" with scenarios {
+  with_examples(() => {
+    ended = run_on([
+      two_rows_2021,
+      "season 2024; row West spacing 4 renamed 2021 from A; tree Gala on M9 planted 2015 x3",
+    ])
+    expect ended.exit_code == 2 and ended.stdout == ""
+    expect ended.stderr.starts_with("2024.chart:2:1: row West isn't in any earlier chart")
+  })
+}
+
+test "a rename can't be dated after its chart" with scenarios {
+  with_examples(() => {
+    ended = run_on([
+      two_rows_2021,
+      "season 2024; row B spacing 5; tree Cox on MM106 planted 1998; "
+        + "row West spacing 4 renamed 2025 from A; tree Gala on M9 planted 2015 x3",
+    ])
+    expect ended.exit_code == 2 and ended.stdout == ""
+    expect ended.stderr.starts_with("2024.chart:4:28: 2025 is after this chart's season")
+  })
+}
+
 test "it needs a chart, and its help shows the notation" with scenarios {
   with_examples(() => {
     expect run_command("").exit_code == 2

@@ -2,6 +2,7 @@
 import ./chart { Chart, Unit }
 import ./layout { Distance, Grubbing, Stop, Stretch, Walk, has_tree_at, is_within }
 import ./names { Name }
+import ./renames { Refusals }
 import ./sighting { Sighting, Year }
 import ./source { Malformed, Mistake }
 import ./spot { Conflict, Spot, Visit, is_retired }
@@ -36,7 +37,7 @@ pub spec fn Row.stands_as_charted(self) -> Bool {
   }
 }
 
-// Rows are keyed by their names' keys, in the order that they were first charted.
+// Rows are keyed by their latest names' keys, in the order that they were first charted.
 pub data Orchard { season: Year, unit: Unit, rows: Map<Text, Row> = Map() }
 
 pub spec fn Orchard.stands_as_charted(self) -> Bool {
@@ -120,7 +121,10 @@ pub fn build(take charts: List<Chart>) -> Orchard {
     }
 
     if index > 0 { check_sequence(charts[index - 1], next) }
-    orchard.apply(next)
+
+    // No note is dated after its own chart, so those in the earliest rename nothing.
+    refusals = renames.carry_out(edit orchard.rows, next, orchard.season)
+    orchard.apply(next, refusals)
   }
 
   orchard
@@ -209,7 +213,8 @@ spec fn is_updated(before: Row?, after: Row?, charted: chart.Row, next: Chart) -
 }
 
 // Only a row's first mistake is reported, because one wrong gap misplaces all that follows it.
-fn Orchard.apply(edit self, next: Chart) {
+// The rows already have the chart's new names, apart from those in `refusals`.
+fn Orchard.apply(edit self, next: Chart, refusals: Refusals) {
   spec before = old @rows
 
   // The seasons are applied in order.
@@ -261,6 +266,11 @@ fn Orchard.apply(edit self, next: Chart) {
       every done in next.rows[..index] {
         before.has(done.name.key) or not hides_old_tree(done, last_season)
       }
+    }
+
+    if refusals.get(charted.name.key) is some(mistake) {
+      mistakes.push(mistake)
+      continue
     }
 
     prove not has_row(next.rows[..index], charted.name.key)
