@@ -38,7 +38,13 @@ pub spec fn Row.stands_as_charted(self) -> Bool {
 }
 
 // Rows are keyed by their latest names' keys, in the order that they were first charted.
-pub data Orchard { season: Year, unit: Unit, rows: Map<Text, Row> = Map() }
+// `old_keys` are those that rows have been renamed from, and only serve to word an error.
+pub data Orchard {
+  season: Year,
+  unit: Unit,
+  rows: Map<Text, Row> = Map(),
+  old_keys: Set<Text> = Set(),
+}
 
 pub spec fn Orchard.stands_as_charted(self) -> Bool {
   every _, row in @rows { row.stands_as_charted() }
@@ -123,7 +129,7 @@ pub fn build(take charts: List<Chart>) -> Orchard {
     if index > 0 { check_sequence(charts[index - 1], next) }
 
     // No note is dated after its own chart, so those in the earliest rename nothing.
-    refusals = renames.carry_out(edit orchard.rows, next, orchard.season)
+    refusals = renames.carry_out(edit orchard, next)
     orchard.apply(next, refusals)
   }
 
@@ -281,7 +287,10 @@ fn Orchard.apply(edit self, next: Chart, refusals: Refusals) {
     })
 
     {
-      if previous is none and last_season < next.season { check_new_row(charted, last_season) }
+      if previous is none and last_season < next.season {
+        check_new_row(charted, last_season, @old_keys.has(charted.name.key))
+      }
+
       row.update(charted, visit, next.unit)
     } catch mistake {
       mistakes.push(mistake)
@@ -291,8 +300,8 @@ fn Orchard.apply(edit self, next: Chart, refusals: Refusals) {
   if not mistakes.is_empty() { fail Malformed { file: next.file, mistakes } }
 }
 
-// A row that no earlier chart has may be an old one whose name was mistyped.
-fn check_new_row(charted: chart.Row, last_season: Year) {
+// A row that no earlier chart has may be an old one whose name was mistyped, or is out of date.
+fn check_new_row(charted: chart.Row, last_season: Year, is_old_name: Bool) {
   claim fails == hides_old_tree(charted, last_season)
 
   if charted.added is some(year) and year > last_season { return }
@@ -301,8 +310,20 @@ fn check_new_row(charted: chart.Row, last_season: Year) {
   if not has_old_tree and charted.walk.grubbings.is_empty() { return }
 
   sign = if has_old_tree { "a tree that was planted by {last_season}" } else { "a 'grubbed' line" }
-  message = "row {charted.name.text} isn't in any earlier chart, but has {sign}. Either correct "
-    + "the name, or write 'added YEAR' on this line, with a year after {last_season}"
+  why_new = if is_old_name {
+    "was renamed, so this is a new row"
+  } else {
+    "isn't in any earlier chart"
+  }
+
+  advice = if charted.renamed is none {
+    "write 'added YEAR' on this line, with a year"
+  } else {
+    "date its 'renamed' note"
+  }
+
+  message = "row {charted.name.text} {why_new}, but has {sign}. Either correct the name, or "
+    + "{advice} after {last_season}"
   fail Mistake { at: charted.at, message }
 }
 

@@ -2,22 +2,24 @@
 // once, so the order of its rows doesn't matter, and two rows may swap names.
 import ./chart { Chart }
 import ./names { Name }
-import ./orchard { Row }
+import ./orchard { Orchard, Row }
 import ./sighting { Year }
 import ./source { Mistake }
 
 // Why each rename couldn't be carried out, by the new name's key.
 pub type Refusals = Map<Text, Mistake>
 
-// `last_season` is that of the chart just before `next`.
-pub fn carry_out(edit rows: Map<Text, Row>, next: Chart, last_season: Year) -> Refusals {
+// The orchard is as the chart just before `next` left it.
+pub fn carry_out(edit orchard: Orchard, next: Chart) -> Refusals {
+  last_season = orchard.season
+  edit rows = orchard.rows
   given_up = Set.of(next.rows.filter_map(charted => old_name(charted, last_season)?.key))
   var new_names = Map<Text, Name>(), refusals = Refusals()
   for charted in next.rows {
     from = old_name(charted, last_season) else continue
     problem = if not rows.has(from.key) {
       "no row goes by {from.text} as of the {last_season} chart. Give the name that it had until "
-        + "now, or if this note is a copy, its first year"
+        + "now, or if this note is a copy, the year that it first had"
     } else if new_names.get(from.key) is some(first) {
       "this chart has already renamed that row {first.text}"
     } else if rows.has(charted.name.key) and not given_up.has(charted.name.key) {
@@ -32,6 +34,7 @@ pub fn carry_out(edit rows: Map<Text, Row>, next: Chart, last_season: Year) -> R
   }
 
   if not new_names.is_empty() { rows = with_names(replace(edit rows, Map()), new_names) }
+  orchard.old_keys.add_all(given_up)
   refusals
 }
 

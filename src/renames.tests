@@ -55,12 +55,22 @@ test "the old name is matched like any other, and the new one may only respell i
 test "a note is new only if it's dated after the chart just before, even in a row that's left out" {
   late = row("West", "Gala", "renamed 2023 from A")
   expect outcome([(2022, ""), (2024, late)]) == "West=Gala B=Cox C=Fuji D"
-  expect outcome([(2023, ""), (2024, late)]).starts_with("2024:2:1: row West isn't in any")
+  expect outcome([(2023, ""), (2024, late)])
+    == "2024:2:1: row West isn't in any earlier chart, but has a tree that was planted by 2023. "
+      + "Either correct the name, or date its 'renamed' note after 2023"
 }
 
 test "a name that was given up is free for a new row, which inherits nothing" {
   (west, new) = (renamed("West", "A", "Gala"), row("A", "Jazz", "added 2024"))
   expect outcome([(2024, in_any_order([west, new]))]) == "West=Gala B=Cox C=Fuji D A=Jazz"
+}
+
+test "a row isn't counted twice if a chart still has it under its old name" {
+  (west, stale) = (renamed("West", "A", "Gala"), row("A", "Gala"))
+  expect outcome([(2024, west), (2025, stale)])
+    == "2025:2:1: row A was renamed, so this is a new row, but has a tree that was planted by 2024. "
+      + "Either correct the name, or write 'added YEAR' on this line, with a year after 2024"
+  expect outcome([(2024, in_any_order([west, stale]))]).contains(":1: row A was renamed, so")
 }
 
 test "a name that was given up can't be renamed again, but its row may go back to it" {
