@@ -126,6 +126,7 @@ table Plot | start: Int | pitch: Int {
 // after each spot makes up the difference.
 // A row's first turn settles whether its last spot gets such a gap too.
 // `keeps_added` writes the row's `added` note even where it isn't needed.
+// `keeps_renamed` copies its last `renamed` note, in place of that one.
 // Nothing is grubbed without `may_grub`, so that trees also get long histories.
 data Turn {
   jobs: [Job; 4],
@@ -135,12 +136,17 @@ data Turn {
   grows: Bool,
   is_in_capitals: Bool,
   keeps_added: Bool,
+  keeps_renamed: Bool,
   may_grub: Bool,
 }
 
 type Slack = Int where 0 <= it <= 3
 
-data Season { turns: [Turn; 3], is_reversed: Bool, is_named_first: Bool }
+// Each plot has a post with a sign on it, and there are two more posts for the spare signs.
+type Post = Int where 0 <= it <= 4
+
+// `swaps` are pairs of posts whose signs change places, unless one's row is left out.
+data Season { turns: [Turn; 3], swaps: [(Post, Post)?; 2], is_reversed: Bool, is_named_first: Bool }
 type Seasons = List<Season> where 1 <= it.size <= 13
 
 data RealRow {
@@ -151,6 +157,7 @@ data RealRow {
   pads_end: Bool,
   added: Int,
   charted_in: Int,
+  renamed_note: Text = "",
 }
 
 // A chart that's being written, as each line and its repeat count.
@@ -235,23 +242,45 @@ fn RealRow.play(edit self, turn: Turn, name: Str, edit sheet: Sheet) {
   has_old_tree = @spots.any(spot => spot.tree is some(tree) and tree.planted <= sheet.season - 2)
   needs_note =
     @added == sheet.season and sheet.season > first_season and (has_old_tree or written is not none)
-  if needs_note or turn.keeps_added { sheet.lines[row_line - 2].0 += " added {@added}" }
+  has_new_sign = name.lower_ascii() != @name.lower_ascii()
+  if has_new_sign {
+    from = if turn.is_in_capitals { @name.upper_ascii() } else { @name.lower_ascii() }
+    @renamed_note = " renamed {sheet.season - if turn.grows { 1 } else { 0 }} from {from}"
+    @name = name
+  }
+
+  if has_new_sign or (turn.keeps_renamed and not @renamed_note.is_empty()) {
+    sheet.lines[row_line - 2].0 += @renamed_note
+  } else if needs_note or turn.keeps_added {
+    sheet.lines[row_line - 2].0 += " added {@added}"
+  }
+
   @charted_in = sheet.season
 }
 
 const first_season = 2002  // There's a chart every other year.
 
 // `rows` is in the order that they were first charted.
-data RealOrchard { season: Int = first_season - 2, rows: List<RealRow> = [] }
+data RealOrchard {
+  season: Int = first_season - 2,
+  rows: List<RealRow> = [],
+  signs: List<Text> = ["north", "middle", "south", "barn", "pond"],
+}
 
 // Returns the season's chart.
 fn RealOrchard.play(edit self, plan: Season) -> Text {
   @season += 2
+  for pair in plan.swaps {
+    (a, b) = pair else continue
+    if not [a, b].any(post => plan.turns.get(post)?.is_skipped else false) { @signs.swap(a, b) }
+  }
+
   var sheet = Sheet { season: @season }
   for plot in if plan.is_reversed { Plot.all.reversed() } else { copy Plot.all[..] } {
     turn = plan.turns[Int(plot)]
     if turn.is_skipped { continue }
-    name = if turn.is_in_capitals { plot.name.upper_ascii() } else { Text(plot.name) }
+    sign = @signs[Int(plot)]
+    name = if turn.is_in_capitals { sign.upper_ascii() } else { copy sign }
     index = @rows.find_where(row => row.plot == plot) else @rows.size
     if index == @rows.size {
       spots = List.filled(3, RealSpot {})
