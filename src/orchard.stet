@@ -1,8 +1,10 @@
 // Follows every spot through the seasons' charts. A spot is known by its row and its position.
+part orchard_proofs
+
 import ./chart { Chart, Unit }
 import ./layout { Distance, Grubbing, Stop, Stretch, Walk, has_tree_at, is_within }
 import ./names { Name }
-import ./renames { Refusals }
+import ./renames { Refusals, is_same_row, key_after }
 import ./sighting { Sighting, Year }
 import ./source { Malformed, Mistake }
 import ./spot { Conflict, Spot, Visit, is_retired }
@@ -71,9 +73,18 @@ spec fn hides_old_tree(charted: chart.Row, season: Year) -> Bool {
       or any stop in charted.walk.stops { stop.mark is :tree(seen) and seen.planted <= season })
 }
 
+// The key that a row of `charts[from]` goes by after `charts[to]`, following each rename between
+// them. Here and below, `charts` are in order of season.
+spec fn key_in(charts: [Chart], from: Int, to: Int, key: Text) -> Text {
+  if not (0 <= from < to < charts.size) { return key }
+  key_after(key_in(charts, from, to - 1, key), charts[to], charts[to - 1].season)
+}
+
 // Takes the charts in any order. Fails with the mistakes of the first that contradicts the earlier
 // ones, since those after it can't be judged.
 pub fn build(take charts: List<Chart>) -> Orchard {
+  spec in_order = (old charts).sorted_by(each => each.season)
+
   require not charts.is_empty()
   claim if succeeds { result.stands_as_charted() }
   claim if succeeds {
@@ -81,10 +92,7 @@ pub fn build(take charts: List<Chart>) -> Orchard {
   }
 
   // Each row is laid out as the latest chart that has it says, whatever order the charts came in.
-  claim if succeeds {
-    every given in old charts { is_no_older(result, given) }
-  }
-
+  claim if succeeds { is_no_older(result, in_order, in_order.size) }
   claim if succeeds {
     every key, row in result.rows {
       any given in old charts { given.season == row.season and has_row(given.rows, key) }
@@ -92,82 +100,128 @@ pub fn build(take charts: List<Chart>) -> Orchard {
   }
 
   // The harm: a tree that any chart shows is missing from the record of that row and position.
-  claim if succeeds {
-    every given in old charts { result.remembers_chart(given) }
-  }
+  claim if succeeds { remembers_charts(result, in_order, in_order.size) }
 
   // Another: a tree that any earlier chart could have shown comes in under a new row name, unnoted.
   claim if succeeds {
-    every given in old charts { has_known_names(given, old charts) }
+    every index in 0..in_order.size { has_known_names(in_order, index) }
   }
 
   // Another: a `grubbed` line is passed over as a copy, though no earlier chart has it.
   claim if succeeds {
-    every given in old charts { has_true_copies(given, old charts) }
+    every index in 0..in_order.size { has_true_copies(in_order, index) }
   }
 
   charts.sort_by(each => each.season)
+  proof stable_sorts_agree(charts, in_order, old charts, (a, b) => a.season < b.season)
   var orchard = Orchard { season: charts[0].season, unit: charts[0].unit }
   for index, next in charts {
     // What's claimed of all the charts holds of those that have been applied so far.
     invariant orchard.stands_as_charted()
-    invariant every done in charts[..index] { orchard.remembers_chart(done) }
-    invariant every done in charts[..index] { is_no_older(orchard, done) }
+    invariant remembers_charts(orchard, charts, index)
+    invariant is_no_older(orchard, charts, index)
+    invariant has_only_charted_rows(orchard, charts, index)
     invariant every key, row in orchard.rows {
       any done in charts[..index] { done.season == row.season and has_row(done.rows, key) }
     }
 
     invariant orchard.season == charts[max(index - 1, 0)].season
-    invariant every done in charts[..index] { has_known_names(done, charts) }
-    invariant every done in charts[..index] { has_true_copies(done, charts) }
-    invariant every key: Text, year: Year, stretch: Stretch {
-      if orchard.knows_grubbing(key, year, stretch) {
-        any done in charts[..index] { charts_grubbing(done, key, year, stretch) }
-      }
-    }
+    invariant every done in 0..index { has_known_names(charts, done) }
+    invariant every done in 0..index { has_true_copies(charts, done) }
+    invariant has_only_charted_grubbings(orchard, charts, index)
 
     if index > 0 { check_sequence(charts[index - 1], next) }
-
-    // No note is dated after its own chart, so those in the earliest rename nothing.
-    refusals = renames.carry_out(edit orchard, next)
-    orchard.apply(next, refusals)
+    spec before = orchard
+    orchard.follow(next)
+    proof keeps_remembering(before, orchard, charts, index)
+    proof stays_no_older(before, orchard, charts, index)
+    proof keeps_to_charted_rows(before, orchard, charts, index)
+    proof keeps_to_charted_grubbings(before, orchard, charts, index)
+    proof finds_known_names(before, orchard, charts, index)
+    proof finds_true_copies(before, orchard, charts, index)
   }
 
   orchard
 }
 
-// A row that hides a tree from before some earlier chart has a name that an earlier chart has too.
-spec fn has_known_names(given: Chart, charts: [Chart]) -> Bool {
-  every charted in given.rows {
-    if any earlier in charts {
-      earlier.season < given.season and hides_old_tree(charted, earlier.season)
-    } {
-      any earlier in charts {
-        earlier.season < given.season and has_row(earlier.rows, charted.name.key)
-      }
-    }
-  }
-}
+// Every tree in the first `count` charts is on record, under the name that its row has after them.
+spec fn remembers_charts(orchard: Orchard, charts: [Chart], count: Int) -> Bool {
+  opaque
 
-// If a `grubbed` line is dated no later than an earlier chart of its row, an earlier chart has it.
-spec fn has_true_copies(given: Chart, charts: [Chart]) -> Bool {
-  every charted in given.rows {
-    every each in charted.walk.grubbings {
-      if any earlier in charts {
-        each.year <= earlier.season < given.season and has_row(earlier.rows, charted.name.key)
-      } {
-        any earlier in charts {
-          earlier.season < given.season
-            and charts_grubbing(earlier, charted.name.key, each.year, each.stretch)
+  every index, given in charts {
+    index >= count or every charted in given.rows {
+      every stop in charted.walk.stops {
+        if stop.mark is :tree(seen) {
+          orchard.remembers(key_in(charts, index, count - 1, charted.name.key), stop.position, seen)
         }
       }
     }
   }
 }
 
-spec fn charts_grubbing(given: Chart, key: Text, year: Year, stretch: Stretch) -> Bool {
-  any charted in given.rows {
-    charted.name.key == key and has_grubbing(charted.walk, year, stretch)
+// `charts[from]` has the row that goes by this key after `charts[to]`.
+spec fn charts_row(charts: [Chart], from: Int, to: Int, key: Text) -> Bool {
+  charts.get(from) is some(given)
+    and any charted in given.rows { key_in(charts, from, to, charted.name.key) == key }
+}
+
+spec fn has_only_charted_rows(orchard: Orchard, charts: [Chart], count: Int) -> Bool {
+  opaque
+
+  every key, _ in orchard.rows {
+    any done in 0..count { charts_row(charts, done, count - 1, key) }
+  }
+}
+
+spec fn has_only_charted_grubbings(orchard: Orchard, charts: [Chart], count: Int) -> Bool {
+  opaque
+
+  every key: Text, year: Year, stretch: Stretch {
+    if orchard.knows_grubbing(key, year, stretch) {
+      any done in 0..count { charts_grubbing(charts, done, count - 1, key, year, stretch) }
+    }
+  }
+}
+
+// A row that hides a tree from before some earlier chart is one that an earlier chart has too.
+spec fn has_known_names(charts: [Chart], index: Int) -> Bool {
+  opaque
+
+  charts.get(index) is some(given) and every charted in given.rows {
+    if any earlier in 0..index { hides_old_tree(charted, charts[earlier].season) } {
+      any earlier in 0..index { charts_row(charts, earlier, index, charted.name.key) }
+    }
+  }
+}
+
+// If a `grubbed` line is dated no later than an earlier chart of its row, an earlier chart has it.
+spec fn has_true_copies(charts: [Chart], index: Int) -> Bool {
+  opaque
+
+  charts.get(index) is some(given) and every charted in given.rows {
+    every each in charted.walk.grubbings {
+      if any earlier in 0..index {
+        each.year <= charts[earlier].season and charts_row(charts, earlier, index, charted.name.key)
+      } {
+        any earlier in 0..index {
+          charts_grubbing(charts, earlier, index, charted.name.key, each.year, each.stretch)
+        }
+      }
+    }
+  }
+}
+
+// `charts[from]` has such a line, in the row that goes by this key after `charts[to]`.
+spec fn charts_grubbing(
+  charts: [Chart],
+  from: Int,
+  to: Int,
+  key: Text,
+  year: Year,
+  stretch: Stretch,
+) -> Bool {
+  charts.get(from) is some(given) and any charted in given.rows {
+    key_in(charts, from, to, charted.name.key) == key and has_grubbing(charted.walk, year, stretch)
   }
 }
 
@@ -175,11 +229,16 @@ spec fn Orchard.knows_grubbing(self, key: Text, year: Year, stretch: Stretch) ->
   @rows.get(key) is some(row) and row.grubbed.has((year, stretch))
 }
 
-// The orchard has each of the chart's rows, either as that chart has it or from a later season.
-spec fn is_no_older(orchard: Orchard, given: Chart) -> Bool {
-  every charted in given.rows {
-    orchard.rows.get(charted.name.key) is some(row)
-      and (row.season > given.season or (row.season == given.season and row.walk == charted.walk))
+// The orchard has each row of the first `count` charts, either as that chart has it or from a later
+// season.
+spec fn is_no_older(orchard: Orchard, charts: [Chart], count: Int) -> Bool {
+  opaque
+
+  every index, given in charts {
+    index >= count or every charted in given.rows {
+      orchard.rows.get(key_in(charts, index, count - 1, charted.name.key)) is some(row)
+        and (row.season > given.season or (row.season == given.season and row.walk == charted.walk))
+    }
   }
 }
 
@@ -203,6 +262,8 @@ spec fn has_row(rows: [chart.Row], key: Text) -> Bool {
 // The row has been brought up to date with what `next` says of it. Its notes were judged by when
 // this row was last charted, which may be several charts ago.
 spec fn is_updated(before: Row?, after: Row?, charted: chart.Row, next: Chart) -> Bool {
+  opaque
+
   visit = Visit { file: next.file, season: next.season, previous: before?.season }
   spots = before?.spots else Map()
   grubbed = before?.grubbed else Set()
@@ -218,6 +279,92 @@ spec fn is_updated(before: Row?, after: Row?, charted: chart.Row, next: Chart) -
     and judges_the_rest(spots, row.spots, charted.walk, visit)
 }
 
+// Each row that there was has the name that `next` gives it, and is updated if `next` has it.
+spec fn carries_rows(before: Orchard, after: Orchard, next: Chart) -> Bool {
+  opaque
+
+  every key, was in before.rows {
+    later_key = key_after(key, next, before.season)
+    after.rows.get(later_key) is some(now)
+      and (has_row(next.rows, later_key) or (later_key == key and is_same_row(was, now)))
+      and every charted in next.rows {
+        if charted.name.key == later_key { is_updated(was, now, charted, next) }
+      }
+  }
+}
+
+// Some row that there was goes by this key after `next`.
+spec fn is_carried(key: Text, before: Orchard, next: Chart) -> Bool {
+  any earlier_key, _ in before.rows { key_after(earlier_key, next, before.season) == key }
+}
+
+// Any other row is one that `next` has, and starts from nothing.
+spec fn adds_rows(before: Orchard, after: Orchard, next: Chart) -> Bool {
+  opaque
+
+  adds_each = every charted in next.rows {
+    is_carried(charted.name.key, before, next)
+      or (is_updated(none, after.rows.get(charted.name.key), charted, next)
+        and not (before.season < next.season and hides_old_tree(charted, before.season)))
+  }
+
+  adds_each
+    and every key, _ in after.rows { is_carried(key, before, next) or has_row(next.rows, key) }
+}
+
+fn Orchard.follow(edit self, next: Chart) {
+  proved require every _, row in @rows { row.season < next.season }
+
+  claim @season == next.season
+  claim if succeeds { carries_rows(old self, self, next) }
+  claim if succeeds { adds_rows(old self, self, next) }
+  claim if succeeds { @remembers_chart(next) }
+  claim if succeeds and (old self).stands_as_charted() { @stands_as_charted() }
+  claim if succeeds {
+    every key, row in @rows {
+      if has_row(next.rows, key) {
+        row.season == next.season
+      } else {
+        (old @rows).get(key)?.season == row.season
+      }
+    }
+  }
+
+  // A renamed row is judged against the row that went by its old name, as any other is against its
+  // own.
+  claim if succeeds {
+    every charted in next.rows {
+      if charted.renamed is some(note) and note.year > old @season {
+        (old @rows).get(note.from.key) is some(was)
+          and is_updated(was, @rows.get(charted.name.key), charted, next)
+      }
+    }
+  }
+
+  // No note is dated after its own chart, so those in the earliest rename nothing.
+  refusals = renames.carry_out(edit self, next)
+  spec renamed = @rows
+  prove if refusals.is_empty() {
+    every charted in next.rows {
+      if charted.renamed is some(note) and note.year > @season {
+        (old @rows).get(note.from.key) is some(was)
+          and renamed.get(charted.name.key) is some(now)
+          and is_same_row(was, now)
+      }
+    }
+  }
+
+  @apply(next, refusals)
+  prove refusals.is_empty()
+  prove every charted in next.rows {
+    every _, was in old @rows {
+      if renamed.get(charted.name.key) is some(now) and is_same_row(was, now) {
+        is_updated(was, @rows.get(charted.name.key), charted, next)
+      }
+    }
+  }
+}
+
 // Only a row's first mistake is reported, because one wrong gap misplaces all that follows it.
 // The rows already have the chart's new names, apart from those in `refusals`.
 fn Orchard.apply(edit self, next: Chart, refusals: Refusals) {
@@ -230,6 +377,10 @@ fn Orchard.apply(edit self, next: Chart, refusals: Refusals) {
     every charted in next.rows {
       is_updated(before.get(charted.name.key), @rows.get(charted.name.key), charted, next)
     }
+  }
+
+  claim if succeeds {
+    every charted in next.rows { not refusals.has(charted.name.key) }
   }
 
   // A row that the chart leaves out stays as it was.
@@ -266,6 +417,10 @@ fn Orchard.apply(edit self, next: Chart, refusals: Refusals) {
       every done in next.rows[..index] {
         is_updated(before.get(done.name.key), @rows.get(done.name.key), done, next)
       }
+    }
+
+    invariant if mistakes.is_empty() {
+      every done in next.rows[..index] { not refusals.has(done.name.key) }
     }
 
     invariant if mistakes.is_empty() and last_season < next.season {

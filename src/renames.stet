@@ -9,13 +9,117 @@ import ./source { Mistake }
 // Why each rename couldn't be carried out, by the new name's key.
 pub type Refusals = Map<Text, Mistake>
 
+type Rows = Map<Text, Row>
+
+// The line has a note, dated after the chart just before, that its row went by this key until now.
+spec fn takes_from(charted: chart.Row, key: Text, last_season: Year) -> Bool {
+  charted.renamed is some(note) and note.year > last_season and note.from.key == key
+}
+
+// The name that the chart gives to the row that went by this key, if it renames it.
+spec fn name_after(key: Text, next: Chart, last_season: Year) -> Name? {
+  next.rows.first_where(charted => takes_from(charted, key, last_season))?.name
+}
+
+pub spec fn key_after(key: Text, next: Chart, last_season: Year) -> Text {
+  opaque
+
+  claim result == key or any charted in next.rows { charted.name.key == result }
+
+  name_after(key, next, last_season)?.key else key
+}
+
+// If the chart's row of that number has a new note, it names a row that there is and that no line
+// above renames. The name that it takes is free, or is being given up.
+spec fn can_carry_out(rows: Rows, next: Chart, index: Int, last_season: Year) -> Bool {
+  if next.rows.get(index) is some(charted)
+      and charted.renamed is some(note)
+      and note.year > last_season {
+    rows.has(note.from.key)
+      and (not any other in next.rows[..index] { takes_from(other, note.from.key, last_season) })
+      and (not rows.has(charted.name.key)
+        or any other in next.rows { takes_from(other, charted.name.key, last_season) })
+  }
+}
+
+// It's the same row in all but its name.
+pub spec fn is_same_row(was: Row, now: Row) -> Bool {
+  identical(now, Row { ..was, name: now.name })
+}
+
 // The orchard is as the chart just before `next` left it.
 pub fn carry_out(edit orchard: Orchard, next: Chart) -> Refusals {
+  spec before = old orchard.rows
+  spec season = old orchard.season
+
+  claim result.is_empty()
+    == every index in 0..next.rows.size { can_carry_out(before, next, index, season) }
+  claim every key, _ in result {
+    any charted in next.rows { charted.name.key == key }
+  }
+
+  claim orchard.season == season and orchard.unit == old orchard.unit
+
+  // Each row keeps its place and all that's known of it, and has the name that the chart gives it.
+  claim if result.is_empty() {
+    orchard.rows.size == before.size and every index in 0..before.size {
+      (was, now) = (before.entry_list()[index], orchard.rows.entry_list()[index])
+      now.key == key_after(was.key, next, season)
+        and now.value.name == (name_after(was.key, next, season) else was.value.name)
+        and is_same_row(was.value, now.value)
+    }
+  }
+
+  // No new note is passed over.
+  claim if result.is_empty() {
+    every charted in next.rows {
+      if charted.renamed is some(note) and note.year > season {
+        before.has(note.from.key) and key_after(note.from.key, next, season) == charted.name.key
+      }
+    }
+  }
+
+  // The harms: a row is lost under another's name, or one turns up that wasn't there.
+  claim if result.is_empty() {
+    every key, was in before {
+      orchard.rows.get(key_after(key, next, season)) is some(now) and is_same_row(was, now)
+    }
+  }
+
+  claim every later_key, now in orchard.rows {
+    any key, was in before {
+      is_same_row(was, now) and (not result.is_empty() or later_key == key_after(key, next, season))
+    }
+  }
+
+  // Another: a note that's copied forward changes something.
+  claim if every charted in next.rows { (charted.renamed?.year else 0) <= season } {
+    result.is_empty() and identical(orchard.rows, before)
+  }
+
   last_season = orchard.season
   edit rows = orchard.rows
   given_up = Set.of(next.rows.filter_map(charted => old_name(charted, last_season)?.key))
   var new_names = Map<Text, Name>(), refusals = Refusals()
-  for charted in next.rows {
+  for index, charted in next.rows {
+    invariant every key, _ in refusals {
+      any done in next.rows[..index] { done.name.key == key }
+    }
+
+    invariant refusals.is_empty()
+      == every done in 0..index { can_carry_out(rows, next, done, last_season) }
+    invariant every key, name in new_names {
+      any done in next.rows[..index] { takes_from(done, key, last_season) and done.name == name }
+    }
+
+    invariant if refusals.is_empty() {
+      every done in next.rows[..index] {
+        if done.renamed is some(note) and note.year > last_season {
+          new_names.get(note.from.key) == done.name
+        }
+      }
+    }
+
     from = old_name(charted, last_season) else continue
     problem = if not rows.has(from.key) {
       "no row goes by {from.text} as of the {last_season} chart. Give the name that it had until "
@@ -44,10 +148,49 @@ fn old_name(charted: chart.Row, last_season: Year) -> Name? {
   if note.year > last_season { note.from } else { none }
 }
 
+spec fn new_key(key: Text, new_names: Map<Text, Name>) -> Text { new_names.get(key)?.key else key }
+
+// No two rows would end up with the same name.
+spec fn are_distinct(rows: Rows, new_names: Map<Text, Name>) -> Bool {
+  every a, _ in rows {
+    every b, _ in rows { a == b or new_key(a, new_names) != new_key(b, new_names) }
+  }
+}
+
+spec fn has_new_names(
+  before: [MapEntry<Text, Row>],
+  after: [MapEntry<Text, Row>],
+  new_names: Map<Text, Name>,
+) -> Bool {
+  after.size == before.size and every index, was in before {
+    after[index].key == new_key(was.key, new_names)
+      and after[index].value.name == (new_names.get(was.key) else was.value.name)
+      and is_same_row(was.value, after[index].value)
+  }
+}
+
 // `new_names` is keyed by the old names' keys. The rows keep their order.
-fn with_names(take rows: Map<Text, Row>, new_names: Map<Text, Name>) -> Map<Text, Row> {
-  var renamed = Map<Text, Row>()
-  for (key, row) in take rows.into_list() {
+fn with_names(take rows: Rows, new_names: Map<Text, Name>) -> Rows {
+  spec before = (old rows).entry_list()
+
+  claim if are_distinct(old rows, new_names) {
+    has_new_names(before, result.entry_list(), new_names)
+  }
+
+  claim every _, now in result {
+    any _, was in old rows { is_same_row(was, now) }
+  }
+
+  var renamed = Rows()
+  for index, (key, row) in take rows.into_list() {
+    invariant if are_distinct(old rows, new_names) {
+      has_new_names(before[..index], renamed.entry_list(), new_names)
+    }
+
+    invariant every _, now in renamed {
+      any _, was in old rows { is_same_row(was, now) }
+    }
+
     if new_names.get(key) is some(name) {
       renamed[name.key] = Row { ..row, name }
     } else if not renamed.has(key) {

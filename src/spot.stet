@@ -166,6 +166,10 @@ spec fn Spot.knows_regraft(self, year: Year) -> Bool {
 
 // One of the spot's trees has that rootstock and planting year, and has borne that variety.
 pub spec fn Spot.remembers(self, seen: Sighting) -> Bool {
+  opaque
+
+  claim if @standing is some(tree) and tree.is_as_seen(seen) { result }
+
   any tree in @trees() {
     tree.rootstock.key == seen.rootstock.key
       and tree.planted == seen.planted

@@ -1,0 +1,123 @@
+// Lemmas for `build`. Each takes what holds of the charts before `index` one chart further.
+part of orchard
+
+// `charts[index]` has been followed, and turned `before` into `after`.
+spec fn is_step(before: Orchard, after: Orchard, charts: [Chart], index: Int) -> Bool {
+  charts.get(index) is some(next)
+    and (if index == 0 {
+      before.rows.is_empty()
+    } else {
+      before.season == charts[index - 1].season
+    })
+    and (every earlier in 0..index { charts[earlier].season <= before.season < next.season })
+    and carries_rows(before, after, next)
+    and adds_rows(before, after, next)
+}
+
+proof fn keeps_remembering(before: Orchard, after: Orchard, charts: [Chart], index: Int) {
+  require is_step(before, after, charts, index)
+  require remembers_charts(before, charts, index), after.remembers_chart(charts[index])
+  claim remembers_charts(after, charts, index + 1)
+
+  prove every key: Text, position: Distance, seen: Sighting {
+    if before.remembers(key, position, seen) {
+      after.remembers(key_after(key, charts[index], before.season), position, seen)
+    }
+  }
+}
+
+proof fn stays_no_older(before: Orchard, after: Orchard, charts: [Chart], index: Int) {
+  require is_step(before, after, charts, index)
+  require is_no_older(before, charts, index)
+  claim is_no_older(after, charts, index + 1)
+}
+
+proof fn keeps_to_charted_rows(before: Orchard, after: Orchard, charts: [Chart], index: Int) {
+  require is_step(before, after, charts, index)
+  require has_only_charted_rows(before, charts, index)
+  claim has_only_charted_rows(after, charts, index + 1)
+
+  prove every key, _ in before.rows {
+    any done in 0..index {
+      charts_row(charts, done, index, key_after(key, charts[index], before.season))
+    }
+  }
+
+  prove every charted in charts[index].rows { charts_row(charts, index, index, charted.name.key) }
+}
+
+proof fn keeps_to_charted_grubbings(before: Orchard, after: Orchard, charts: [Chart], index: Int) {
+  require is_step(before, after, charts, index)
+  require has_only_charted_grubbings(before, charts, index)
+  claim has_only_charted_grubbings(after, charts, index + 1)
+
+  prove every key: Text, year: Year, stretch: Stretch {
+    if before.knows_grubbing(key, year, stretch) {
+      any done in 0..index {
+        charts_grubbing(
+          charts,
+          done,
+          index,
+          key_after(key, charts[index], before.season),
+          year,
+          stretch,
+        )
+      }
+    }
+  }
+}
+
+proof fn finds_known_names(before: Orchard, after: Orchard, charts: [Chart], index: Int) {
+  require is_step(before, after, charts, index)
+  require has_only_charted_rows(before, charts, index)
+  claim has_known_names(charts, index)
+
+  prove every key, _ in before.rows {
+    any done in 0..index {
+      charts_row(charts, done, index, key_after(key, charts[index], before.season))
+    }
+  }
+}
+
+proof fn finds_true_copies(before: Orchard, after: Orchard, charts: [Chart], index: Int) {
+  require is_step(before, after, charts, index)
+  require is_no_older(before, charts, index), has_only_charted_grubbings(before, charts, index)
+  claim has_true_copies(charts, index)
+
+  prove every key: Text, year: Year, stretch: Stretch {
+    if before.knows_grubbing(key, year, stretch) {
+      any done in 0..index {
+        charts_grubbing(
+          charts,
+          done,
+          index,
+          key_after(key, charts[index], before.season),
+          year,
+          stretch,
+        )
+      }
+    }
+  }
+
+  spec next = charts[index]
+  prove every charted in next.rows {
+    every earlier in 0..index {
+      if charts_row(charts, earlier, index, charted.name.key) {
+        any key, was in before.rows {
+          key_after(key, next, before.season) == charted.name.key
+            and was.season >= charts[earlier].season
+        }
+      }
+    }
+  }
+
+  prove every charted in next.rows {
+    every key, was in before.rows {
+      every each in charted.walk.grubbings {
+        if key_after(key, next, before.season) == charted.name.key and each.year <= was.season {
+          before.knows_grubbing(key, each.year, each.stretch)
+        }
+      }
+    }
+  }
+}
