@@ -42,8 +42,6 @@ proof fn keeps_to_charted_rows(before: Orchard, after: Orchard, charts: [Chart],
       charts_row(charts, done, index, key_after(key, charts[index], before.season))
     }
   }
-
-  prove every charted in charts[index].rows { charts_row(charts, index, index, charted.name.key) }
 }
 
 proof fn keeps_to_charted_grubbings(before: Orchard, after: Orchard, charts: [Chart], index: Int) {
