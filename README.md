@@ -32,6 +32,7 @@ This is examples/2024.chart:
 | `units m` or `units ft` | Comes before the rows, and is the same in every chart. Without it, lengths are in meters. |
 | `row NAME spacing LENGTH` | Begins a row. The lines after it walk along the row from its start. |
 | that, and then `added YEAR` | A row that was first charted that year. |
+| or in its place, `renamed YEAR from OLD` | A row that went by the name OLD until that year. |
 | `tree VARIETY on ROOTSTOCK planted YEAR` | A tree. |
 | `tree VARIETY on ROOTSTOCK replanted YEAR` | A replacement: a new tree, whose age starts over. |
 | either of those, and then `regrafted YEAR` | The same tree, which has borne this variety since that year. |
@@ -81,6 +82,23 @@ mistyped name. So if any of its trees was planted or replanted no later than the
 just before, it's refused unless it has an `added` note that's dated after that season, as in
 `row C spacing 4 added 2024`. So is a new row with a `grubbed` line. Anywhere else the note changes
 nothing, so it can be copied forward.
+
+**Renaming a row.** When a row gets a new sign, end its line with a note of the name that it had:
+
+    row "North 1" spacing 4 renamed 2024 from A
+
+The old name is written and matched like any other. It's an error if the year is after the chart's
+season, or if the line has an `added` note too.
+
+- If the note is dated after the season of the chart just before, this is the row that has gone by
+  the old name until now, even if recent charts left it out. Its lines are judged against that row's
+  previous chart, and it needs no `added` note. It keeps its trees and its place in the order of
+  rows, and every table of the report uses its latest name. It may be renamed again.
+- A chart's renames all happen at once, so two rows may swap names. A name that's given up is free,
+  in that chart or a later one. A row that takes it with no new `renamed` note is a new row.
+- The chart is refused if no row goes by the old name, if two lines rename the same row, or if
+  another row keeps the new name, even one that's left out or retired.
+- An older note, or one in the earliest chart, changes nothing. You can keep it or drop it.
 
 **Grubbing.** A `grubbed` line's stretch begins at the position that the lines above have reached.
 The line takes no ground and no count, and the lines after it chart what's there now. Here the trees
@@ -186,13 +204,14 @@ Proved of positions:
   position, and is judged by when that row was last charted. A tree that stood at any other position
   in the row is recorded as removed in that season, unless it was grubbed. A row that's left out
   stays as it was.
-- A row that no earlier chart has never brings in a tree that was planted by an earlier chart's
-  season, or a `grubbed` line after the earliest chart, unless it has an `added` note that's dated
-  after that season.
-- Apart from that note, a row is refused just if it has an old `grubbed` line that isn't on record,
-  has got shorter with no new `grubbed` line that lacks a `to`, or has a line that's refused as
-  above. It's shorter if it stops short of one of its old spots, or has less length and the same
-  spacing at its last spot. If it ended with a spot, and still has one there or beyond, it isn't.
+- A row that no earlier chart has, under this name or one that it was renamed from, never brings in
+  a tree that was planted by an earlier chart's season, or a `grubbed` line after the earliest
+  chart, unless it has an `added` note that's dated after that season.
+- Apart from that note and renames, a row is refused just if it has an old `grubbed` line that isn't
+  on record, has got shorter with no new `grubbed` line that lacks a `to`, or has a line that's
+  refused as above. It's shorter if it stops short of one of its old spots, or has less length and
+  the same spacing at its last spot. If it ended with a spot, and still has one there or beyond, it
+  isn't.
 - The trees that stand in the end are just those of each row's latest chart. Every tree that any
   chart shows is on record at that row and position, with that variety, rootstock and planting year.
 
@@ -208,6 +227,16 @@ Proved of grubbing:
 - In an accepted set of charts, an earlier chart has each old `grubbed` line in that row, with the
   same year and stretch.
 
+Proved of renaming:
+- A row with a new `renamed` note is judged against the row that went by the old name, by the same
+  rules as any other. All that's said above of a row holds of it through any number of renames.
+- A rename changes nothing of a row but its name, which becomes the line's. No row is lost, doubled
+  or moved in the order of rows. Showing that name in every table is only tested.
+- A chart's renames are refused just if an old name is no row's, two lines rename the same row, or a
+  new name is that of a row that isn't renamed. The chart is then refused.
+- If a chart has no note that's dated after the chart just before, no row is renamed and no rename
+  is refused. That a note in the earliest chart changes nothing is only tested.
+
 These don't rule out a slip in a chart that looks like a real change:
 - If a line is added or deleted, but the row is no shorter and every old tree lands where some tree
   stood, the trees are judged at their new positions. Among like trees, nothing is flagged. So such
@@ -217,6 +246,7 @@ These don't rule out a slip in a chart that looks like a real change:
 - A misnamed row still passes if it has only new trees and no `grubbed` line, or a new `added` note.
   It's taken for a second row, so the trees under its old name are counted too. That name is then
   listed under "Rows as they were last charted", unless it was retired.
+- A `renamed` note that names the wrong row goes unseen if that row's trees fit the lines.
 
 Proved of the report and the command:
 - The inventory has one line for each standing tree, with its row, its position, its variety and
@@ -230,8 +260,8 @@ Proved of the report and the command:
   was read is used.
 
 Only tested:
-- Reading the notation, including `spacing` and `grubbed` lines, apart from the order of a tree's
-  years, and telling which names are the same.
+- Reading the notation, including `spacing` and `grubbed` lines and `renamed` notes, apart from the
+  order of a tree's years, and telling which names are the same.
 - The lines and columns of errors. Tests draw charts, damage them or make them contradict each
   other, and expect errors at exactly those places.
 - Reading each file that's named, refusing charts in different units, and accepting a sound set of
@@ -240,7 +270,7 @@ Only tested:
   and of rows that were left out, what each unresolved line says, how a length is written, the order
   of the totals, and putting the lines and totals into the printed tables. The report is compared
   with a model orchard over generated seasons, in which rows are left out, grow, change their
-  spacing, and are grubbed, retired and planted again.
+  spacing, and are grubbed, retired, planted again and renamed.
 
 It isn't proved that the program never panics. Indexes, arithmetic and a few assumptions in the
 report are checked as it runs. Ten seasons of 100,000 trees take about a second and 300 MB.

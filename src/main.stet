@@ -26,6 +26,7 @@ const exit_output_lost: u8 = 3
 //     spacing 2.5
 //     tree Gala on M9 planted 2024 x2
 //   row B spacing 5 added 2024
+//   row "North 1" spacing 4 renamed 2024 from C
 //
 // Exits with 1 if a spot is unresolved, and with 2 if a chart is malformed or can't be read.
 data Options { charts: Files }
