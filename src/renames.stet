@@ -122,8 +122,8 @@ pub fn carry_out(edit orchard: Orchard, next: Chart) -> Refusals {
 
     from = old_name(charted, last_season) else continue
     problem = if not rows.has(from.key) {
-      "no row goes by {from.text} as of the {last_season} chart. Give the name that it had until "
-        + "now, or if this note is a copy, the year that it first had"
+      "no row goes by {from.text} as of the {last_season} chart. Check that name, or if this "
+        + "note is a copy, its year"
     } else if new_names.get(from.key) is some(first) {
       "this chart has already renamed that row {first.text}"
     } else if rows.has(charted.name.key) and not given_up.has(charted.name.key) {
