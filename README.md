@@ -175,10 +175,13 @@ The command above prints:
 | 141 | The output went to a pipe that was closed early, as by `head`. |
 
 ## What's proved, and what's tested
-Apart from the `at` checks, the proofs begin with the charts as they've been read. They end before
-the report is put together.
+The proofs are about what's done with the charts once they've been read. Reading their text and
+printing the tables are only tested, apart from what's said here.
 
-Proved, for every line that's applied to a spot:
+A `replanted`, `regrafted` or `grubbed` note is *new* if it's dated after the row's previous chart,
+and otherwise *old*. An `added` or `renamed` note is new if it's dated after the chart just before.
+
+Proved of each tree's line:
 - A new `replanted` note makes a new tree, with the line's rootstock and year and no earlier grafts.
   A tree that stood there is recorded as replaced in that chart's season.
 - Without that, a new `regrafted` note keeps the standing tree's rootstock, planting year and
@@ -186,11 +189,11 @@ Proved, for every line that's applied to a spot:
 - With no new note, a change of variety, rootstock or planting year marks the tree as unresolved,
   and names that chart line. A former tree's fate is "unresolved" just when the next tree is so
   marked.
-- On bare ground, a tree that's no newer than the row's previous chart is refused. A new one
-  inherits nothing, and is a replacement just if its line says so or the spot has had a tree since
-  it was last grubbed.
-- The only other lines that are refused have an old note that isn't on record, or a new `regrafted`
-  note with another rootstock or planting year.
+- Where no tree stood, one that was planted by the season of the row's previous chart is refused. A
+  later one inherits nothing, and is a replacement just if its line says so or the spot has had a
+  tree since it was last grubbed.
+- The only other lines that are refused have an old note that isn't in the spot's history, or a new
+  `regrafted` note with another rootstock or planting year.
 - No tree drops out of the spot's history, or has its rootstock, planting year or fate rewritten.
 
 Proved of positions:
@@ -204,24 +207,25 @@ Proved of positions:
   position, and is judged by when that row was last charted. A tree that stood at any other position
   in the row is recorded as removed in that season, unless it was grubbed. A row that's left out
   stays as it was.
-- A row that no earlier chart has, under this name or one that it was renamed from, never brings in
-  a tree that was planted by an earlier chart's season, or a `grubbed` line after the earliest
-  chart, unless it has an `added` note that's dated after that season.
-- Apart from that note and renames, a row is refused just if it has an old `grubbed` line that isn't
-  on record, has got shorter with no new `grubbed` line that lacks a `to`, or has a line that's
-  refused as above. It's shorter if it stops short of one of its old spots, or has less length and
-  the same spacing at its last spot. If it ended with a spot, and still has one there or beyond, it
-  isn't.
+- After the earliest chart, a new row is refused if it has a `grubbed` line, or a tree that was
+  planted by an earlier chart's season, unless it has a new `added` note. A renamed row isn't new.
+- Apart from `added` notes and renames, a row is refused for just three reasons. A tree's line is
+  refused, as above. Or it has an old `grubbed` line that no earlier chart has. Or it has got
+  shorter, and isn't newly grubbed to its end.
+- A row is shorter if it ends at or before one of its old spots, or has less length and the same
+  spacing at its last spot. It isn't if it ended with a spot, and still has one there or beyond.
+  Other changes of spacing, as in a row that ends with a gap, are only tested.
 - The trees that stand in the end are just those of each row's latest chart. Every tree that any
   chart shows is on record at that row and position, with that variety, rootstock and planting year.
 
 Proved of grubbing:
 - A stretch begins at the length that its row had reached, and moves nothing. No two in a row
   overlap, and no tree in one was planted before its year.
-- Each tree that stood in a new stretch is recorded as grubbed in that year, with any doubt about
-  it, and no longer stands. A tree that's charted there is a new one with no earlier grafts and no
-  doubt, and is a replacement just if its line says so. The other spots in the stretch start
-  over too, however long they stay empty.
+- Each tree that stood in a new stretch is recorded as grubbed in that year, and no longer stands.
+  If it was unresolved, it stays so.
+- A tree that's charted in a new stretch has no earlier grafts, isn't unresolved, and is a
+  replacement just if its line says so. The other spots there start over too, however long they
+  stay empty.
 - Everywhere else, even in the stretch of a copied line, each spot is judged as if there were no
   `grubbed` line. Getting the same report with and without the copies is only tested.
 - In an accepted set of charts, an earlier chart has each old `grubbed` line in that row, with the
@@ -230,12 +234,12 @@ Proved of grubbing:
 Proved of renaming:
 - A row with a new `renamed` note is judged against the row that went by the old name, by the same
   rules as any other. All that's said above of a row holds of it through any number of renames.
-- A rename changes nothing of a row but its name, which becomes the line's. No row is lost, doubled
-  or moved in the order of rows. Showing that name in every table is only tested.
+- A rename itself changes nothing of a row but its name, which becomes the line's. It doesn't lose
+  or double any row, or change their order.
 - A chart's renames are refused just if an old name is no row's, two lines rename the same row, or a
   new name is that of a row that isn't renamed. The chart is then refused.
-- If a chart has no note that's dated after the chart just before, no row is renamed and no rename
-  is refused. That a note in the earliest chart changes nothing is only tested.
+- If a chart has no new `renamed` note, no row is renamed and no rename is refused. That a note in
+  the earliest chart changes nothing is only tested.
 
 These don't rule out a slip in a chart that looks like a real change:
 - If a line is added or deleted, but the row is no shorter and every old tree lands where some tree
@@ -245,11 +249,14 @@ These don't rule out a slip in a chart that looks like a real change:
   go unseen without an `at` check.
 - A misnamed row still passes if it has only new trees and no `grubbed` line, or a new `added` note.
   It's taken for a second row, so the trees under its old name are counted too. That name is then
-  listed under "Rows as they were last charted", unless it was retired.
-- A `renamed` note that names the wrong row goes unseen if that row's trees fit the lines.
+  listed under "Rows as they were last charted", unless it was retired. A row that's given a retired
+  row's name by mistake can pass in the same way, even with trees that an earlier chart has.
+- A `renamed` note that names the wrong row goes unseen if that row's trees fit the lines. So does
+  one that's dated too early, and so ignored, if the row that still has the new name fits them.
+- A spacing that's too wide can skip old trees, which are then recorded as removed.
 
 Proved of the report and the command:
-- The inventory has one line for each standing tree, with its row, its position, its variety and
+- The inventory has one line for each standing tree, row by row, with its position, its variety and
   whether it's unresolved.
 - The totals count those same trees, each under its present variety, and how many of them are
   unresolved.
@@ -260,8 +267,11 @@ Proved of the report and the command:
   was read is used.
 
 Only tested:
-- Reading the notation, including `spacing` and `grubbed` lines and `renamed` notes, apart from the
-  order of a tree's years, and telling which names are the same.
+- Reading the notation, including counts, `spacing` and `grubbed` lines and `renamed` notes, and
+  telling which names are the same. But it's proved that a tree's years are in order, and no later
+  than its chart's season.
+- That each row keeps its name and its place in the order from chart to chart, and that every table
+  shows its latest name.
 - The lines and columns of errors. Tests draw charts, damage them or make them contradict each
   other, and expect errors at exactly those places.
 - Reading each file that's named, refusing charts in different units, and accepting a sound set of
