@@ -69,3 +69,75 @@ the rules as they're written. README.md already warned of the last four.
    grubbed.
 7. **A miscount among like trees.** A regraft or an `empty` that's written one line off is recorded
    at the wrong position, and an `at` check at the row's end can't see it.
+
+## 2027-01-06, a second look
+No code has changed since the review above, so its two bugs are still open. I found two more, both
+small, and no lost tree or panic.
+
+**What I tried**
+- 6,000 generated orchards, charted truly but with some notes forgotten. I checked every cell of
+  every unresolved line, including its file, line and column, and then added the 12,016 missing
+  notes one at a time. Each settled just its own line, and the last gave exit code 0.
+- The same charts through `stet release`'s build, and the half with no renames through the program
+  as it was before that ticket. The output was the same, byte for byte.
+- Several mistakes on one line or in one chart, capitals in other alphabets, names that look like
+  keywords or the report's own words, and lengths at the limit of what can be measured.
+- A slow pipe, a folder, a missing file, a path of 1,200 characters, and a closed or full stderr.
+- Other large shapes: 200,000 rows, varieties, gaps or checks, 9,000 seasons, 500 partial charts,
+  490,000 unresolved changes, and a row that's grubbed and shifted 60 times. None took over 2.2 s.
+
+### Bugs
+**1. A variety in Turkish capitals gets a second total.**
+
+    season 2024
+    row A spacing 4
+    tree "Amasya Misketi" on M9 planted 2015
+    tree "AMASYA MİSKETİ" on M9 planted 2015
+
+- Right answer: one variety with 2 trees. The names differ only in case, and README.md says "Case
+  doesn't matter in names", with no exception there or in NOTES.md.
+- What it did: two totals of 1, with exit code 0. `Sarı` and `SARI` are split too. From one season
+  to the next, such a tree is flagged as unresolved. `row "SIRA 1"` after `row "Sıra 1"` is a second
+  row, so if its trees were replanted, the old and the new are both counted. The owner may prefer to
+  make the exception in README.md.
+
+**2. The second line to rename a row isn't blamed for it, if the first is refused.** The signs move
+along, A to B and B to C, but line 4 was copied from line 2 and still says `from A`:
+
+    season 2021
+    row A spacing 4
+    tree Gala on M9 planted 2015 x2
+    row B spacing 4
+    tree Gala on M9 planted 2015
+
+    season 2024
+    row B spacing 4 renamed 2024 from A
+    tree Gala on M9 planted 2015 x2
+    row C spacing 4 renamed 2024 from A
+    tree Gala on M9 planted 2015
+
+- Right answer: line 4's error says that A is renamed twice. NOTES.md says "If two lines of a chart
+  rename the same row, the second is blamed", and puts that ahead of any other error in the row.
+  With `from B` on line 4, the chart is accepted.
+- What it did: `2:1: row A can't be renamed B: another row goes by B…`, and `4:1: row C is 4 m long
+  here, but was 8 m in 2021. Write 'empty' where a tree was removed…`, though no tree was removed.
+  If the two rows are alike, line 4 gets no error at all. Neither message names the slip.
+
+### For the owner to decide
+These slips also gave a wrong inventory, with exit code 0. They follow the rules as they're written,
+and aren't among the seven above.
+
+1. **A row that says `added` can take over a row that's left out.** A has three Galas in 2021. The
+   2024 chart leaves it out, and gives its name to a new row: `row A spacing 4 added 2024`, with
+   three trees `replanted 2023`. The Galas are recorded as replaced, or as removed if the new trees
+   are at other positions, and A isn't listed as left out. A rename to that name would be refused.
+2. **A `regrafted` note needn't change the variety.** Add `regrafted 2023` to a copied Gala line and
+   forget to write Fuji: the history is `Gala 2015 > Gala 2023`, and the tree is counted as a Gala.
+3. **A lost `row` line joins two rows.** If B's trees were all replanted, and its `row` line is
+   deleted, they lengthen row A. B's old trees are still counted, and B is listed as left out.
+4. **An unquoted `#` cuts the old name short.** `renamed 2024 from North #2` renames the row North,
+   if there is one and its trees fit. Anywhere else, a name that's cut like this is an error.
+5. **A chart that's cut off just after `grubbed 2023` retires the row.** Its new planting is missing
+   from the totals, and the row isn't listed as left out.
+6. **A season in the future is accepted.** `season 2042` for 2024 adds 18 years to every age. The
+   only sign is the report's title.
