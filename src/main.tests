@@ -553,6 +553,71 @@ test "a rename can't be dated after its chart" with scenarios {
   })
 }
 
+test "a swap that's dated too early is refused" with scenarios {
+  with_examples(() => {
+    gala = "tree Gala on M9 planted 2015"
+    ended = run_on([
+      "season 2021; row A spacing 4; {gala}; row B spacing 4; {gala} regrafted 2019",
+      "season 2024; row B spacing 4 renamed 2021 from A; {gala}; "
+        + "row A spacing 4 renamed 2021 from B; {gala}",
+    ])
+    expect ended == CommandResult {
+      exit_code: 2,
+      stderr: "2024.chart:2:1: row B: the charts up to 2021 don't have 'renamed 2021 from A' for "
+        + "this row. Drop the note, or date it after 2021\n"
+        + "2024.chart:4:1: row A: the charts up to 2021 don't have 'renamed 2021 from B' for "
+        + "this row. Drop the note, or date it after 2021\n",
+    }
+  })
+}
+
+test "a rename that's dated too early doesn't leave a replaced tree counted" with scenarios {
+  with_examples(() => {
+    gala = "tree Gala on M9 planted 2015"
+    ended = run_on([
+      "season 2021; row 1 spacing 4; {gala}; row 2 spacing 4; {gala}",
+      "season 2023; row 2 spacing 4; {gala}",
+      "season 2024; row X spacing 4 renamed 2022 from 1; tree Cox on M9 replanted 2024",
+    ])
+    expect ended == CommandResult {
+      exit_code: 2,
+      stderr: "2024.chart:2:1: row X: the charts up to 2023 don't have 'renamed 2022 from 1' for "
+        + "this row. Drop the note, or date it after 2023\n",
+    }
+  })
+}
+
+test "true copies of row notes may be kept, dropped or brought back" with scenarios {
+  with_examples(() => {
+    gala = "tree Gala on M9 planted 2015"
+    row_c = "row C spacing 4 added 2023; tree Cox on MM106 planted 1998"
+    ended = run_on([
+      "season 2021; row North spacing 4 renamed 2019 from A; {gala}; row B spacing 4; {gala}",
+      "season 2023; row North spacing 4; {gala}; "
+        + "row South spacing 4 renamed 2022 from B; {gala}; {row_c}",
+      "season 2024; row North spacing 4 renamed 2019 from a; {gala}; "
+        + "row South spacing 4 renamed 2022 from B; tree Fuji on M9 planted 2015 regrafted 2024; "
+        + row_c,
+    ])
+    expect ended.exit_code == 0
+    expect ended.stdout == """
+      Inventory for 2024
+      Row    Position  Variety  Rootstock  Planted  Age  Status     Graft history
+      North       0 m  Gala     M9         2015       9  original   Gala 2015
+      South       0 m  Fuji     M9         2015       9  regrafted  Gala 2015 > Fuji 2024
+      C           0 m  Cox      MM106      1998      26  original   Cox 1998
+
+      Totals by variety
+      Variety        Trees  Of them unresolved
+      Cox                1                   0
+      Fuji               1                   0
+      Gala               1                   0
+      All varieties      3                   0
+
+      """
+  })
+}
+
 test "it needs a chart, and its help shows the notation" with scenarios {
   with_examples(() => {
     expect run_command("").exit_code == 2
