@@ -112,6 +112,11 @@ pub fn build(take charts: List<Chart>) -> Orchard {
     every index in 0..in_order.size { has_true_copies(in_order, index) }
   }
 
+  // Another: after the earliest chart, a `renamed` note is neither carried out nor a true copy.
+  claim if succeeds {
+    every index in 1..in_order.size { heeds_renamings(in_order, index) }
+  }
+
   charts.sort_by(each => each.season)
   proof stable_sorts_agree(charts, in_order, old charts, (a, b) => a.season < b.season)
   var orchard = Orchard { season: charts[0].season, unit: charts[0].unit }
@@ -223,6 +228,43 @@ spec fn charts_grubbing(
   charts.get(from) is some(given) and any charted in given.rows {
     key_in(charts, from, to, charted.name.key) == key and has_grubbing(charted.walk, year, stretch)
   }
+}
+
+// Each `renamed` note gives its line's name to a row that went by the old name until then, or else
+// an earlier chart has the same note for the same row.
+spec fn heeds_renamings(charts: [Chart], index: Int) -> Bool {
+  opaque
+
+  charts.get(index) is some(given) and every charted in given.rows {
+    if charted.renamed is some(note) {
+      if charts.get(index - 1) is some(last) and note.year > last.season {
+        key_in(charts, index - 1, index, note.from.key) == charted.name.key
+          and any earlier in 0..index { charts_row(charts, earlier, index - 1, note.from.key) }
+      } else {
+        any earlier in 0..index {
+          charts_renaming(charts, earlier, index, charted.name.key, note.year, note.from.key)
+        }
+      }
+    }
+  }
+}
+
+// `charts[from]` has such a note, for the row that goes by this key after `charts[to]`.
+spec fn charts_renaming(
+  charts: [Chart],
+  from: Int,
+  to: Int,
+  key: Text,
+  year: Year,
+  old_key: Text,
+) -> Bool {
+  charts.get(from) is some(given) and any charted in given.rows {
+    key_in(charts, from, to, charted.name.key) == key and has_renaming(charted, year, old_key)
+  }
+}
+
+spec fn has_renaming(charted: chart.Row, year: Year, old_key: Text) -> Bool {
+  charted.renamed is some(note) and note.year == year and note.from.key == old_key
 }
 
 spec fn Orchard.knows_grubbing(self, key: Text, year: Year, stretch: Stretch) -> Bool {
