@@ -1,8 +1,7 @@
 # Notes
 
 ## Open questions about the spec
-- May a row take the name of a retired row? For now it may not, unless the same chart renames that
-  row too, since the two rows' former trees couldn't be told apart in the report.
+None.
 
 ## Rules that must always hold
 1. A replacement is a new tree. Its age starts over, and it inherits nothing from the old one.
@@ -22,7 +21,8 @@
 11. A position is the sum of the ground before it, whatever the spacings.
 12. A renamed row's trees have the positions, ages and graft histories that they'd have had under
     the old name.
-13. Charts with no `renamed` note give the inventory that they did before there was such a note.
+13. After the earliest chart, every `renamed` note is carried out, is a true copy, or gets the chart
+    refused.
 
 ## Other rules that a user would notice
 - A row that a later chart leaves out stays as it was, and the report says when it was last charted,
@@ -40,8 +40,8 @@
 - Every tree needs a rootstock and a year, so one that isn't known gets a name such as `unknown`, or
   an estimated year.
 - A new `regrafted` note with a different rootstock or planting year is an error.
-- A note that's dated no later than the row's previous chart is an error, unless an earlier chart
-  has it too, or it's a `replanted` note for a tree that's already known to be a replacement.
+- A tree's note that's dated no later than the row's previous chart is an error, unless an earlier
+  chart has it too, or it's a `replanted` note for a tree that's already known to be a replacement.
 - An unresolved change stays flagged until its chart is corrected, even after the tree has gone.
 - Two charts of the same season are an error, and so is a row that's in one chart twice.
 - The first mistake on each badly written line is reported, but nothing is read after an unreadable
@@ -52,11 +52,12 @@
   an `at` or a `to` is at the length, and gives both figures.
 - Lines end in LF or CR LF. Any other line break is an error, even in a comment.
 - Contradictions between charts are reported for the earliest chart that has any, and only the first
-  in each row. A row that's shorter, lacks its `added` note or can't be renamed is reported at its
-  `row` line. A rename that can't be carried out comes ahead of any other, and next comes an old
+  in each row. A row that's shorter, lacks its `added` note or has a wrong note on its `row` line is
+  reported at that line. Such a note comes ahead of any other mistake, and next comes an old
   `grubbed` line that no earlier chart has, at its own line.
 - If two lines of a chart rename the same row, the second is blamed. A line isn't blamed for taking
-  a name that another line fails to give up.
+  a name that another line fails to give up. But only a new `renamed` note gives up a name, and not
+  one that's dated too early.
 - A row is spelled as it was first charted, or as its latest rename has it. So a rename that only
   changes the case of a name is carried out too.
 - Rows are listed in the order that they were first charted, and varieties by name. An accent only

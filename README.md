@@ -98,7 +98,9 @@ season, or if the line has an `added` note too.
   in that chart or a later one. A row that takes it with no new `renamed` note is a new row.
 - The chart is refused if no row goes by the old name, if two lines rename the same row, or if
   another row keeps the new name, even one that's left out or retired.
-- An older note, or one in the earliest chart, changes nothing. You can keep it or drop it.
+- An older note is a copy, and changes nothing. An earlier chart must have it for that same row,
+  with the same year and old name. You can keep it, drop it or bring it back.
+- A note in the earliest chart changes nothing, and any year up to the season will do.
 
 **Grubbing.** A `grubbed` line's stretch begins at the position that the lines above have reached.
 The line takes no ground and no count, and the lines after it chart what's there now. Here the trees
@@ -209,7 +211,7 @@ Proved of positions:
   stays as it was.
 - After the earliest chart, a new row is refused if it has a `grubbed` line, or a tree that was
   planted by an earlier chart's season, unless it has a new `added` note. A renamed row isn't new.
-- Apart from `added` notes and renames, a row is refused for just three reasons. A tree's line is
+- Apart from `added` and `renamed` notes, a row is refused for just three reasons. A tree's line is
   refused, as above. Or it has an old `grubbed` line that no earlier chart has. Or it has got
   shorter, and isn't newly grubbed to its end.
 - A row is shorter if it ends at or before one of its old spots, or has less length and the same
@@ -238,8 +240,10 @@ Proved of renaming:
   or double any row, or change their order.
 - A chart's renames are refused just if an old name is no row's, two lines rename the same row, or a
   new name is that of a row that isn't renamed. The chart is then refused.
-- If a chart has no new `renamed` note, no row is renamed and no rename is refused. That a note in
-  the earliest chart changes nothing is only tested.
+- In an accepted set of charts, each `renamed` note after the earliest chart is new and is carried
+  out, or else an earlier chart has it for that same row, with the same year and old name.
+- If a chart has no new `renamed` note, no row is renamed. That a true copy is accepted, and that a
+  note in the earliest chart changes nothing, are only tested.
 
 These don't rule out a slip in a chart that looks like a real change:
 - If a line is added or deleted, but the row is no shorter and every old tree lands where some tree
@@ -251,8 +255,7 @@ These don't rule out a slip in a chart that looks like a real change:
   It's taken for a second row, so the trees under its old name are counted too. That name is then
   listed under "Rows as they were last charted", unless it was retired. A row that's given a retired
   row's name by mistake can pass in the same way, even with trees that an earlier chart has.
-- A `renamed` note that names the wrong row goes unseen if that row's trees fit the lines. So does
-  one that's dated too early, and so ignored, if the row that still has the new name fits them.
+- A `renamed` note that names the wrong row goes unseen if that row's trees fit the lines.
 - A spacing that's too wide can skip old trees, which are then recorded as removed.
 
 Proved of the report and the command:

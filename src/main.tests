@@ -537,7 +537,7 @@ test "an old renamed note doesn't excuse a new name" with scenarios {
       "season 2024; row West spacing 4 renamed 2021 from A; tree Gala on M9 planted 2015 x3",
     ])
     expect ended.exit_code == 2 and ended.stdout == ""
-    expect ended.stderr.starts_with("2024.chart:2:1: row West isn't in any earlier chart")
+    expect ended.stderr.starts_with("2024.chart:2:1: row West: the charts up to 2021 don't have")
   })
 }
 

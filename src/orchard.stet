@@ -14,6 +14,9 @@ type Spots = Map<Distance, Spot>
 // What each `grubbed` line said, in all of a row's charts so far.
 type Grubbed = Set<(Year, Stretch)>
 
+// The same for each `renamed` note: its year, and its old name's key.
+type Renamings = Set<(Year, Text)>
+
 // `season` and `walk` are from the latest chart that has this row.
 pub data Row {
   name: Name,
@@ -21,6 +24,7 @@ pub data Row {
   walk: Walk,
   spots: Spots = Map(),
   grubbed: Grubbed = Set(),
+  renamings: Renamings = Set(),
 }
 
 // A position that has never had a tree has a blank spot.
@@ -134,6 +138,8 @@ pub fn build(take charts: List<Chart>) -> Orchard {
     invariant every done in 0..index { has_known_names(charts, done) }
     invariant every done in 0..index { has_true_copies(charts, done) }
     invariant has_only_charted_grubbings(orchard, charts, index)
+    invariant every done in 1..index { heeds_renamings(charts, done) }
+    invariant has_only_charted_renamings(orchard, charts, index)
 
     if index > 0 { check_sequence(charts[index - 1], next) }
     spec before = orchard
@@ -144,6 +150,8 @@ pub fn build(take charts: List<Chart>) -> Orchard {
     proof keeps_to_charted_grubbings(before, orchard, charts, index)
     proof finds_known_names(before, orchard, charts, index)
     proof finds_true_copies(before, orchard, charts, index)
+    proof keeps_to_charted_renamings(before, orchard, charts, index)
+    proof finds_heeded_renamings(before, orchard, charts, index)
   }
 
   orchard
@@ -184,6 +192,18 @@ spec fn has_only_charted_grubbings(orchard: Orchard, charts: [Chart], count: Int
   every key: Text, year: Year, stretch: Stretch {
     if orchard.knows_grubbing(key, year, stretch) {
       any done in 0..count { charts_grubbing(charts, done, count - 1, key, year, stretch) }
+    }
+  }
+}
+
+spec fn has_only_charted_renamings(orchard: Orchard, charts: [Chart], count: Int) -> Bool {
+  opaque
+
+  every key, row in orchard.rows {
+    every year: Year, old_key: Text {
+      if row.renamings.has((year, old_key)) {
+        any done in 0..count { charts_renaming(charts, done, count - 1, key, year, old_key) }
+      }
     }
   }
 }
@@ -315,6 +335,7 @@ spec fn is_updated(before: Row?, after: Row?, charted: chart.Row, next: Chart) -
     and not (before is some(was) and is_cut_short(was.walk, charted.walk, visit))
     and not has_false_copy(grubbed, charted.walk, visit)
     and adds_grubbings(grubbed, row.grubbed, charted.walk)
+    and adds_renaming(before?.renamings else Set(), row.renamings, charted)
     and row.stands_as_charted()
     and forgets_nothing(spots, row.spots)
     and starts_over(spots, row.spots, charted.walk, visit)
@@ -354,12 +375,32 @@ spec fn adds_rows(before: Orchard, after: Orchard, next: Chart) -> Bool {
     and every key, _ in after.rows { is_carried(key, before, next) or has_row(next.rows, key) }
 }
 
+// Unless `next` is the earliest chart, each new `renamed` note names a row that there was, and
+// gives it the line's name. The line's row already had each old one.
+spec fn has_sound_renamings(before: Orchard, next: Chart) -> Bool {
+  opaque
+
+  before.season >= next.season or every charted in next.rows {
+    if charted.renamed is some(note) {
+      any key, was in before.rows {
+        key_after(key, next, before.season) == charted.name.key
+          and if note.year > before.season {
+            key == note.from.key
+          } else {
+            was.renamings.has((note.year, note.from.key))
+          }
+      }
+    }
+  }
+}
+
 fn Orchard.follow(edit self, next: Chart) {
   proved require every _, row in @rows { row.season < next.season }
 
   claim @season == next.season
   claim if succeeds { carries_rows(old self, self, next) }
   claim if succeeds { adds_rows(old self, self, next) }
+  claim if succeeds { has_sound_renamings(old self, next) }
   claim if succeeds { @remembers_chart(next) }
   claim if succeeds and (old self).stands_as_charted() { @stands_as_charted() }
   claim if succeeds {
@@ -437,6 +478,13 @@ fn Orchard.apply(edit self, next: Chart, refusals: Refusals) {
     }
   }
 
+  // There too, an old `renamed` note has to be one that its row has had.
+  claim if succeeds and old @season < next.season {
+    every charted in next.rows {
+      not has_false_renaming(before.get(charted.name.key), charted, old @season)
+    }
+  }
+
   claim @season == next.season
   claim if succeeds { @remembers_chart(next) }
   claim if succeeds {
@@ -467,7 +515,8 @@ fn Orchard.apply(edit self, next: Chart, refusals: Refusals) {
 
     invariant if mistakes.is_empty() and last_season < next.season {
       every done in next.rows[..index] {
-        before.has(done.name.key) or not hides_old_tree(done, last_season)
+        (before.has(done.name.key) or not hides_old_tree(done, last_season))
+          and not has_false_renaming(before.get(done.name.key), done, last_season)
       }
     }
 
@@ -484,8 +533,11 @@ fn Orchard.apply(edit self, next: Chart, refusals: Refusals) {
     })
 
     {
-      if previous is none and last_season < next.season {
-        check_new_row(charted, last_season, @old_keys.has(charted.name.key))
+      if last_season < next.season {
+        row.check_renaming(charted, last_season)
+        if previous is none {
+          check_new_row(charted, last_season, @old_keys.has(charted.name.key))
+        }
       }
 
       row.update(charted, visit, next.unit)
@@ -495,6 +547,31 @@ fn Orchard.apply(edit self, next: Chart, refusals: Refusals) {
   }
 
   if not mistakes.is_empty() { fail Malformed { file: next.file, mistakes } }
+}
+
+// The line has an old `renamed` note that no earlier chart gave this row.
+spec fn has_false_renaming(row: Row?, charted: chart.Row, last_season: Year) -> Bool {
+  charted.renamed is some(note)
+    and note.year <= last_season
+    and not (row is some(was) and was.renamings.has((note.year, note.from.key)))
+}
+
+spec fn adds_renaming(before: Renamings, after: Renamings, charted: chart.Row) -> Bool {
+  every year: Year, old_key: Text {
+    after.has((year, old_key))
+      == (before.has((year, old_key)) or has_renaming(charted, year, old_key))
+  }
+}
+
+// A note that's no newer than the chart just before renames nothing, so it has to be a copy.
+fn Row.check_renaming(self, charted: chart.Row, last_season: Year) {
+  claim fails == has_false_renaming(self, charted, last_season)
+
+  note = charted.renamed else return
+  if note.year > last_season or @renamings.has((note.year, note.from.key)) { return }
+  message = "row {charted.name.text}: the charts up to {last_season} don't have 'renamed "
+    + "{note.year} from {note.from.text}' for this row. Drop the note, or date it after {last_season}"
+  fail Mistake { at: charted.at, message }
 }
 
 // A row that no earlier chart has may be an old one whose name was mistyped, or is out of date.
@@ -513,14 +590,8 @@ fn check_new_row(charted: chart.Row, last_season: Year, is_old_name: Bool) {
     "isn't in any earlier chart"
   }
 
-  advice = if charted.renamed is none {
-    "write 'added YEAR' on this line, with a year"
-  } else {
-    "date its 'renamed' note"
-  }
-
   message = "row {charted.name.text} {why_new}, but has {sign}. Either correct the name, or "
-    + "{advice} after {last_season}"
+    + "write 'added YEAR' on this line, with a year after {last_season}"
   fail Mistake { at: charted.at, message }
 }
 
@@ -637,6 +708,7 @@ fn Row.update(edit self, charted: chart.Row, visit: Visit, unit: Unit) {
   claim if succeeds { starts_over(before, @spots, charted.walk, visit) }
   claim if succeeds { judges_the_rest(before, @spots, charted.walk, visit) }
   claim if succeeds { adds_grubbings(old @grubbed, @grubbed, charted.walk) }
+  claim if succeeds { adds_renaming(old @renamings, @renamings, charted) }
   claim if succeeds {
     @walk == charted.walk and @season == visit.season and @stands_as_charted()
   }
@@ -688,6 +760,7 @@ fn Row.update(edit self, charted: chart.Row, visit: Visit, unit: Unit) {
   }
 
   remember_grubbings(edit @grubbed, charted.walk)
+  if charted.renamed is some(note) { @renamings.add((note.year, note.from.key)) }
 }
 
 fn remember_grubbings(edit grubbed: Grubbed, walk: Walk) {
@@ -767,7 +840,7 @@ fn Row.record_trees(edit self, walk: Walk, visit: Visit, unit: Unit) {
   spec before = old @spots
   spec stops = walk.stops
 
-  claim identical(@grubbed, old @grubbed)
+  claim identical(@grubbed, old @grubbed) and identical(@renamings, old @renamings)
   claim if succeeds { applies_trees(before, @spots, stops, visit) }
   claim if succeeds { clears_the_rest(before, @spots, stops, visit.season) }
   claim if succeeds { plants_afresh(before, @spots, stops) }

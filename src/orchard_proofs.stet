@@ -119,3 +119,36 @@ proof fn finds_true_copies(before: Orchard, after: Orchard, charts: [Chart], ind
     }
   }
 }
+
+proof fn keeps_to_charted_renamings(before: Orchard, after: Orchard, charts: [Chart], index: Int) {
+  require is_step(before, after, charts, index)
+  require has_only_charted_renamings(before, charts, index)
+  claim has_only_charted_renamings(after, charts, index + 1)
+
+  carries_renamings(before, after, charts, index)
+}
+
+proof fn finds_heeded_renamings(before: Orchard, after: Orchard, charts: [Chart], index: Int) {
+  require is_step(before, after, charts, index), has_sound_renamings(before, charts[index])
+  require has_only_charted_rows(before, charts, index)
+  require has_only_charted_renamings(before, charts, index)
+  claim index == 0 or heeds_renamings(charts, index)
+
+  carries_renamings(before, after, charts, index)
+}
+
+// A row's earlier notes are still its own under the name that `charts[index]` gives it.
+proof fn carries_renamings(before: Orchard, after: Orchard, charts: [Chart], index: Int) {
+  require is_step(before, after, charts, index)
+  require has_only_charted_renamings(before, charts, index)
+  claim every key, was in before.rows {
+    later_key = key_after(key, charts[index], before.season)
+    every year: Year, old_key: Text {
+      if was.renamings.has((year, old_key)) {
+        any done in 0..index {
+          charts_renaming(charts, done, index, later_key, year, old_key)
+        }
+      }
+    }
+  }
+}

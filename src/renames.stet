@@ -142,7 +142,7 @@ pub fn carry_out(edit orchard: Orchard, next: Chart) -> Refusals {
   refusals
 }
 
-// The name that the line takes its row from. An older note can only have been copied forward.
+// The name that the line takes its row from. An older note takes nothing.
 fn old_name(charted: chart.Row, last_season: Year) -> Name? {
   note = try charted.renamed
   if note.year > last_season { note.from } else { none }

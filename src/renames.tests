@@ -56,8 +56,27 @@ test "a note is new only if it's dated after the chart just before, even in a ro
   late = row("West", "Gala", "renamed 2023 from A")
   expect outcome([(2022, ""), (2024, late)]) == "West=Gala B=Cox C=Fuji D"
   expect outcome([(2023, ""), (2024, late)])
-    == "2024:2:1: row West isn't in any earlier chart, but has a tree that was planted by 2023. "
-      + "Either correct the name, or date its 'renamed' note after 2023"
+    == "2024:2:1: row West: the charts up to 2023 don't have 'renamed 2023 from A' for this row. "
+      + "Drop the note, or date it after 2023"
+}
+
+test "an old note needs an earlier one with the same row, year and old name" {
+  earlier: List<(Int, Text)> = [
+    (2022, row("West", "Gala", "renamed 2022 from A")),
+    (2023, row("East", "Gala", "renamed 2023 from West")),
+  ]
+  expect outcome(earlier + [(2024, row("East", "Gala", "renamed 2022 from a"))]) == outcome(earlier)
+
+  // Each of these rows has a false copy of a `grubbed` line too, and no trees.
+  (name, note) = each(
+    ("East", "2021 from A"),
+    ("East", "2022 from West"),
+    ("B", "2022 from A"),
+    ("West", "2022 from A"),
+  )
+  expect outcome(earlier + [(2024, "row {name} spacing 4 renamed {note}\ngrubbed 2020")])
+    == "2024:2:1: row {name}: the charts up to 2023 don't have 'renamed {note}' for this row. "
+      + "Drop the note, or date it after 2023"
 }
 
 test "a name that was given up is free for a new row, which inherits nothing" {
