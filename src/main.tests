@@ -618,6 +618,38 @@ test "true copies of row notes may be kept, dropped or brought back" with scenar
   })
 }
 
+test "an added row can't take over a row that's left out" with scenarios {
+  with_examples(() => {
+    ended = run_on([
+      "season 2021; row A spacing 4; tree Gala on M9 planted 2015 x3",
+      "season 2024; row A spacing 4 added 2024; tree Cox on M9 replanted 2023 x3",
+    ])
+    expect ended == CommandResult {
+      exit_code: 2,
+      stderr: "2024.chart:2:1: row A can't have been added in 2024: a row that was charted in 2021 "
+        + "goes by that name. Choose another name, or drop the note if it's the same row\n",
+    }
+  })
+}
+
+test "an added row can't take over a retired row, even with a note from before the last chart"
+    with scenarios {
+  with_examples(() => {
+    gala = "tree Gala on M9 planted 2015"
+    ended = run_on([
+      "season 2020; row A spacing 4; {gala}; row B spacing 4; {gala}",
+      "season 2021; row A spacing 4; grubbed 2021",
+      "season 2023; row B spacing 4; {gala}",
+      "season 2024; row A spacing 3 added 2022; tree Cox on M9 planted 2022 x2",
+    ])
+    expect ended == CommandResult {
+      exit_code: 2,
+      stderr: "2024.chart:2:1: row A can't have been added in 2022: a row that was charted in 2021 "
+        + "goes by that name. Choose another name, or drop the note if it's the same row\n",
+    }
+  })
+}
+
 test "it needs a chart, and its help shows the notation" with scenarios {
   with_examples(() => {
     expect run_command("").exit_code == 2
