@@ -121,6 +121,11 @@ pub fn build(take charts: List<Chart>) -> Orchard {
     every index in 1..in_order.size { heeds_renamings(in_order, index) }
   }
 
+  // Another: a row that says it was added takes over one that was last charted before then.
+  claim if succeeds {
+    every index in 0..in_order.size { takes_over_no_row(in_order, index) }
+  }
+
   charts.sort_by(each => each.season)
   proof stable_sorts_agree(charts, in_order, old charts, (a, b) => a.season < b.season)
   var orchard = Orchard { season: charts[0].season, unit: charts[0].unit }
@@ -287,6 +292,21 @@ spec fn has_renaming(charted: chart.Row, year: Year, old_key: Text) -> Bool {
   charted.renamed is some(note) and note.year == year and note.from.key == old_key
 }
 
+// If an earlier chart has the row of a line with an `added` note, so does one of that year or
+// later.
+spec fn takes_over_no_row(charts: [Chart], index: Int) -> Bool {
+  opaque
+
+  charts.get(index) is some(given) and every charted in given.rows {
+    if charted.added is some(year)
+        and any earlier in 0..index { charts_row(charts, earlier, index, charted.name.key) } {
+      any earlier in 0..index {
+        year <= charts[earlier].season and charts_row(charts, earlier, index, charted.name.key)
+      }
+    }
+  }
+}
+
 spec fn Orchard.knows_grubbing(self, key: Text, year: Year, stretch: Stretch) -> Bool {
   @rows.get(key) is some(row) and row.grubbed.has((year, stretch))
 }
@@ -420,6 +440,15 @@ fn Orchard.follow(edit self, next: Chart) {
       if charted.renamed is some(note) and note.year > old @season {
         (old @rows).get(note.from.key) is some(was)
           and is_updated(was, @rows.get(charted.name.key), charted, next)
+      }
+    }
+  }
+
+  // A row that was added after all the others were last charted starts from nothing.
+  claim if succeeds {
+    every charted in next.rows {
+      if charted.added is some(year) and every _, was in old @rows { year > was.season } {
+        is_updated(none, @rows.get(charted.name.key), charted, next)
       }
     }
   }
