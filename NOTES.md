@@ -23,6 +23,7 @@ None.
     the old name.
 13. After the earliest chart, every `renamed` note is carried out, is a true copy, or gets the chart
     refused.
+14. A row that's newly `added` never takes over another row's trees or history.
 
 ## Other rules that a user would notice
 - A row that a later chart leaves out stays as it was, and the report says when it was last charted,

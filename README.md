@@ -80,8 +80,12 @@ slip of the pen, correct that instead.
 **New rows.** After the earliest chart, a row that no earlier chart has may be an old one with a
 mistyped name. So if any of its trees was planted or replanted no later than the season of the chart
 just before, it's refused unless it has an `added` note that's dated after that season, as in
-`row C spacing 4 added 2024`. So is a new row with a `grubbed` line. Anywhere else the note changes
-nothing, so it can be copied forward.
+`row C spacing 4 added 2024`. So is a new row with a `grubbed` line.
+
+If a row already goes by the line's name, even one that's left out or retired, an `added` note
+that's dated after that row's previous chart is an error. Choose another name, or drop the note if
+it's the same row. To reuse the name, rename the old row in the same chart. Anywhere else the note
+changes nothing, so it can be copied forward.
 
 **Renaming a row.** When a row gets a new sign, end its line with a note of the name that it had:
 
@@ -211,6 +215,9 @@ Proved of positions:
   stays as it was.
 - After the earliest chart, a new row is refused if it has a `grubbed` line, or a tree that was
   planted by an earlier chart's season, unless it has a new `added` note. A renamed row isn't new.
+- In an accepted set of charts, a line with an `added` note only continues a row that was last
+  charted in that year or later. If it's dated after every row's last chart, its row starts from
+  nothing.
 - Apart from `added` and `renamed` notes, a row is refused for just three reasons. A tree's line is
   refused, as above. Or it has an old `grubbed` line that no earlier chart has. Or it has got
   shorter, and isn't newly grubbed to its end.
@@ -253,8 +260,10 @@ These don't rule out a slip in a chart that looks like a real change:
   go unseen without an `at` check.
 - A misnamed row still passes if it has only new trees and no `grubbed` line, or a new `added` note.
   It's taken for a second row, so the trees under its old name are counted too. That name is then
-  listed under "Rows as they were last charted", unless it was retired. A row that's given a retired
-  row's name by mistake can pass in the same way, even with trees that an earlier chart has.
+  listed under "Rows as they were last charted", unless it was retired.
+- A row that's given another row's name by mistake is taken for that row, if its trees fit and it
+  has no `added` note that's dated after that row's previous chart. If that row is retired, this can
+  pass even with trees that an earlier chart has.
 - A `renamed` note that names the wrong row goes unseen if that row's trees fit the lines.
 - A spacing that's too wide can skip old trees, which are then recorded as removed.
 

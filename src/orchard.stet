@@ -69,10 +69,14 @@ spec fn Orchard.remembers_chart(self, given: Chart) -> Bool {
   }
 }
 
+spec fn is_added_since(charted: chart.Row, season: Year) -> Bool {
+  charted.added is some(year) and year > season
+}
+
 // The row has a tree that was in the ground by that season, or a `grubbed` line that may stand for
 // some, and doesn't say that it was added since.
 spec fn hides_old_tree(charted: chart.Row, season: Year) -> Bool {
-  (charted.added else 0) <= season
+  not is_added_since(charted, season)
     and (not charted.walk.grubbings.is_empty()
       or any stop in charted.walk.stops { stop.mark is :tree(seen) and seen.planted <= season })
 }
@@ -145,6 +149,7 @@ pub fn build(take charts: List<Chart>) -> Orchard {
     invariant has_only_charted_grubbings(orchard, charts, index)
     invariant every done in 1..index { heeds_renamings(charts, done) }
     invariant has_only_charted_renamings(orchard, charts, index)
+    invariant every done in 0..index { takes_over_no_row(charts, done) }
 
     if index > 0 { check_sequence(charts[index - 1], next) }
     spec before = orchard
@@ -157,6 +162,7 @@ pub fn build(take charts: List<Chart>) -> Orchard {
     proof finds_true_copies(before, orchard, charts, index)
     proof keeps_to_charted_renamings(before, orchard, charts, index)
     proof finds_heeded_renamings(before, orchard, charts, index)
+    proof finds_no_takeover(before, orchard, charts, index)
   }
 
   orchard
@@ -186,8 +192,10 @@ spec fn charts_row(charts: [Chart], from: Int, to: Int, key: Text) -> Bool {
 spec fn has_only_charted_rows(orchard: Orchard, charts: [Chart], count: Int) -> Bool {
   opaque
 
-  every key, _ in orchard.rows {
-    any done in 0..count { charts_row(charts, done, count - 1, key) }
+  every key, row in orchard.rows {
+    any done in 0..count {
+      charts.get(done)?.season == row.season and charts_row(charts, done, count - 1, key)
+    }
   }
 }
 
@@ -352,6 +360,7 @@ spec fn is_updated(before: Row?, after: Row?, charted: chart.Row, next: Chart) -
   after is some(row)
     and row.walk == charted.walk
     and row.season == next.season
+    and not (before is some(was) and is_added_since(charted, was.season))
     and not (before is some(was) and is_cut_short(was.walk, charted.walk, visit))
     and not has_false_copy(grubbed, charted.walk, visit)
     and adds_grubbings(grubbed, row.grubbed, charted.walk)
@@ -744,10 +753,11 @@ fn Row.update(edit self, charted: chart.Row, visit: Visit, unit: Unit) {
 
   claim if succeeds { forgets_nothing(before, @spots) }
 
-  // A row is refused just if it has a false copy or is cut short, or a line outside the new
-  // stretches is refused at its own spot.
+  // A row is refused just if it says it was added since its last chart, has a false copy or is cut
+  // short, or a line outside the new stretches is refused at its own spot.
   claim fails
-    == (has_false_copy(old @grubbed, charted.walk, visit)
+    == (is_added_since(charted, old @season)
+      or has_false_copy(old @grubbed, charted.walk, visit)
       or is_cut_short(old @walk, charted.walk, visit)
       or any stop in stops {
         stop.mark is :tree(seen)
@@ -764,6 +774,7 @@ fn Row.update(edit self, charted: chart.Row, visit: Visit, unit: Unit) {
     }
   }
 
+  @check_added(charted)
   @check_copies(charted.walk, visit, unit)
   is_grubbed_to_end =
     charted.walk.grubbings.any(each => each.stretch.end is none and visit.is_news(each.year))
@@ -796,6 +807,18 @@ fn remember_grubbings(edit grubbed: Grubbed, walk: Walk) {
   claim adds_grubbings(old grubbed, grubbed, walk)
 
   for each in walk.grubbings { grubbed.add((each.year, each.stretch)) }
+}
+
+// A line that says its row was added after this one was last charted is about another row. A new
+// row passes, since it starts out with its chart's season.
+fn Row.check_added(self, charted: chart.Row) {
+  claim fails == is_added_since(charted, @season)
+
+  year = charted.added else return
+  if year <= @season { return }
+  message = "row {charted.name.text} can't have been added in {year}: a row that was charted in "
+    + "{@season} goes by that name. Choose another name, or drop the note if it's the same row"
+  fail Mistake { at: charted.at, message }
 }
 
 // A `grubbed` line that's no newer than the row's previous chart can only have been copied forward.

@@ -179,6 +179,21 @@ test "a new row is refused just if it has an old tree or a grubbed line, and no 
   expect reported.map(line => Text(line.cut_text(" isn't in any earlier chart").0)) == expected
 }
 
+test "an added note is refused just if it's dated after its row's previous chart" {
+  charts: List<Text> = [row_a(2021, gala), "season 2023"]
+  year = each(2019..=2024)
+  row = "season 2024; row a spacing 4 added {year}"
+  if year <= 2021 {
+    expect outcome(charts + ["{row}; {gala}"]) == "A0=Gala"
+  } else {
+    // It comes ahead of a short row, a false copy and a tree's own mistake.
+    reported =
+      outcome(charts + ["{row}; {each(gala, "", "grubbed 2020", "{gala} regrafted 2020")}"])
+    expect reported.starts_with("c2:2:1: row a can't have been added")
+      and reported.lines().size == 1
+  }
+}
+
 test "grubbing ends just the trees in its stretch" {
   (marks, expected) = each(
     ("grubbed 2024", "A0=none/grubbed(2024) A4=none/grubbed(2024) A8=none/grubbed(2024)"),

@@ -37,9 +37,10 @@ proof fn keeps_to_charted_rows(before: Orchard, after: Orchard, charts: [Chart],
   require has_only_charted_rows(before, charts, index)
   claim has_only_charted_rows(after, charts, index + 1)
 
-  prove every key, _ in before.rows {
+  prove every key, was in before.rows {
     any done in 0..index {
-      charts_row(charts, done, index, key_after(key, charts[index], before.season))
+      charts[done].season == was.season
+        and charts_row(charts, done, index, key_after(key, charts[index], before.season))
     }
   }
 }
@@ -148,6 +149,28 @@ proof fn carries_renamings(before: Orchard, after: Orchard, charts: [Chart], ind
         any done in 0..index {
           charts_renaming(charts, done, index, later_key, year, old_key)
         }
+      }
+    }
+  }
+}
+
+proof fn finds_no_takeover(before: Orchard, after: Orchard, charts: [Chart], index: Int) {
+  require is_step(before, after, charts, index)
+  require is_no_older(before, charts, index), has_only_charted_rows(before, charts, index)
+  claim takes_over_no_row(charts, index)
+
+  spec next = charts[index]
+  prove every key, was in before.rows {
+    any done in 0..index {
+      charts[done].season == was.season
+        and charts_row(charts, done, index, key_after(key, next, before.season))
+    }
+  }
+
+  prove every charted in next.rows {
+    every earlier in 0..index {
+      if charts_row(charts, earlier, index, charted.name.key) {
+        is_carried(charted.name.key, before, next)
       }
     }
   }
