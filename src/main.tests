@@ -140,6 +140,35 @@ test "a curly apostrophe doesn't make another row or variety" with scenarios {
   })
 }
 
+test "Turkish capitals don't make another row or variety" with scenarios {
+  with_examples(() => {
+    base = "on M9 planted 2015"
+    ended = run_on([
+      "season 2021; row \"Sıra 1\" spacing 4; tree \"Amasya Misketi\" {base}; "
+        + "tree \"AMASYA MİSKETİ\" {base}; tree Sarı {base}; tree Sarma {base}",
+      "season 2024; row \"SIRA 1\" spacing 4; tree \"Amasya Misketi\" {base} x2; "
+        + "tree SARI {base}; tree Sarma {base}",
+    ])
+    stdout = """
+      Inventory for 2024
+      Row     Position  Variety         Rootstock  Planted  Age  Status    Graft history
+      Sıra 1       0 m  Amasya Misketi  M9         2015       9  original  Amasya Misketi 2015
+      Sıra 1       4 m  AMASYA MİSKETİ  M9         2015       9  original  AMASYA MİSKETİ 2015
+      Sıra 1       8 m  Sarı            M9         2015       9  original  Sarı 2015
+      Sıra 1      12 m  Sarma           M9         2015       9  original  Sarma 2015
+
+      Totals by variety
+      Variety         Trees  Of them unresolved
+      Amasya Misketi      2                   0
+      Sarı                1                   0
+      Sarma               1                   0
+      All varieties       4                   0
+
+      """
+    expect ended == CommandResult { exit_code: 0, stdout }
+  })
+}
+
 test "a name in curly quotes is refused" with scenarios {
   with_examples(() => {
     trees = "tree Fuji on M9 planted 2015; tree “Fuji” on M9 planted 2015"
