@@ -25,6 +25,7 @@ table Piece | text: Str {
   letter    | "e"
   capital   | "G"
   accent    | "\u{301}"
+  dot_below | "\u{323}"
   digit     | "9"
   dot       | "."
   space     | " "
@@ -35,6 +36,38 @@ test "a name's key depends only on what can be seen" (pieces: List<(Piece, Invis
   pasted = pieces.map(((piece, hidden)) => "{hidden?.text() else ""}{piece.text}").join("")
   expect Name(pasted).key == Name(shown).key
   expect Name("{pasted}é").key != Name(shown).key
+}
+
+test "every letter is the same as its capital and its small form" {
+  var split = List<Char>()
+  for code in 0..=0x10ffff {
+    c = Char.of(u32(code)) else continue
+    cased = [unicode.upper_char(c), unicode.lower_char(c), unicode.title_char(c)]
+    if cased.any(other => other != c and Name("{other}").key != Name("{c}").key) { split.push(c) }
+  }
+
+  expect split == []
+}
+
+table LetterI      | text: Str {
+  small            | "i"
+  capital          | "I"
+  dotless          | "ı"
+  dotted           | "İ"
+  dotted_in_parts  | "I\u{307}"
+  dotted_lowercase | "i\u{307}"
+}
+
+test "any form of i is compared and ordered as i, and no other letter loses its dot" (
+  pieces: List<(Piece, LetterI?)>,
+) {
+  typed = pieces.map(((piece, i)) => "{i?.text else ""}{piece.text}").join("")
+  with_i = pieces.map(((piece, i)) => "{if i is none { "" } else { "i" }}{piece.text}").join("")
+  name = Name(typed)
+  expect name.key == unicode.name_key(single_spaced(with_i))
+  expect name.key == Name(unicode.nfd(typed)).key and name.key == Name(unicode.nfc(typed)).key
+  expect name.text.replace(" ", "") == typed.replace(" ", "")
+  expect Name("{typed}ż").key != Name("{typed}z").key
 }
 
 table Apostrophe | text: Str {

@@ -119,6 +119,8 @@ table Letter | plain: Str | marked: Str {
   a          | "a"        | "Ä"
   c          | "c"        | "č"
   e          | "e"        | "e\u{301}"
+  dotless_i  | "i"        | "ı"
+  dotted_i   | "i"        | "İ"
   n          | "n"        | "Ñ"
   z          | "z"        | "Z"
 }
