@@ -49,6 +49,8 @@ This is examples/2024.chart:
   and `#` begins a comment.
 - Case doesn't matter in names, and nor do invisible characters, such as a zero-width space. ‘ and ’
   count as ', so `Cox’s` is the same as `Cox's`.
+- In the names of varieties, rootstocks and rows, I, i, İ and ı count as one letter, which is
+  ordered as i. So `SARI` is the same as `Sarı`.
 - A length has up to three decimals.
 
 **Positions.** A row starts at 0. Each tree or empty spot takes one spacing, and each gap takes its

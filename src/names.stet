@@ -8,7 +8,7 @@ pub type Name { pub readonly text: Text, pub readonly key: Text }
 
 pub fn Name.new(typed: Str) -> Name {
   text = single_spaced(typed)
-  Name { key: unicode.name_key(plain(text)), text }
+  Name { key: with_one_i(unicode.name_key(plain(text))), text }
 }
 
 fn single_spaced(text: Str) -> Text { unicode.words(text).join(" ") }
@@ -26,6 +26,21 @@ fn plain(text: Str) -> Text {
   }
 
   single_spaced(kept)
+}
+
+const dot_above: Char = '\u{307}'
+
+// Turkish pairs I with ı and İ with i, so all four have to be one letter. A key has İ as an i with
+// a dot above, and another accent may come between the two.
+fn with_one_i(take key: Text) -> Text {
+  if not key.chars.any(c => c == 'ı' or c == dot_above) { return key }
+  var kept = "", is_on_i = false
+  for c in unicode.nfd(key.replace("ı", "i")).chars {
+    if not is_accent(c) { is_on_i = c == 'i' }
+    if not (is_on_i and c == dot_above) { kept.push_char(c) }
+  }
+
+  unicode.nfc(kept)
 }
 
 // Puts a name's key in alphabetical order, where an accent only breaks a tie.
