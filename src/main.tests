@@ -679,6 +679,39 @@ test "an added row can't take over a retired row, even with a note from before t
   })
 }
 
+const b_is_taken =
+  "2024.chart:2:1: row A can't be renamed B: another row goes by B. Choose another "
+    + "name, or rename that row too\n"
+
+test "a new row isn't blamed for taking the name that a refused rename gives up" with scenarios {
+  with_examples(() => {
+    galas = "tree Gala on M9 planted 2015 x3"
+    ended = run_on([
+      "season 2021; row A spacing 4; {galas}; row B spacing 4; tree Fuji on M9 planted 2015",
+      "season 2024; row B spacing 4 renamed 2024 from A; {galas}; "
+        + "row A spacing 4; tree Cox on M9 planted 2023",
+    ])
+    expect ended == CommandResult { exit_code: 2, stderr: b_is_taken }
+  })
+}
+
+test "the second line to rename a row is blamed, even if the first is refused" with scenarios {
+  with_examples(() => {
+    gala = "tree Gala on M9 planted 2015"
+    row_a = "{gala} {each("x1", "x2")}"
+    ended = run_on([
+      "season 2021; row A spacing 4; {row_a}; row B spacing 4; {gala}",
+      "season 2024; row B spacing 4 renamed 2024 from A; {row_a}; "
+        + "row C spacing 4 renamed 2024 from A; {gala}",
+    ])
+    expect ended == CommandResult {
+      exit_code: 2,
+      stderr: b_is_taken
+        + "2024.chart:4:1: row A can't be renamed C: an earlier line renames A too, as B\n",
+    }
+  })
+}
+
 test "it needs a chart, and its help shows the notation" with scenarios {
   with_examples(() => {
     expect run_command("").exit_code == 2
