@@ -42,6 +42,13 @@ spec fn can_carry_out(rows: Rows, next: Chart, index: Int, last_season: Year) ->
   }
 }
 
+// The row that the line is about: the one that it renames, or else the one that keeps its name.
+spec fn own_row(rows: Rows, next: Chart, charted: chart.Row, last_season: Year) -> Row? {
+  if charted.renamed is some(note) and note.year > last_season { return rows.get(note.from.key) }
+  is_given_up = any other in next.rows { takes_from(other, charted.name.key, last_season) }
+  if is_given_up { none } else { rows.get(charted.name.key) }
+}
+
 // It's the same row in all but its name.
 pub spec fn is_same_row(was: Row, now: Row) -> Bool {
   identical(now, Row { ..was, name: now.name })
@@ -56,6 +63,21 @@ pub fn carry_out(edit orchard: Orchard, next: Chart) -> Refusals {
     == every index in 0..next.rows.size { can_carry_out(before, next, index, season) }
   claim every key, _ in result {
     any charted in next.rows { charted.name.key == key }
+  }
+
+  // Whatever else is refused, a line is only blamed for its own note, and any other line will be
+  // judged against its own row, or as a new one.
+  claim every index, charted in next.rows {
+    result.has(charted.name.key) == not can_carry_out(before, next, index, season)
+  }
+
+  claim every charted in next.rows {
+    result.has(charted.name.key)
+      or if own_row(before, next, charted, season) is some(was) {
+        orchard.rows.get(charted.name.key) is some(now) and is_same_row(was, now)
+      } else {
+        not orchard.rows.has(charted.name.key)
+      }
   }
 
   claim orchard.season == season and orchard.unit == old orchard.unit
