@@ -56,9 +56,10 @@ None.
   in each row. A row that's shorter, lacks its `added` note or has a wrong note on its `row` line is
   reported at that line. Such a note comes ahead of any other mistake, and next comes an old
   `grubbed` line that no earlier chart has, at its own line.
-- If two lines of a chart rename the same row, the second is blamed. A line isn't blamed for taking
-  a name that another line fails to give up. But only a new `renamed` note gives up a name, and not
-  one that's dated too early.
+- If two lines of a chart rename the same row, the second is blamed, even if the first is refused.
+- A new `renamed` note gives up its old name even if it's refused. So a line isn't blamed for taking
+  that name, and is judged as a new row unless it has a new `renamed` note too. A note that's dated
+  too early gives up no name.
 - A row is spelled as it was first charted, or as its latest rename has it. So a rename that only
   changes the case of a name is carried out too.
 - Rows are listed in the order that they were first charted, and varieties by name. An accent only

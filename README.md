@@ -247,8 +247,10 @@ Proved of renaming:
   rules as any other. All that's said above of a row holds of it through any number of renames.
 - A rename itself changes nothing of a row but its name, which becomes the line's. It doesn't lose
   or double any row, or change their order.
-- A chart's renames are refused just if an old name is no row's, two lines rename the same row, or a
-  new name is that of a row that isn't renamed. The chart is then refused.
+- A line's new `renamed` note is refused just if its old name is no row's, an earlier line renames
+  the same row, or its new name is that of a row that no line renames. The chart is then refused.
+- Even then, the renames leave each other line with its own row, or with none if it takes a name
+  that's given up and has no new `renamed` note.
 - In an accepted set of charts, each `renamed` note after the earliest chart is new and is carried
   out, or else an earlier chart has it for that same row, with the same year and old name.
 - If a chart has no new `renamed` note, no row is renamed. That a true copy is accepted, and that a
@@ -287,7 +289,8 @@ Only tested:
 - That each row keeps its name and its place in the order from chart to chart, and that every table
   shows its latest name.
 - The lines and columns of errors. Tests draw charts, damage them or make them contradict each
-  other, and expect errors at exactly those places.
+  other, and expect errors at exactly those places. One draws any `added` and `renamed` notes, and
+  expects just the wrong lines to be blamed, each for its own mistake.
 - Reading each file that's named, refusing charts in different units, and accepting a sound set of
   charts as a whole, which includes asking for `added` only where it's needed.
 - The report's other cells, such as ages, statuses and graft histories, the tables of former trees

@@ -487,7 +487,7 @@ fn Orchard.follow(edit self, next: Chart) {
 }
 
 // Only a row's first mistake is reported, because one wrong gap misplaces all that follows it.
-// The rows already have the chart's new names, apart from those in `refusals`.
+// The rows already have the chart's new names. The lines in `refusals` aren't judged any further.
 fn Orchard.apply(edit self, next: Chart, refusals: Refusals) {
   spec before = old @rows
 

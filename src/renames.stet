@@ -42,11 +42,29 @@ spec fn can_carry_out(rows: Rows, next: Chart, index: Int, last_season: Year) ->
   }
 }
 
-// The row that the line is about: the one that it renames, or else the one that keeps its name.
-spec fn own_row(rows: Rows, next: Chart, charted: chart.Row, last_season: Year) -> Row? {
-  if charted.renamed is some(note) and note.year > last_season { return rows.get(note.from.key) }
+// The key that the line's row went by: the one that it renames, or else its own unless that's given
+// up.
+spec fn own_key(next: Chart, charted: chart.Row, last_season: Year) -> Text? {
+  if charted.renamed is some(note) and note.year > last_season { return note.from.key }
   is_given_up = any other in next.rows { takes_from(other, charted.name.key, last_season) }
-  if is_given_up { none } else { rows.get(charted.name.key) }
+  if is_given_up { none } else { charted.name.key }
+}
+
+// The line's name now leads to the row that the line is about, or to none if that's a new one.
+spec fn finds_own_row(
+  before: Rows,
+  after: Rows,
+  next: Chart,
+  charted: chart.Row,
+  last_season: Year,
+) -> Bool {
+  opaque
+
+  if own_key(next, charted, last_season) is some(key) and before.get(key) is some(was) {
+    after.get(charted.name.key) is some(now) and is_same_row(was, now)
+  } else {
+    not after.has(charted.name.key)
+  }
 }
 
 // It's the same row in all but its name.
@@ -72,12 +90,7 @@ pub fn carry_out(edit orchard: Orchard, next: Chart) -> Refusals {
   }
 
   claim every charted in next.rows {
-    result.has(charted.name.key)
-      or if own_row(before, next, charted, season) is some(was) {
-        orchard.rows.get(charted.name.key) is some(now) and is_same_row(was, now)
-      } else {
-        not orchard.rows.has(charted.name.key)
-      }
+    result.has(charted.name.key) or finds_own_row(before, orchard.rows, next, charted, season)
   }
 
   claim orchard.season == season and orchard.unit == old orchard.unit
@@ -128,17 +141,18 @@ pub fn carry_out(edit orchard: Orchard, next: Chart) -> Refusals {
       any done in next.rows[..index] { done.name.key == key }
     }
 
-    invariant refusals.is_empty()
-      == every done in 0..index { can_carry_out(rows, next, done, last_season) }
+    invariant every at, done in next.rows[..index] {
+      refusals.has(done.name.key) == not can_carry_out(rows, next, at, last_season)
+    }
+
     invariant every key, name in new_names {
       any done in next.rows[..index] { takes_from(done, key, last_season) and done.name == name }
     }
 
-    invariant if refusals.is_empty() {
-      every done in next.rows[..index] {
-        if done.renamed is some(note) and note.year > last_season {
-          new_names.get(note.from.key) == done.name
-        }
+    invariant every done in next.rows[..index] {
+      if done.renamed is some(note) and note.year > last_season and rows.has(note.from.key) {
+        new_names.get(note.from.key) is some(name)
+          and (name == done.name or refusals.has(done.name.key))
       }
     }
 
@@ -147,19 +161,38 @@ pub fn carry_out(edit orchard: Orchard, next: Chart) -> Refusals {
       "no row goes by {from.text} as of the {last_season} chart. Check that name, or if this "
         + "note is a copy, its year"
     } else if new_names.get(from.key) is some(first) {
-      "this chart has already renamed that row {first.text}"
-    } else if rows.has(charted.name.key) and not given_up.has(charted.name.key) {
-      "another row goes by {charted.name.text}. Choose another name, or rename that row too"
+      "an earlier line renames {from.text} too, as {first.text}"
     } else {
+      // The row gives up its name even if it can't have the new one, so no other line finds it.
       new_names[from.key] = charted.name
-      continue
+      if not rows.has(charted.name.key) or given_up.has(charted.name.key) { continue }
+      "another row goes by {charted.name.text}. Choose another name, or rename that row too"
     }
 
     message = "row {from.text} can't be renamed {charted.name.text}: {problem}"
     refusals[charted.name.key] = Mistake { at: charted.at, message }
   }
 
+  prove every charted in next.rows {
+    refusals.has(charted.name.key) or gets_own_key(before, new_names, next, charted, season)
+  }
+
+  prove if refusals.is_empty() { are_distinct(before, new_names) }
+  prove if refusals.is_empty() {
+    every key, _ in before {
+      new_names.get(key) == name_after(key, next, season)
+        and new_key(key, new_names) == key_after(key, next, season)
+    }
+  }
+
   if not new_names.is_empty() { rows = with_names(replace(edit rows, Map()), new_names) }
+  prove moves_rows(before, rows, new_names)
+  prove every charted in next.rows {
+    refusals.has(charted.name.key) or finds_own_row(before, rows, next, charted, season)
+  } by {
+    moves_own_row(before, rows, new_names, next, charted, season)
+  }
+
   orchard.old_keys.add_all(given_up)
   refusals
 }
@@ -171,6 +204,45 @@ fn old_name(charted: chart.Row, last_season: Year) -> Name? {
 }
 
 spec fn new_key(key: Text, new_names: Map<Text, Name>) -> Text { new_names.get(key)?.key else key }
+
+// Each row's new key leads to a row that has been given that key, and there are no other keys.
+spec fn moves_rows(before: Rows, after: Rows, new_names: Map<Text, Name>) -> Bool {
+  has_each = every key, _ in before { after.has(new_key(key, new_names)) }
+  has_each and every later_key, now in after {
+    any key, was in before {
+      later_key == new_key(key, new_names) and is_same_row(was, now)
+    }
+  }
+}
+
+// No row is given the line's name but the one that the line is about.
+spec fn gets_own_key(
+  rows: Rows,
+  new_names: Map<Text, Name>,
+  next: Chart,
+  charted: chart.Row,
+  last_season: Year,
+) -> Bool {
+  opaque
+
+  every key, _ in rows {
+    (new_key(key, new_names) == charted.name.key) == (own_key(next, charted, last_season) == key)
+  }
+}
+
+proof fn moves_own_row(
+  before: Rows,
+  after: Rows,
+  new_names: Map<Text, Name>,
+  next: Chart,
+  charted: chart.Row,
+  last_season: Year,
+) {
+  require moves_rows(before, after, new_names)
+  claim if gets_own_key(before, new_names, next, charted, last_season) {
+    finds_own_row(before, after, next, charted, last_season)
+  }
+}
 
 // No two rows would end up with the same name.
 spec fn are_distinct(rows: Rows, new_names: Map<Text, Name>) -> Bool {
@@ -191,7 +263,8 @@ spec fn has_new_names(
   }
 }
 
-// `new_names` is keyed by the old names' keys. The rows keep their order.
+// `new_names` is keyed by the old names' keys. The rows keep their order. If two end up with one
+// name, the later is kept, but the line with that name has been refused, and so has the chart.
 fn with_names(take rows: Rows, new_names: Map<Text, Name>) -> Rows {
   spec before = (old rows).entry_list()
 
@@ -199,9 +272,7 @@ fn with_names(take rows: Rows, new_names: Map<Text, Name>) -> Rows {
     has_new_names(before, result.entry_list(), new_names)
   }
 
-  claim every _, now in result {
-    any _, was in old rows { is_same_row(was, now) }
-  }
+  claim moves_rows(old rows, result, new_names)
 
   var renamed = Rows()
   for index, (key, row) in take rows.into_list() {
@@ -209,14 +280,16 @@ fn with_names(take rows: Rows, new_names: Map<Text, Name>) -> Rows {
       has_new_names(before[..index], renamed.entry_list(), new_names)
     }
 
-    invariant every _, now in renamed {
-      any _, was in old rows { is_same_row(was, now) }
+    invariant every done in before[..index] { renamed.has(new_key(done.key, new_names)) }
+    invariant every later_key, now in renamed {
+      any earlier_key, was in old rows {
+        later_key == new_key(earlier_key, new_names) and is_same_row(was, now)
+      }
     }
 
     if new_names.get(key) is some(name) {
       renamed[name.key] = Row { ..row, name }
-    } else if not renamed.has(key) {
-      // A name is only taken twice if this row's own rename was refused, and so the whole chart is.
+    } else {
       renamed[key] = row
     }
   }

@@ -113,13 +113,19 @@ test "a retired row may be renamed, to free its name" {
 
 test "a row can't be renamed twice in one chart" {
   expect outcome([(2024, renamed("West", "A", "Gala") + renamed("East", "a", "Gala"))])
-    == "2024:4:1: row a can't be renamed East: this chart has already renamed that row West"
+    == "2024:4:1: row a can't be renamed East: an earlier line renames a too, as West"
 }
 
 test "a rename that's refused doesn't get another row blamed" {
-  other = each(renamed("A", "C", "Fuji"), row("A", "Gala"))
+  other = each(renamed("A", "C", "Fuji"), row("A", "Gala", "added 2024"), "row A spacing 4\n")
   reported = outcome([(2024, in_any_order([renamed("B", "A", "Gala"), other]))])
   expect reported.lines().size == 1 and reported.contains("row A can't be renamed B")
+}
+
+test "a row that takes the name a refused rename gives up is new, so its old trees need a note" {
+  reported = outcome([(2024, in_any_order([renamed("B", "A", "Gala"), row("A", "Gala")]))])
+  expect reported.lines().size == 2 and reported.contains("row A can't be renamed B")
+  expect reported.contains("row A was renamed, so this is a new row")
 }
 
 test "the other rows' contradictions are reported too, in the order of their lines" {
