@@ -1,6 +1,6 @@
 #!/bin/sh
 # Runs $PROGRAM on 100,000 rows of one tree. Each takes the next row's name, the notes are copied
-# forward, and then every rename in a chart is refused.
+# forward, and then every note in a chart is refused, for each of three reasons.
 set -eu
 
 # Row N's tree is of variety VN. It's charted as N + $2, with a note of year $3 from N + $4.
@@ -22,9 +22,21 @@ tr -s ' ' < out > squeezed
 [ "$(awk '$3 == "m" && $4 == "V" (NR - 3) && $1 == NR - 2' squeezed | wc -l)" -eq 100000 ]
 grep -qx 'All varieties 100000 0' squeezed
 
+# Every row of the last chart gets an error with these words.
+refused() {
+  code=0
+  "$PROGRAM" ./*.chart > out 2> err || code=$?
+  [ "$code" = 2 ]
+  [ ! -s out ]
+  [ "$(grep -c "$1" err)" = 100000 ]
+}
+
 chart 2014 1 2014 200000
-code=0
-"$PROGRAM" ./*.chart > out 2> err || code=$?
-[ "$code" = 2 ]
-[ ! -s out ]
-[ "$(grep -c 'no row goes by' err)" = 100000 ]
+refused 'no row goes by'
+
+chart 2014 1 2013 0
+refused 'Drop the note'
+
+sed 's/renamed.*/added 2014/' 2014.chart > added
+mv added 2014.chart
+refused "can't have been added"
