@@ -48,7 +48,8 @@ This is examples/2024.chart:
 - Put a name with spaces or `#` in straight quotes. Outside them, a name can't begin with “ or ”,
   and `#` begins a comment.
 - Case doesn't matter in names, and nor do invisible characters, such as a zero-width space. ‘ and ’
-  count as ', so `Cox’s` is the same as `Cox's`.
+  count as ', so `Cox’s` is the same as `Cox's`. But a control character, or a mark that changes
+  the text's direction, is an error.
 - In the names of varieties, rootstocks and rows, I, i, İ and ı count as one letter, which is
   ordered as i. So `SARI` is the same as `Sarı`.
 - A length has up to three decimals.
