@@ -78,7 +78,7 @@ and keep its old notes or drop them.
 planting year and age are shown as `?`. To settle it, add the note to the chart line that the report
 names, and correct any later charts that were copied from it. A note goes for every tree on its
 line, so if the line has a count, first split off the trees that changed. If the change was only a
-slip of the pen, correct that instead.
+slip of the pen, correct that instead. Until then it stays flagged, even after the tree has gone.
 
 **New rows.** After the earliest chart, a row that no earlier chart has may be an old one with a
 mistyped name. So if any of its trees was planted or replanted no later than the season of the chart
@@ -139,9 +139,10 @@ stretch was planted or replanted before that year.
 A miscount above a `grubbed` line moves its stretch, which can go unseen without an `at` check. So
 write one just before it.
 
-**Retiring a row.** A row whose latest chart gives it no tree, empty spot or gap isn't listed under
-"Rows as they were last charted". So `grubbed 2023` alone retires a row, and later charts can leave
-it out. Its former trees are still listed, and a later chart may plant it again.
+**Leaving out or retiring a row.** A row that a later chart leaves out stays as it was, and is listed
+under "Rows as they were last charted", unless its own latest chart gives it no tree, empty spot or
+gap. So `grubbed 2023` alone retires a row, and later charts can leave it out. Its former trees are
+still listed, and a later chart may plant it again.
 
 ## The inventory
 The command above prints:
