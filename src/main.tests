@@ -68,6 +68,7 @@ fn run_on(charts: [Str]) -> CommandResult {
   run_command(names.join(" "))
 }
 
+const gala = "tree Gala on M9 planted 2015"
 const galas_2021 = "season 2021; row 1 spacing 4; tree Gala on M9 planted 2015 x3"
 
 test "a mistyped row is refused, and isn't counted twice" with scenarios {
@@ -195,7 +196,7 @@ test "a check catches a miscounted run" with scenarios {
 
 test "true checks aren't in the report" with scenarios {
   with_examples(() => {
-    (gala, fuji) = ("tree Gala on M9 planted 2015", "tree Fuji on M9 planted 2023")
+    fuji = "tree Fuji on M9 planted 2023"
     checked = "season 2024; row A spacing 4; at 0; {gala}; empty; {gala} x2; empty; at 20; {fuji}; "
       + "gap 6.5; at 30.500; {fuji}; at 34.5"
     stdout = """
@@ -584,7 +585,6 @@ test "a rename can't be dated after its chart" with scenarios {
 
 test "a swap that's dated too early is refused" with scenarios {
   with_examples(() => {
-    gala = "tree Gala on M9 planted 2015"
     ended = run_on([
       "season 2021; row A spacing 4; {gala}; row B spacing 4; {gala} regrafted 2019",
       "season 2024; row B spacing 4 renamed 2021 from A; {gala}; "
@@ -602,7 +602,6 @@ test "a swap that's dated too early is refused" with scenarios {
 
 test "a rename that's dated too early doesn't leave a replaced tree counted" with scenarios {
   with_examples(() => {
-    gala = "tree Gala on M9 planted 2015"
     ended = run_on([
       "season 2021; row 1 spacing 4; {gala}; row 2 spacing 4; {gala}",
       "season 2023; row 2 spacing 4; {gala}",
@@ -618,7 +617,6 @@ test "a rename that's dated too early doesn't leave a replaced tree counted" wit
 
 test "true copies of row notes may be kept, dropped or brought back" with scenarios {
   with_examples(() => {
-    gala = "tree Gala on M9 planted 2015"
     row_c = "row C spacing 4 added 2023; tree Cox on MM106 planted 1998"
     ended = run_on([
       "season 2021; row North spacing 4 renamed 2019 from A; {gala}; row B spacing 4; {gala}",
@@ -664,7 +662,6 @@ test "an added row can't take over a row that's left out" with scenarios {
 test "an added row can't take over a retired row, even with a note from before the last chart"
     with scenarios {
   with_examples(() => {
-    gala = "tree Gala on M9 planted 2015"
     ended = run_on([
       "season 2020; row A spacing 4; {gala}; row B spacing 4; {gala}",
       "season 2021; row A spacing 4; grubbed 2021",
@@ -697,7 +694,6 @@ test "a new row isn't blamed for taking the name that a refused rename gives up"
 
 test "the second line to rename a row is blamed, even if the first is refused" with scenarios {
   with_examples(() => {
-    gala = "tree Gala on M9 planted 2015"
     row_a = "{gala} {each("x1", "x2")}"
     ended = run_on([
       "season 2021; row A spacing 4; {row_a}; row B spacing 4; {gala}",
@@ -708,6 +704,202 @@ test "the second line to rename a row is blamed, even if the first is refused" w
       exit_code: 2,
       stderr: b_is_taken
         + "2024.chart:4:1: row A can't be renamed C: an earlier line renames A too, as B\n",
+    }
+  })
+}
+
+test "charts may have a byte-order mark, CR LF, feet and gaps that are divided anew"
+    with scenarios {
+  with_examples(() => {
+    charts: List<(Int, Text)> = [
+      (2021, "tree Fuji on M9 planted 2010 regrafted 2016; gap 20  # the track; {gala}"),
+      (2022, "tree Fuji on M9 planted 2010; gap 20; tree Jazz on G41 replanted 2022"),
+      (
+        2024,
+        "tree Envy on M9 planted 2010 regrafted 2023; gap 8; gap 12; "
+          + `tree "Fuji #2" on G41 planted 2022 regrafted 2024`,
+      ),
+    ]
+    for (season, marks) in charts {
+      header = "\u{feff}season {season}\r\nunits ft\r\nrow A spacing 12.5\r\n"
+      write_file("./{season}.chart", "{header}  {marks.replace("; ", "\r\n  ")}\r\n")
+    }
+
+    ended = run_command("2024.chart 2021.chart 2022.chart")
+    expect ended.exit_code == 0
+    expect ended.stdout == """
+      Inventory for 2024
+      Row  Position  Variety         Rootstock  Planted  Age  Status                  Graft history
+      A        0 ft  Envy            M9         2010      14  regrafted               ? 2010 > Fuji 2016 > Envy 2023
+      A     12.5 ft  (gap of 8 ft)
+      A     20.5 ft  (gap of 12 ft)
+      A     32.5 ft  Fuji #2         G41        2022       2  replacement, regrafted  Jazz 2022 > Fuji #2 2024
+
+      Former trees
+      Row  Position  Rootstock  Planted  Fate              Graft history
+      A     32.5 ft  M9         2015     replaced by 2022  Gala 2015
+
+      Totals by variety
+      Variety        Trees  Of them unresolved
+      Envy               1                   0
+      Fuji #2            1                   0
+      All varieties      2                   0
+
+      """
+  })
+}
+
+test "an orchard that's all grubbed has only former trees and a total of none" with scenarios {
+  with_examples(() => {
+    ended = run_on([
+      "season 2021; row A spacing 4; {gala} x2",
+      "season 2024; row A spacing 4; grubbed 2023",
+    ])
+    expect ended.exit_code == 0
+    expect ended.stdout == """
+      Former trees
+      Row  Position  Rootstock  Planted  Fate             Graft history
+      A         0 m  M9         2015     grubbed in 2023  Gala 2015
+      A         4 m  M9         2015     grubbed in 2023  Gala 2015
+
+      Totals by variety
+      Variety        Trees  Of them unresolved
+      All varieties      0                   0
+
+      """
+  })
+}
+
+test "after a swap, one chart may rename a row, reuse its name and copy the other's note"
+    with scenarios {
+  with_examples(() => {
+    cox = "tree Cox on MM106 planted 1998"
+    ended = run_on([
+      "season 2021; row A spacing 4; {gala}; row B spacing 5; {cox}",
+      "season 2022; row A spacing 5 renamed 2022 from B; {cox}; "
+        + "row B spacing 4 renamed 2022 from A; {gala}",
+      "season 2024; row A spacing 3 added 2024; tree Bramley on M25 planted 1970; "
+        + "row Old spacing 5 renamed 2023 from A; {cox}; "
+        + "row B spacing 4 renamed 2022 from A; tree Fuji on M9 planted 2015 regrafted 2023",
+    ])
+    expect ended.exit_code == 0
+    expect ended.stdout == """
+      Inventory for 2024
+      Row  Position  Variety  Rootstock  Planted  Age  Status     Graft history
+      B         0 m  Fuji     M9         2015       9  regrafted  Gala 2015 > Fuji 2023
+      Old       0 m  Cox      MM106      1998      26  original   Cox 1998
+      A         0 m  Bramley  M25        1970      54  original   Bramley 1970
+
+      Totals by variety
+      Variety        Trees  Of them unresolved
+      Bramley            1                   0
+      Cox                1                   0
+      Fuji               1                   0
+      All varieties      3                   0
+
+      """
+  })
+}
+
+test "if one line of a swap is dated too early, both are blamed" with scenarios {
+  with_examples(() => {
+    cox = "tree Cox on MM106 planted 1998"
+    ended = run_on([
+      "season 2021; row A spacing 4; {gala}; row B spacing 5; {cox}",
+      "season 2024; row B spacing 4 renamed 2024 from A; {gala}; "
+        + "row A spacing 5 renamed 2021 from B; {cox}",
+    ])
+    expect ended == CommandResult {
+      exit_code: 2,
+      stderr: b_is_taken
+        + "2024.chart:4:1: row A: the charts up to 2021 don't have 'renamed 2021 from B' for "
+        + "this row. Drop the note, or date it after 2021\n",
+    }
+  })
+}
+
+test "an interplanted row keeps its old trees, as they were first spelled" with scenarios {
+  with_examples(() => {
+    fuji = "tree Fuji on M9 planted 2015"
+    ended = run_on([
+      "season 2021; row A spacing 4; {fuji} x3",
+      "season 2024; row A spacing 2; {fuji}; tree Éva on G41 planted 2023; "
+        + "tree FUJI on m9 planted 2015; tree Elstar on G41 planted 2024; {fuji}",
+    ])
+    expect ended.exit_code == 0
+    expect ended.stdout == """
+      Inventory for 2024
+      Row  Position  Variety  Rootstock  Planted  Age  Status    Graft history
+      A         0 m  Fuji     M9         2015       9  original  Fuji 2015
+      A         2 m  Éva      G41        2023       1  original  Éva 2023
+      A         4 m  Fuji     M9         2015       9  original  Fuji 2015
+      A         6 m  Elstar   G41        2024       0  original  Elstar 2024
+      A         8 m  Fuji     M9         2015       9  original  Fuji 2015
+
+      Totals by variety
+      Variety        Trees  Of them unresolved
+      Elstar             1                   0
+      Éva                1                   0
+      Fuji               3                   0
+      All varieties      5                   0
+
+      """
+  })
+}
+
+test "a change of rootstock stays unresolved, and a regraft may keep its variety" with scenarios {
+  with_examples(() => {
+    ended = run_on([
+      "season 2021; row A spacing 4; {gala} x2",
+      "season 2022; row A spacing 4;   tree Gala on M26 planted 2015;   {gala} regrafted 2022",
+      "season 2024; row A spacing 4;   tree Fuji on M26 planted 2015 regrafted 2023;   {gala}",
+    ])
+    expect ended.exit_code == 1 and ended.stderr == "graftmap: 1 change is unresolved\n"
+    expect ended.stdout == """
+      Inventory for 2024
+      Row  Position  Variety  Rootstock  Planted  Age  Status      Graft history
+      A         0 m  Fuji     M26        ?          ?  UNRESOLVED  ? > Gala by 2022 > Fuji 2023
+      A         4 m  Gala     M9         2015       9  regrafted   Gala 2015 > Gala 2022
+
+      Former trees
+      Row  Position  Rootstock  Planted  Fate                Graft history
+      A         0 m  M9         2015     unresolved in 2022  Gala 2015
+
+      Totals by variety
+      Variety        Trees  Of them unresolved
+      Fuji               1                   1
+      Gala               1                   0
+      All varieties      2                   1
+
+      Unresolved: note 'regrafted YEAR' or 'replanted YEAR' on each of these chart lines
+      Row  Position  Was               Became             Chart line
+      A         0 m  Gala on M9, 2015  Gala on M26, 2015  2022.chart:3:3
+
+      """
+  })
+}
+
+test "only the earliest chart with a contradiction is reported" with scenarios {
+  with_examples(() => {
+    ended = run_on([
+      "season 2024; row Z spacing 4; {gala}",
+      "season 2022; row A spacing 4;   {gala};   tree Fuji on G41 planted 2015 regrafted 2022",
+      "season 2021; row A spacing 4; {gala} x2",
+    ])
+    expect ended == CommandResult {
+      exit_code: 2,
+      stderr: "2022.chart:4:3: row A at 4 m: a regrafted tree keeps its rootstock and planting "
+        + "year, but these differ from the 2021 chart's. If it's a new tree, write 'replanted'\n",
+    }
+  })
+}
+
+test "a name with a direction mark is refused" with scenarios {
+  with_examples(() => {
+    ended = run_on(["season 2024; row A spacing 4; tree Gala\u{200e} on M9 planted 2015"])
+    expect ended == CommandResult {
+      exit_code: 2,
+      stderr: "2024.chart:3:10: unexpected control character U+200E\n",
     }
   })
 }
