@@ -2,14 +2,12 @@
 // once, so the order of its rows doesn't matter, and two rows may swap names.
 import ./chart { Chart }
 import ./names { Name }
-import ./orchard { Orchard, Row }
+import ./row { Row, Rows }
 import ./sighting { Year }
 import ./source { Mistake }
 
 // Why each rename couldn't be carried out, by the new name's key.
 pub type Refusals = Map<Text, Mistake>
-
-type Rows = Map<Text, Row>
 
 // The line has a note, dated after the chart just before, that its row went by this key until now.
 spec fn takes_from(charted: chart.Row, key: Text, last_season: Year) -> Bool {
@@ -72,13 +70,18 @@ pub spec fn is_same_row(was: Row, now: Row) -> Bool {
   identical(now, Row { ..was, name: now.name })
 }
 
-// The orchard is as the chart just before `next` left it.
-pub fn carry_out(edit orchard: Orchard, next: Chart) -> Refusals {
-  spec before = old orchard.rows
-  spec season = old orchard.season
+// The rows are as the chart just before `next` left them. The keys that are given up join
+// `old_keys`.
+pub fn carry_out(
+  edit rows: Rows,
+  edit old_keys: Set<Text>,
+  next: Chart,
+  last_season: Year,
+) -> Refusals {
+  spec before = old rows
 
   claim result.is_empty()
-    == every index in 0..next.rows.size { can_carry_out(before, next, index, season) }
+    == every index in 0..next.rows.size { can_carry_out(before, next, index, last_season) }
   claim every key, _ in result {
     any charted in next.rows { charted.name.key == key }
   }
@@ -86,21 +89,19 @@ pub fn carry_out(edit orchard: Orchard, next: Chart) -> Refusals {
   // Whatever else is refused, a line is only blamed for its own note, and any other line will be
   // judged against its own row, or as a new one.
   claim every index, charted in next.rows {
-    result.has(charted.name.key) == not can_carry_out(before, next, index, season)
+    result.has(charted.name.key) == not can_carry_out(before, next, index, last_season)
   }
 
   claim every charted in next.rows {
-    result.has(charted.name.key) or finds_own_row(before, orchard.rows, next, charted, season)
+    result.has(charted.name.key) or finds_own_row(before, rows, next, charted, last_season)
   }
-
-  claim orchard.season == season and orchard.unit == old orchard.unit
 
   // Each row keeps its place and all that's known of it, and has the name that the chart gives it.
   claim if result.is_empty() {
-    orchard.rows.size == before.size and every index in 0..before.size {
-      (was, now) = (before.entry_list()[index], orchard.rows.entry_list()[index])
-      now.key == key_after(was.key, next, season)
-        and now.value.name == (name_after(was.key, next, season) else was.value.name)
+    rows.size == before.size and every index in 0..before.size {
+      (was, now) = (before.entry_list()[index], rows.entry_list()[index])
+      now.key == key_after(was.key, next, last_season)
+        and now.value.name == (name_after(was.key, next, last_season) else was.value.name)
         and is_same_row(was.value, now.value)
     }
   }
@@ -108,8 +109,9 @@ pub fn carry_out(edit orchard: Orchard, next: Chart) -> Refusals {
   // No new note is passed over.
   claim if result.is_empty() {
     every charted in next.rows {
-      if charted.renamed is some(note) and note.year > season {
-        before.has(note.from.key) and key_after(note.from.key, next, season) == charted.name.key
+      if charted.renamed is some(note) and note.year > last_season {
+        before.has(note.from.key)
+          and key_after(note.from.key, next, last_season) == charted.name.key
       }
     }
   }
@@ -117,23 +119,22 @@ pub fn carry_out(edit orchard: Orchard, next: Chart) -> Refusals {
   // The harms: a row is lost under another's name, or one turns up that wasn't there.
   claim if result.is_empty() {
     every key, was in before {
-      orchard.rows.get(key_after(key, next, season)) is some(now) and is_same_row(was, now)
+      rows.get(key_after(key, next, last_season)) is some(now) and is_same_row(was, now)
     }
   }
 
-  claim every later_key, now in orchard.rows {
+  claim every later_key, now in rows {
     any key, was in before {
-      is_same_row(was, now) and (not result.is_empty() or later_key == key_after(key, next, season))
+      is_same_row(was, now)
+        and (not result.is_empty() or later_key == key_after(key, next, last_season))
     }
   }
 
   // Another: a note that's copied forward changes something.
-  claim if every charted in next.rows { (charted.renamed?.year else 0) <= season } {
-    result.is_empty() and identical(orchard.rows, before)
+  claim if every charted in next.rows { (charted.renamed?.year else 0) <= last_season } {
+    result.is_empty() and identical(rows, before)
   }
 
-  last_season = orchard.season
-  edit rows = orchard.rows
   given_up = Set.of(next.rows.filter_map(charted => old_name(charted, last_season)?.key))
   var new_names = Map<Text, Name>(), refusals = Refusals()
   for index, charted in next.rows {
@@ -174,26 +175,26 @@ pub fn carry_out(edit orchard: Orchard, next: Chart) -> Refusals {
   }
 
   prove every charted in next.rows {
-    refusals.has(charted.name.key) or gets_own_key(before, new_names, next, charted, season)
+    refusals.has(charted.name.key) or gets_own_key(before, new_names, next, charted, last_season)
   }
 
   prove if refusals.is_empty() { are_distinct(before, new_names) }
   prove if refusals.is_empty() {
     every key, _ in before {
-      new_names.get(key) == name_after(key, next, season)
-        and new_key(key, new_names) == key_after(key, next, season)
+      new_names.get(key) == name_after(key, next, last_season)
+        and new_key(key, new_names) == key_after(key, next, last_season)
     }
   }
 
   if not new_names.is_empty() { rows = with_names(replace(edit rows, Map()), new_names) }
   prove moves_rows(before, rows, new_names)
   prove every charted in next.rows {
-    refusals.has(charted.name.key) or finds_own_row(before, rows, next, charted, season)
+    refusals.has(charted.name.key) or finds_own_row(before, rows, next, charted, last_season)
   } by {
-    moves_own_row(before, rows, new_names, next, charted, season)
+    moves_own_row(before, rows, new_names, next, charted, last_season)
   }
 
-  orchard.old_keys.add_all(given_up)
+  old_keys.add_all(given_up)
   refusals
 }
 

@@ -1,3 +1,5 @@
+import ./orchard
+
 // Each row has one tree, whose variety shows which row it really is.
 fn row(name: Str, variety: Str, note: Str = "") -> Text {
   "row {name} spacing 4 {note}\ntree {variety} on M9 planted 2015\n"

@@ -3,7 +3,8 @@ import unicode { Align }
 import ./chart { Unit }
 import ./layout { Distance, Stop }
 import ./names
-import ./orchard { Orchard, Row, spot_at }
+import ./orchard { Orchard }
+import ./row { Row, spot_at }
 import ./spot { FormerTree, Spot, Tree, doubts_match_fates }
 import ./totals { Total }
 
