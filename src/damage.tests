@@ -2,7 +2,7 @@
 // and at nothing else. The expected places are counted as the text is written.
 import ./chart
 import ./layout { Distance }
-import ./orchard
+import ./seasons
 import ./source { Location }
 
 // Each kind of word, as it may be written and as it may not.
@@ -279,7 +279,7 @@ test "each row's first contradiction is located" (rows: List<EditedRow>) {
   }
 
   charts: List<chart.Chart> = [chart.parse("after", after), chart.parse("before", before)]
-  _ = orchard.build(charts) catch e {
+  _ = seasons.build(charts) catch e {
     expect e.file == "after" and e.mistakes.map(each => each.at) == expected
     return
   }

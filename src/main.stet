@@ -2,7 +2,7 @@ import cli
 import io
 import system
 import ./chart { Chart }
-import ./orchard
+import ./seasons
 import ./report
 import ./source { Malformed }
 
@@ -55,14 +55,14 @@ fn load(file: cli.File) -> Chart? {
 
 fn main() -> u8 {
   // A chart that's malformed, or contradicts another, never gives an inventory.
-  claim if chart.parse failed _ or orchard.build failed _ {
+  claim if chart.parse failed _ or seasons.build failed _ {
     result == exit_no_inventory and io.with_stdout never called
   }
 
-  claim before io.with_stdout(_) { orchard.build returned _ }
+  claim before io.with_stdout(_) { seasons.build returned _ }
 
   // No chart is left out of the inventory.
-  claim before orchard.build(given) {
+  claim before seasons.build(given) {
     every load(_) returned loaded { loaded is some(each) and given.has(each) }
   }
 
@@ -70,7 +70,7 @@ fn main() -> u8 {
   claim never uses Stdout except [io.with_stdout, cli.read, cli.report]
 
   // Unless the output is lost, the exit code says whether any tree has ever had a doubt.
-  claim every orchard.build(_) returned built {
+  claim every seasons.build(_) returned built {
     if io.with_stdout returned _ {
       result == if report.doubts_in(built) > 0 { exit_unresolved } else { 0 }
     } else {
@@ -82,7 +82,7 @@ fn main() -> u8 {
   charts = options.charts.filter_map(load)
   if charts.size < options.charts.size { return exit_no_inventory }
 
-  inventory = report.write(orchard.build(charts)) catch malformed {
+  inventory = report.write(seasons.build(charts)) catch malformed {
     print_mistakes(malformed)
     return exit_no_inventory
   }

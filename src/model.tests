@@ -1,7 +1,7 @@
 // Plays out the seasons of an imaginary orchard, charts each one, and checks that the report tells
 // what really happened. The model knows the events, and works nothing out from the charts.
 import ./chart
-import ./orchard
+import ./seasons
 import ./report
 
 type Variety = cox | fuji | gala
@@ -337,9 +337,9 @@ fn table_lines(text: Str, title: Str) -> List<Text> {
   section.lines()[2..].map(line => line.words().list().join(" "))
 }
 
-test "the report tells what happened" (seasons: Seasons) {
+test "the report tells what happened" (plans: Seasons) {
   var real = RealOrchard {}, charts = List<chart.Chart>()
-  for plan in seasons {
+  for plan in plans {
     text = real.play(plan)
     charts.insert(
       if plan.is_named_first { 0 } else { charts.size },
@@ -357,7 +357,7 @@ test "the report tells what happened" (seasons: Seasons) {
     real.rows.filter(row => row.charted_in < real.season and (row.reach > 0 or row.plot.start > 0))
   changes = real.lines(spot => copy spot.changes)
 
-  written = report.write(orchard.build(charts))
+  written = report.write(seasons.build(charts))
   expect table_lines(written.text, "Inventory for {real.season}")
       .filter(line => not line.contains("("))
     == standing

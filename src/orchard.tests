@@ -1,3 +1,5 @@
+import ./seasons
+
 const gala = "tree Gala on M9 planted 2015"
 
 // A chart of one row. Semicolons separate its lines.
@@ -10,7 +12,7 @@ fn outcome(texts: [Text]) -> Text {
     charts.push(chart.parse("c{index}", text.replace("; ", "\n")))
   }
 
-  orchard = build(charts) catch e {
+  orchard = seasons.build(charts) catch e {
     return e.mistakes.map(each => "{each.at.in_file(e.file)}: {each.message}").join("\n")
   }
 

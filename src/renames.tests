@@ -1,4 +1,4 @@
-import ./orchard
+import ./seasons
 
 // Each row has one tree, whose variety shows which row it really is.
 fn row(name: Str, variety: Str, note: Str = "") -> Text {
@@ -17,7 +17,7 @@ fn outcome(later: [(Int, Text)]) -> Text {
     charts.push(chart.parse("{season}", "season {season}\n{rows}"))
   }
 
-  built = orchard.build(charts) catch e {
+  built = seasons.build(charts) catch e {
     return e.mistakes.map(each => "{each.at.in_file(e.file)}: {each.message}").join("\n")
   }
 

@@ -1,3 +1,5 @@
+import ./seasons
+
 // Semicolons separate a chart's lines.
 fn report_of(texts: [Str]) -> Report {
   var charts = List<chart.Chart>()
@@ -5,7 +7,7 @@ fn report_of(texts: [Str]) -> Report {
     charts.push(chart.parse("c{index}", text.replace("; ", "\n")))
   }
 
-  write(orchard.build(charts))
+  write(seasons.build(charts))
 }
 
 test "one chart gives an inventory and totals" {

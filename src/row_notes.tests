@@ -2,7 +2,7 @@
 // blamed, each for its own mistake. Each row has one tree, at a position of its own, so a line
 // that's judged against another row gets an error too.
 import ./chart { Chart }
-import ./orchard
+import ./seasons
 
 type Sign = a | b | c | d
 
@@ -86,7 +86,7 @@ fn WrittenLine.text(self, row: RealRow) -> Text {
 
 // Each mistake's line, and which fault it names, or else its whole message.
 fn reported(charts: [Chart]) -> List<(Int, Text)> {
-  _ = orchard.build(charts) catch e {
+  _ = seasons.build(charts) catch e {
     return e.mistakes.map(each => {
       fault = Fault.all.first_where(fault => each.message.contains(fault.words))
       (each.at.line, Text(fault?.name else each.message))
@@ -123,9 +123,9 @@ fn Record.check(edit self, lines: [WrittenLine], season: Int) -> List<WrittenLin
   sound
 }
 
-test "just the row lines with wrong notes are blamed, each for its own mistake" (seasons: Seasons) {
+test "just the row lines with wrong notes are blamed, each for its own mistake" (plans: Seasons) {
   var record = Record {}
-  for number, drawn in seasons {
+  for number, drawn in plans {
     season = 2000 + 2 * number
     var lines = List<WrittenLine>()
     for slot in drawn {

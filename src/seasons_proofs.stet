@@ -1,5 +1,41 @@
 // Lemmas for `build`. Each takes what holds of the charts before `index` one chart further.
-part of orchard
+part of seasons
+
+spec fn has_only_charted_rows(orchard: Orchard, charts: [Chart], count: Int) -> Bool {
+  opaque
+
+  every key, row in orchard.rows {
+    any done in 0..count {
+      charts.get(done)?.season == row.season and charts_row(charts, done, count - 1, key)
+    }
+  }
+}
+
+spec fn has_only_charted_grubbings(orchard: Orchard, charts: [Chart], count: Int) -> Bool {
+  opaque
+
+  every key: Text, year: Year, stretch: Stretch {
+    if knows_grubbing(orchard, key, year, stretch) {
+      any done in 0..count { charts_grubbing(charts, done, count - 1, key, year, stretch) }
+    }
+  }
+}
+
+spec fn knows_grubbing(orchard: Orchard, key: Text, year: Year, stretch: Stretch) -> Bool {
+  orchard.rows.get(key) is some(row) and row.grubbed.has((year, stretch))
+}
+
+spec fn has_only_charted_renamings(orchard: Orchard, charts: [Chart], count: Int) -> Bool {
+  opaque
+
+  every key, row in orchard.rows {
+    every year: Year, old_key: Text {
+      if row.renamings.has((year, old_key)) {
+        any done in 0..count { charts_renaming(charts, done, count - 1, key, year, old_key) }
+      }
+    }
+  }
+}
 
 // `charts[index]` has been followed, and turned `before` into `after`.
 spec fn is_step(before: Orchard, after: Orchard, charts: [Chart], index: Int) -> Bool {
@@ -51,7 +87,7 @@ proof fn keeps_to_charted_grubbings(before: Orchard, after: Orchard, charts: [Ch
   claim has_only_charted_grubbings(after, charts, index + 1)
 
   prove every key: Text, year: Year, stretch: Stretch {
-    if before.knows_grubbing(key, year, stretch) {
+    if knows_grubbing(before, key, year, stretch) {
       any done in 0..index {
         charts_grubbing(
           charts,
@@ -84,7 +120,7 @@ proof fn finds_true_copies(before: Orchard, after: Orchard, charts: [Chart], ind
   claim has_true_copies(charts, index)
 
   prove every key: Text, year: Year, stretch: Stretch {
-    if before.knows_grubbing(key, year, stretch) {
+    if knows_grubbing(before, key, year, stretch) {
       any done in 0..index {
         charts_grubbing(
           charts,
@@ -114,7 +150,7 @@ proof fn finds_true_copies(before: Orchard, after: Orchard, charts: [Chart], ind
     every key, was in before.rows {
       every each in charted.walk.grubbings {
         if key_after(key, next, before.season) == charted.name.key and each.year <= was.season {
-          before.knows_grubbing(key, each.year, each.stretch)
+          knows_grubbing(before, key, each.year, each.stretch)
         }
       }
     }
