@@ -10,7 +10,8 @@ import ./spot { Visit }
 // `old_keys` are those that rows have been renamed from, and only serve to word an error.
 pub data Orchard { season: Year, unit: Unit, rows: Rows = Map(), old_keys: Set<Text> = Set() }
 
-pub fn Orchard.follow(edit self, next: Chart) {
+// Carries out the chart's renames, and then updates each row that it has.
+pub fn Orchard.apply_chart(edit self, next: Chart) {
   proved require every _, row in @rows { row.season < next.season }
 
   claim @season == next.season
@@ -62,7 +63,7 @@ pub fn Orchard.follow(edit self, next: Chart) {
     }
   }
 
-  @apply(next, refusals)
+  @update_rows(next, refusals)
   prove refusals.is_empty()
   prove every charted in next.rows {
     every _, was in old @rows {
@@ -75,7 +76,7 @@ pub fn Orchard.follow(edit self, next: Chart) {
 
 // Only a row's first mistake is reported, because one wrong gap misplaces all that follows it.
 // The rows already have the chart's new names. The lines in `refusals` aren't judged any further.
-fn Orchard.apply(edit self, next: Chart, refusals: Refusals) {
+fn Orchard.update_rows(edit self, next: Chart, refusals: Refusals) {
   spec before = old @rows
 
   // The seasons are applied in order.
@@ -120,7 +121,7 @@ fn Orchard.apply(edit self, next: Chart, refusals: Refusals) {
 
   claim if succeeds and (old self).stands_as_charted() { @stands_as_charted() }
 
-  last_season = @season  // For the earliest chart, this is its own.
+  orchard_last_charted = @season  // For the earliest chart, this is its own.
   @season = next.season
   var mistakes = List<Mistake>()
   for index, charted in next.rows {
@@ -138,10 +139,10 @@ fn Orchard.apply(edit self, next: Chart, refusals: Refusals) {
       every done in next.rows[..index] { not refusals.has(done.name.key) }
     }
 
-    invariant if mistakes.is_empty() and last_season < next.season {
+    invariant if mistakes.is_empty() and orchard_last_charted < next.season {
       every done in next.rows[..index] {
-        (before.has(done.name.key) or not hides_old_tree(done, last_season))
-          and not has_false_renaming(before.get(done.name.key), done, last_season)
+        (before.has(done.name.key) or not hides_old_tree(done, orchard_last_charted))
+          and not has_false_renaming(before.get(done.name.key), done, orchard_last_charted)
       }
     }
 
@@ -151,17 +152,17 @@ fn Orchard.apply(edit self, next: Chart, refusals: Refusals) {
     }
 
     prove not has_row(next.rows[..index], charted.name.key)
-    previous = @rows.get(charted.name.key)?.season
-    visit = Visit { file: next.file, season: next.season, previous }
+    row_last_charted = @rows.get(charted.name.key)?.season
+    visit = Visit { file: next.file, season: next.season, row_last_charted }
     edit row = @rows.get_or_insert_by(charted.name.key, () => {
       Row { name: charted.name, season: next.season, walk: Walk(charted.walk.spacing) }
     })
 
     {
-      if last_season < next.season {
-        row.check_renaming(charted, last_season)
-        if previous is none {
-          check_new_row(charted, last_season, @old_keys.has(charted.name.key))
+      if orchard_last_charted < next.season {
+        row.check_renaming(charted, orchard_last_charted)
+        if row_last_charted is none {
+          check_new_row(charted, orchard_last_charted, @old_keys.has(charted.name.key))
         }
       }
 
@@ -175,15 +176,21 @@ fn Orchard.apply(edit self, next: Chart, refusals: Refusals) {
 }
 
 // A row that no earlier chart has may be an old one whose name was mistyped, or is out of date.
-fn check_new_row(charted: chart.Row, last_season: Year, is_old_name: Bool) {
-  claim fails == hides_old_tree(charted, last_season)
+fn check_new_row(charted: chart.Row, orchard_last_charted: Year, is_old_name: Bool) {
+  claim fails == hides_old_tree(charted, orchard_last_charted)
 
-  if charted.added is some(year) and year > last_season { return }
-  has_old_tree =
-    charted.walk.stops.any(stop => stop.mark is :tree(seen) and seen.planted <= last_season)
+  if charted.added is some(year) and year > orchard_last_charted { return }
+  has_old_tree = charted.walk.stops.any(
+    stop => stop.mark is :tree(seen) and seen.planted <= orchard_last_charted
+  )
   if not has_old_tree and charted.walk.grubbings.is_empty() { return }
 
-  sign = if has_old_tree { "a tree that was planted by {last_season}" } else { "a 'grubbed' line" }
+  sign = if has_old_tree {
+    "a tree that was planted by {orchard_last_charted}"
+  } else {
+    "a 'grubbed' line"
+  }
+
   why_new = if is_old_name {
     "was renamed, so this is a new row"
   } else {
@@ -191,7 +198,7 @@ fn check_new_row(charted: chart.Row, last_season: Year, is_old_name: Bool) {
   }
 
   message = "row {charted.name.text} {why_new}, but has {sign}. Either correct the name, or "
-    + "write 'added YEAR' on this line, with a year after {last_season}"
+    + "write 'added YEAR' on this line, with a year after {orchard_last_charted}"
   fail Mistake { at: charted.at, message }
 }
 

@@ -10,41 +10,43 @@ import ./source { Mistake }
 pub type Refusals = Map<Text, Mistake>
 
 // The line has a note, dated after the chart just before, that its row went by this key until now.
-spec fn takes_from(charted: chart.Row, key: Text, last_season: Year) -> Bool {
-  charted.renamed is some(note) and note.year > last_season and note.from.key == key
+spec fn takes_from(charted: chart.Row, key: Text, orchard_last_charted: Year) -> Bool {
+  charted.renamed is some(note) and note.year > orchard_last_charted and note.from.key == key
 }
 
 // The name that the chart gives to the row that went by this key, if it renames it.
-spec fn name_after(key: Text, next: Chart, last_season: Year) -> Name? {
-  next.rows.first_where(charted => takes_from(charted, key, last_season))?.name
+spec fn name_after(key: Text, next: Chart, orchard_last_charted: Year) -> Name? {
+  next.rows.first_where(charted => takes_from(charted, key, orchard_last_charted))?.name
 }
 
-pub spec fn key_after(key: Text, next: Chart, last_season: Year) -> Text {
+pub spec fn key_after(key: Text, next: Chart, orchard_last_charted: Year) -> Text {
   opaque
 
   claim result == key or any charted in next.rows { charted.name.key == result }
 
-  name_after(key, next, last_season)?.key else key
+  name_after(key, next, orchard_last_charted)?.key else key
 }
 
 // If the chart's row of that number has a new note, it names a row that there is and that no line
 // above renames. The name that it takes is free, or is being given up.
-spec fn can_carry_out(rows: Rows, next: Chart, index: Int, last_season: Year) -> Bool {
+spec fn can_carry_out(rows: Rows, next: Chart, index: Int, orchard_last_charted: Year) -> Bool {
   if next.rows.get(index) is some(charted)
       and charted.renamed is some(note)
-      and note.year > last_season {
+      and note.year > orchard_last_charted {
     rows.has(note.from.key)
-      and (not any other in next.rows[..index] { takes_from(other, note.from.key, last_season) })
+      and (not any other in next.rows[..index] {
+        takes_from(other, note.from.key, orchard_last_charted)
+      })
       and (not rows.has(charted.name.key)
-        or any other in next.rows { takes_from(other, charted.name.key, last_season) })
+        or any other in next.rows { takes_from(other, charted.name.key, orchard_last_charted) })
   }
 }
 
 // The key that the line's row went by: the one that it renames, or else its own unless that's given
 // up.
-spec fn own_key(next: Chart, charted: chart.Row, last_season: Year) -> Text? {
-  if charted.renamed is some(note) and note.year > last_season { return note.from.key }
-  is_given_up = any other in next.rows { takes_from(other, charted.name.key, last_season) }
+spec fn own_key(next: Chart, charted: chart.Row, orchard_last_charted: Year) -> Text? {
+  if charted.renamed is some(note) and note.year > orchard_last_charted { return note.from.key }
+  is_given_up = any other in next.rows { takes_from(other, charted.name.key, orchard_last_charted) }
   if is_given_up { none } else { charted.name.key }
 }
 
@@ -54,11 +56,11 @@ spec fn finds_own_row(
   after: Rows,
   next: Chart,
   charted: chart.Row,
-  last_season: Year,
+  orchard_last_charted: Year,
 ) -> Bool {
   opaque
 
-  if own_key(next, charted, last_season) is some(key) and before.get(key) is some(was) {
+  if own_key(next, charted, orchard_last_charted) is some(key) and before.get(key) is some(was) {
     after.get(charted.name.key) is some(now) and is_same_row(was, now)
   } else {
     not after.has(charted.name.key)
@@ -76,12 +78,12 @@ pub fn carry_out(
   edit rows: Rows,
   edit old_keys: Set<Text>,
   next: Chart,
-  last_season: Year,
+  orchard_last_charted: Year,
 ) -> Refusals {
   spec before = old rows
 
   claim result.is_empty()
-    == every index in 0..next.rows.size { can_carry_out(before, next, index, last_season) }
+    == every index in 0..next.rows.size { can_carry_out(before, next, index, orchard_last_charted) }
   claim every key, _ in result {
     any charted in next.rows { charted.name.key == key }
   }
@@ -89,19 +91,19 @@ pub fn carry_out(
   // Whatever else is refused, a line is only blamed for its own note, and any other line will be
   // judged against its own row, or as a new one.
   claim every index, charted in next.rows {
-    result.has(charted.name.key) == not can_carry_out(before, next, index, last_season)
+    result.has(charted.name.key) == not can_carry_out(before, next, index, orchard_last_charted)
   }
 
   claim every charted in next.rows {
-    result.has(charted.name.key) or finds_own_row(before, rows, next, charted, last_season)
+    result.has(charted.name.key) or finds_own_row(before, rows, next, charted, orchard_last_charted)
   }
 
   // Each row keeps its place and all that's known of it, and has the name that the chart gives it.
   claim if result.is_empty() {
     rows.size == before.size and every index in 0..before.size {
       (was, now) = (before.entry_list()[index], rows.entry_list()[index])
-      now.key == key_after(was.key, next, last_season)
-        and now.value.name == (name_after(was.key, next, last_season) else was.value.name)
+      now.key == key_after(was.key, next, orchard_last_charted)
+        and now.value.name == (name_after(was.key, next, orchard_last_charted) else was.value.name)
         and is_same_row(was.value, now.value)
     }
   }
@@ -109,9 +111,9 @@ pub fn carry_out(
   // No new note is passed over.
   claim if result.is_empty() {
     every charted in next.rows {
-      if charted.renamed is some(note) and note.year > last_season {
+      if charted.renamed is some(note) and note.year > orchard_last_charted {
         before.has(note.from.key)
-          and key_after(note.from.key, next, last_season) == charted.name.key
+          and key_after(note.from.key, next, orchard_last_charted) == charted.name.key
       }
     }
   }
@@ -119,23 +121,23 @@ pub fn carry_out(
   // The harms: a row is lost under another's name, or one turns up that wasn't there.
   claim if result.is_empty() {
     every key, was in before {
-      rows.get(key_after(key, next, last_season)) is some(now) and is_same_row(was, now)
+      rows.get(key_after(key, next, orchard_last_charted)) is some(now) and is_same_row(was, now)
     }
   }
 
   claim every later_key, now in rows {
     any key, was in before {
       is_same_row(was, now)
-        and (not result.is_empty() or later_key == key_after(key, next, last_season))
+        and (not result.is_empty() or later_key == key_after(key, next, orchard_last_charted))
     }
   }
 
   // Another: a note that's copied forward changes something.
-  claim if every charted in next.rows { (charted.renamed?.year else 0) <= last_season } {
+  claim if every charted in next.rows { (charted.renamed?.year else 0) <= orchard_last_charted } {
     result.is_empty() and identical(rows, before)
   }
 
-  given_up = Set.of(next.rows.filter_map(charted => old_name(charted, last_season)?.key))
+  given_up = Set.of(next.rows.filter_map(charted => old_name(charted, orchard_last_charted)?.key))
   var new_names = Map<Text, Name>(), refusals = Refusals()
   for index, charted in next.rows {
     invariant every key, _ in refusals {
@@ -143,23 +145,27 @@ pub fn carry_out(
     }
 
     invariant every at, done in next.rows[..index] {
-      refusals.has(done.name.key) == not can_carry_out(rows, next, at, last_season)
+      refusals.has(done.name.key) == not can_carry_out(rows, next, at, orchard_last_charted)
     }
 
     invariant every key, name in new_names {
-      any done in next.rows[..index] { takes_from(done, key, last_season) and done.name == name }
+      any done in next.rows[..index] {
+        takes_from(done, key, orchard_last_charted) and done.name == name
+      }
     }
 
     invariant every done in next.rows[..index] {
-      if done.renamed is some(note) and note.year > last_season and rows.has(note.from.key) {
+      if done.renamed is some(note)
+          and note.year > orchard_last_charted
+          and rows.has(note.from.key) {
         new_names.get(note.from.key) is some(name)
           and (name == done.name or refusals.has(done.name.key))
       }
     }
 
-    from = old_name(charted, last_season) else continue
+    from = old_name(charted, orchard_last_charted) else continue
     problem = if not rows.has(from.key) {
-      "no row goes by {from.text} as of the {last_season} chart. Check that name, or if this "
+      "no row goes by {from.text} as of the {orchard_last_charted} chart. Check that name, or if this "
         + "note is a copy, its year"
     } else if new_names.get(from.key) is some(first) {
       "an earlier line renames {from.text} too, as {first.text}"
@@ -175,23 +181,25 @@ pub fn carry_out(
   }
 
   prove every charted in next.rows {
-    refusals.has(charted.name.key) or gets_own_key(before, new_names, next, charted, last_season)
+    refusals.has(charted.name.key)
+      or gets_own_key(before, new_names, next, charted, orchard_last_charted)
   }
 
   prove if refusals.is_empty() { are_distinct(before, new_names) }
   prove if refusals.is_empty() {
     every key, _ in before {
-      new_names.get(key) == name_after(key, next, last_season)
-        and new_key(key, new_names) == key_after(key, next, last_season)
+      new_names.get(key) == name_after(key, next, orchard_last_charted)
+        and new_key(key, new_names) == key_after(key, next, orchard_last_charted)
     }
   }
 
   if not new_names.is_empty() { rows = with_names(replace(edit rows, Map()), new_names) }
   prove moves_rows(before, rows, new_names)
   prove every charted in next.rows {
-    refusals.has(charted.name.key) or finds_own_row(before, rows, next, charted, last_season)
+    refusals.has(charted.name.key)
+      or finds_own_row(before, rows, next, charted, orchard_last_charted)
   } by {
-    moves_own_row(before, rows, new_names, next, charted, last_season)
+    moves_own_row(before, rows, new_names, next, charted, orchard_last_charted)
   }
 
   old_keys.add_all(given_up)
@@ -199,9 +207,9 @@ pub fn carry_out(
 }
 
 // The name that the line takes its row from. An older note takes nothing.
-fn old_name(charted: chart.Row, last_season: Year) -> Name? {
+fn old_name(charted: chart.Row, orchard_last_charted: Year) -> Name? {
   note = try charted.renamed
-  if note.year > last_season { note.from } else { none }
+  if note.year > orchard_last_charted { note.from } else { none }
 }
 
 spec fn new_key(key: Text, new_names: Map<Text, Name>) -> Text { new_names.get(key)?.key else key }
@@ -222,12 +230,13 @@ spec fn gets_own_key(
   new_names: Map<Text, Name>,
   next: Chart,
   charted: chart.Row,
-  last_season: Year,
+  orchard_last_charted: Year,
 ) -> Bool {
   opaque
 
   every key, _ in rows {
-    (new_key(key, new_names) == charted.name.key) == (own_key(next, charted, last_season) == key)
+    (new_key(key, new_names) == charted.name.key)
+      == (own_key(next, charted, orchard_last_charted) == key)
   }
 }
 
@@ -237,11 +246,11 @@ proof fn moves_own_row(
   new_names: Map<Text, Name>,
   next: Chart,
   charted: chart.Row,
-  last_season: Year,
+  orchard_last_charted: Year,
 ) {
   require moves_rows(before, after, new_names)
-  claim if gets_own_key(before, new_names, next, charted, last_season) {
-    finds_own_row(before, after, next, charted, last_season)
+  claim if gets_own_key(before, new_names, next, charted, orchard_last_charted) {
+    finds_own_row(before, after, next, charted, orchard_last_charted)
   }
 }
 

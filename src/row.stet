@@ -57,7 +57,7 @@ pub fn Row.update(edit self, charted: chart.Row, visit: Visit, unit: Unit) {
   // The harm: a tree that was already planted turns up where no tree stood.
   claim if succeeds {
     every stop in stops {
-      if stop.mark is :tree(seen) and seen.planted <= (visit.previous else 0) {
+      if stop.mark is :tree(seen) and seen.planted <= (visit.row_last_charted else 0) {
         spot_at(before, stop.position).standing is not none
       }
     }
@@ -93,13 +93,13 @@ pub fn Row.update(edit self, charted: chart.Row, visit: Visit, unit: Unit) {
 }
 
 // A note that's no newer than the chart just before renames nothing, so it has to be a copy.
-pub fn Row.check_renaming(self, charted: chart.Row, last_season: Year) {
-  claim fails == has_false_renaming(self, charted, last_season)
+pub fn Row.check_renaming(self, charted: chart.Row, orchard_last_charted: Year) {
+  claim fails == has_false_renaming(self, charted, orchard_last_charted)
 
   note = charted.renamed else return
-  if note.year > last_season or @renamings.has((note.year, note.from.key)) { return }
-  message = "row {charted.name.text}: the charts up to {last_season} don't have 'renamed "
-    + "{note.year} from {note.from.text}' for this row. Drop the note, or date it after {last_season}"
+  if note.year > orchard_last_charted or @renamings.has((note.year, note.from.key)) { return }
+  message = "row {charted.name.text}: the charts up to {orchard_last_charted} don't have 'renamed "
+    + "{note.year} from {note.from.text}' for this row. Drop the note, or date it after {orchard_last_charted}"
   fail Mistake { at: charted.at, message }
 }
 
@@ -213,14 +213,15 @@ fn Row.record_trees(edit self, walk: Walk, visit: Visit, unit: Unit) {
   @walk = walk
 }
 
-fn explain(conflict: Conflict, previous: Year) -> Text {
+fn explain(conflict: Conflict, row_last_charted: Year) -> Text {
   match conflict {
-    :old_tree_on_bare_ground => "the {previous} chart has no tree here. A new tree needs a year "
-      + "after {previous}. If this is an old one, check the spacing, gaps and empty spots before it"
-    :note_too_late => "the charts up to {previous} don't have this note. Add it to the one that "
-      + "first shows the work, or date it after {previous}"
+    :old_tree_on_bare_ground => "the {row_last_charted} chart has no tree here. A new tree needs a "
+      + "year after {row_last_charted}. If this is an old one, check the spacing, gaps and empty "
+      + "spots before it"
+    :note_too_late => "the charts up to {row_last_charted} don't have this note. Add it to the one "
+      + "that first shows the work, or date it after {row_last_charted}"
     :regraft_changes_base => "a regrafted tree keeps its rootstock and planting year, but these "
-      + "differ from the {previous} chart's. If it's a new tree, write 'replanted'"
+      + "differ from the {row_last_charted} chart's. If it's a new tree, write 'replanted'"
   }
 }
 
@@ -253,7 +254,7 @@ pub spec fn Row.stands_as_charted(self) -> Bool {
 pub spec fn is_updated(before: Row?, after: Row?, charted: chart.Row, next: Chart) -> Bool {
   opaque
 
-  visit = Visit { file: next.file, season: next.season, previous: before?.season }
+  visit = Visit { file: next.file, season: next.season, row_last_charted: before?.season }
   spots = before?.spots else Map()
   grubbed = before?.grubbed else Set()
   after is some(row)
@@ -298,9 +299,9 @@ pub spec fn has_renaming(charted: chart.Row, year: Year, old_key: Text) -> Bool 
 }
 
 // The line has an old `renamed` note that no earlier chart gave this row.
-pub spec fn has_false_renaming(row: Row?, charted: chart.Row, last_season: Year) -> Bool {
+pub spec fn has_false_renaming(row: Row?, charted: chart.Row, orchard_last_charted: Year) -> Bool {
   charted.renamed is some(note)
-    and note.year <= last_season
+    and note.year <= orchard_last_charted
     and not (row is some(was) and was.renamings.has((note.year, note.from.key)))
 }
 
@@ -322,7 +323,9 @@ spec fn is_cut_short(earlier: Walk, walk: Walk, visit: Visit) -> Bool {
 }
 
 // The line is dated after the row's previous chart.
-spec fn is_new(grubbing: Grubbing, visit: Visit) -> Bool { grubbing.year > (visit.previous else 0) }
+spec fn is_new(grubbing: Grubbing, visit: Visit) -> Bool {
+  grubbing.year > (visit.row_last_charted else 0)
+}
 
 spec fn is_newly_grubbed(position: Distance, walk: Walk, visit: Visit) -> Bool {
   any each in walk.grubbings { is_new(each, visit) and is_within(position, each.stretch) }

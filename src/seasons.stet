@@ -76,7 +76,7 @@ pub fn build(take charts: List<Chart>) -> Orchard {
 
     if index > 0 { check_sequence(charts[index - 1], next) }
     spec before = orchard
-    orchard.follow(next)
+    orchard.apply_chart(next)
     proof keeps_remembering(before, orchard, charts, index)
     proof stays_no_older(before, orchard, charts, index)
     proof keeps_to_charted_rows(before, orchard, charts, index)

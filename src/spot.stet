@@ -52,7 +52,7 @@ pub fn Spot.new() -> Spot {
 }
 
 // The chart that's being applied, and the season of the last one that had this row.
-pub data Visit { file: Text, season: Year, previous: Year? }
+pub data Visit { file: Text, season: Year, row_last_charted: Year? }
 
 // The ways that a line can contradict the earlier charts.
 pub type Conflict = old_tree_on_bare_ground | note_too_late | regraft_changes_base
@@ -60,7 +60,7 @@ pub type Conflict = old_tree_on_bare_ground | note_too_late | regraft_changes_ba
 type Change = unchanged | regrafted | replaced | unresolved
 
 pub fn Visit.is_news(self, year: Year) -> Bool {
-  if @previous is some(previous) { year > previous } else { true }
+  if @row_last_charted is some(season) { year > season } else { true }
 }
 
 fn Tree.has_replanting(self, year: Year) -> Bool { @is_replacement and @planted == year }
@@ -118,11 +118,11 @@ fn tree_of(seen: Sighting) -> Tree {
 
 // The line has a note that's dated after the row's previous chart.
 spec fn notes_replanting(seen: Sighting, visit: Visit) -> Bool {
-  seen.is_replanted and seen.planted > (visit.previous else 0)
+  seen.is_replanted and seen.planted > (visit.row_last_charted else 0)
 }
 
 spec fn notes_regrafting(seen: Sighting, visit: Visit) -> Bool {
-  seen.regrafted is some(year) and year > (visit.previous else 0)
+  seen.regrafted is some(year) and year > (visit.row_last_charted else 0)
 }
 
 pub spec fn Tree.is_as_seen(self, seen: Sighting) -> Bool {
@@ -255,7 +255,7 @@ pub fn Spot.observe(edit self, seen: Sighting, visit: Visit) {
   // On bare ground, an old tree is refused. A new one inherits nothing, and is a replacement just
   // if its line says so or the spot has had a tree since it was last grubbed.
   claim if before.standing is none {
-    if seen.planted <= (visit.previous else 0) {
+    if seen.planted <= (visit.row_last_charted else 0) {
       fails Conflict.old_tree_on_bare_ground
     } else {
       succeeds

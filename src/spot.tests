@@ -2,7 +2,7 @@ import ./words { Words }
 
 // Applies one line for each season from 2021 on.
 fn after(lines: [Str]) -> Spot {
-  var spot = Spot {}, previous: Year? = none
+  var spot = Spot {}, row_last_charted: Year? = none
   for index, line in lines {
     season = Year(2021 + index)
     if line == "empty" {
@@ -12,10 +12,10 @@ fn after(lines: [Str]) -> Spot {
     } else {
       var words = Words(line, 1)
       seen = sighting.read_sighting(edit words, words.location(), season)
-      spot.observe(seen, Visit { file: "test", season, previous })
+      spot.observe(seen, Visit { file: "test", season, row_last_charted })
     }
 
-    previous = season
+    row_last_charted = season
   }
 
   spot
