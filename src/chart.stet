@@ -10,8 +10,10 @@ pub type Unit = m | ft
 // A row line's note that the row went by another name until that year.
 pub data Renaming { year: Year, from: Name }
 
-// `added` is the year that the row was first charted, if its line says so.
-pub data Row { name: Name, at: Location, added: Year?, renamed: Renaming?, walk: Walk }
+// What a row line says after its spacing. `added` has the year that the row was first charted.
+pub type RowNote = nothing | added(Year) | renamed(Renaming)
+
+pub data Row { name: Name, at: Location, note: RowNote, walk: Walk }
 
 pub type Chart {
   pub readonly file: Text,
@@ -218,13 +220,26 @@ fn Reader.read_row(edit self, edit words: Words, at: Location) {
   @row_lines[name.key] = at.line
   if not words.eat("spacing") { fail words.expected("'spacing'") }
   spacing = read_length(edit words)
-  added = if words.eat("added") { read_past_year(edit words, @chart.season) } else { none }
-  if added is not none { refuse_second_note(edit words, "renamed") }
-  renamed = if words.eat("renamed") { read_renaming(edit words, @chart.season) } else { none }
-  if renamed is not none { refuse_second_note(edit words, "added") }
-  @chart.rows.push(Row { name, at, added, renamed, walk: Walk(spacing) })
+  note = read_row_note(edit words, @chart.season)
+  @chart.rows.push(Row { name, at, note, walk: Walk(spacing) })
   @place = :row
   @is_row_sound = true
+}
+
+fn read_row_note(edit words: Words, season: Year) -> RowNote {
+  if words.eat("added") {
+    year = read_past_year(edit words, season)
+    refuse_second_note(edit words, "renamed")
+    return :added(year)
+  }
+
+  if words.eat("renamed") {
+    renaming = read_renaming(edit words, season)
+    refuse_second_note(edit words, "added")
+    return :renamed(renaming)
+  }
+
+  :nothing
 }
 
 // Reads what follows the word "renamed".

@@ -64,7 +64,7 @@ test "units come once, before the rows" {
 
 test "a row may say when it was added, which can't be after the season" {
   rows = parse("test", "season 2024\nrow A spacing 4 added 2024\nrow added spacing 4").rows
-  expect rows[0].added == 2024 and rows[1].added is none
+  expect rows[0].note == :added(2024) and rows[1].note is :nothing
   expect mistakes("season 2024\nrow A spacing 4 added 2025\ntree Gala on M9 planted 2015")
     == "2:23: 2025 is after this chart's season, 2024"
 }
@@ -72,8 +72,8 @@ test "a row may say when it was added, which can't be after the season" {
 test "a row may say when it was renamed, and from what" {
   text = "season 2024\nrow from spacing 4 renamed 2024 from \"North  1\"\nrow renamed spacing 4"
   rows = parse("test", text).rows
-  expect rows[0].renamed is some(note) and note.year == 2024 and note.from == Name("North 1")
-  expect rows[0].added is none and rows[1].renamed is none
+  expect rows[0].note == :renamed(Renaming { year: 2024, from: Name("North 1") })
+  expect rows[1].note is :nothing
 }
 
 test "a renamed note needs a year up to the season and a name, and is its line's only note" {

@@ -34,7 +34,7 @@ pub fn Orchard.apply_chart(edit self, next: Chart) {
   // own.
   claim if succeeds {
     every charted in next.rows {
-      if charted.renamed is some(note) and note.year > old @season {
+      if charted.note is :renamed(note) and note.year > old @season {
         (old @rows).get(note.from.key) is some(was)
           and is_updated(was, @rows.get(charted.name.key), charted, next)
       }
@@ -44,7 +44,7 @@ pub fn Orchard.apply_chart(edit self, next: Chart) {
   // A row that was added after all the others were last charted starts from nothing.
   claim if succeeds {
     every charted in next.rows {
-      if charted.added is some(year) and every _, was in old @rows { year > was.season } {
+      if charted.note is :added(year) and every _, was in old @rows { year > was.season } {
         is_updated(none, @rows.get(charted.name.key), charted, next)
       }
     }
@@ -55,7 +55,7 @@ pub fn Orchard.apply_chart(edit self, next: Chart) {
   spec renamed = @rows
   prove if refusals.is_empty() {
     every charted in next.rows {
-      if charted.renamed is some(note) and note.year > @season {
+      if charted.note is :renamed(note) and note.year > @season {
         (old @rows).get(note.from.key) is some(was)
           and renamed.get(charted.name.key) is some(now)
           and is_same_row(was, now)
@@ -179,7 +179,7 @@ fn Orchard.update_rows(edit self, next: Chart, refusals: Refusals) {
 fn check_new_row(charted: chart.Row, orchard_last_charted: Year, is_old_name: Bool) {
   claim fails == hides_old_tree(charted, orchard_last_charted)
 
-  if charted.added is some(year) and year > orchard_last_charted { return }
+  if charted.note is :added(year) and year > orchard_last_charted { return }
   has_old_tree = charted.walk.stops.any(
     stop => stop.mark is :tree(seen) and seen.planted <= orchard_last_charted
   )
@@ -272,7 +272,7 @@ pub spec fn has_sound_renamings(before: Orchard, next: Chart) -> Bool {
   opaque
 
   before.season >= next.season or every charted in next.rows {
-    if charted.renamed is some(note) {
+    if charted.note is :renamed(note) {
       any key, was in before.rows {
         key_after(key, next, before.season) == charted.name.key
           and if note.year > before.season {

@@ -11,7 +11,7 @@ pub type Refusals = Map<Text, Mistake>
 
 // The line has a note, dated after the chart just before, that its row went by this key until now.
 spec fn takes_from(charted: chart.Row, key: Text, orchard_last_charted: Year) -> Bool {
-  charted.renamed is some(note) and note.year > orchard_last_charted and note.from.key == key
+  charted.note is :renamed(note) and note.year > orchard_last_charted and note.from.key == key
 }
 
 // The name that the chart gives to the row that went by this key, if it renames it.
@@ -31,7 +31,7 @@ pub spec fn key_after(key: Text, next: Chart, orchard_last_charted: Year) -> Tex
 // above renames. The name that it takes is free, or is being given up.
 spec fn can_carry_out(rows: Rows, next: Chart, index: Int, orchard_last_charted: Year) -> Bool {
   if next.rows.get(index) is some(charted)
-      and charted.renamed is some(note)
+      and charted.note is :renamed(note)
       and note.year > orchard_last_charted {
     rows.has(note.from.key)
       and (not any other in next.rows[..index] {
@@ -45,7 +45,7 @@ spec fn can_carry_out(rows: Rows, next: Chart, index: Int, orchard_last_charted:
 // The key that the line's row went by: the one that it renames, or else its own unless that's given
 // up.
 spec fn own_key(next: Chart, charted: chart.Row, orchard_last_charted: Year) -> Text? {
-  if charted.renamed is some(note) and note.year > orchard_last_charted { return note.from.key }
+  if charted.note is :renamed(note) and note.year > orchard_last_charted { return note.from.key }
   is_given_up = any other in next.rows { takes_from(other, charted.name.key, orchard_last_charted) }
   if is_given_up { none } else { charted.name.key }
 }
@@ -111,7 +111,7 @@ pub fn carry_out(
   // No new note is passed over.
   claim if result.is_empty() {
     every charted in next.rows {
-      if charted.renamed is some(note) and note.year > orchard_last_charted {
+      if charted.note is :renamed(note) and note.year > orchard_last_charted {
         before.has(note.from.key)
           and key_after(note.from.key, next, orchard_last_charted) == charted.name.key
       }
@@ -133,7 +133,9 @@ pub fn carry_out(
   }
 
   // Another: a note that's copied forward changes something.
-  claim if every charted in next.rows { (charted.renamed?.year else 0) <= orchard_last_charted } {
+  claim if every charted in next.rows {
+    if charted.note is :renamed(note) { note.year <= orchard_last_charted }
+  } {
     result.is_empty() and identical(rows, before)
   }
 
@@ -155,7 +157,7 @@ pub fn carry_out(
     }
 
     invariant every done in next.rows[..index] {
-      if done.renamed is some(note)
+      if done.note is :renamed(note)
           and note.year > orchard_last_charted
           and rows.has(note.from.key) {
         new_names.get(note.from.key) is some(name)
@@ -208,7 +210,7 @@ pub fn carry_out(
 
 // The name that the line takes its row from. An older note takes nothing.
 fn old_name(charted: chart.Row, orchard_last_charted: Year) -> Name? {
-  note = try charted.renamed
+  :renamed(note) = charted.note else return none
   if note.year > orchard_last_charted { note.from } else { none }
 }
 

@@ -89,14 +89,14 @@ pub fn Row.update(edit self, charted: chart.Row, visit: Visit, unit: Unit) {
   }
 
   remember_grubbings(edit @grubbed, charted.walk)
-  if charted.renamed is some(note) { @renamings.add((note.year, note.from.key)) }
+  if charted.note is :renamed(note) { @renamings.add((note.year, note.from.key)) }
 }
 
 // A note that's no newer than the chart just before renames nothing, so it has to be a copy.
 pub fn Row.check_renaming(self, charted: chart.Row, orchard_last_charted: Year) {
   claim fails == has_false_renaming(self, charted, orchard_last_charted)
 
-  note = charted.renamed else return
+  :renamed(note) = charted.note else return
   if note.year > orchard_last_charted or @renamings.has((note.year, note.from.key)) { return }
   message = "row {charted.name.text}: the charts up to {orchard_last_charted} don't have 'renamed "
     + "{note.year} from {note.from.text}' for this row. Drop the note, or date it after {orchard_last_charted}"
@@ -108,7 +108,7 @@ pub fn Row.check_renaming(self, charted: chart.Row, orchard_last_charted: Year) 
 fn Row.check_added(self, charted: chart.Row) {
   claim fails == is_added_since(charted, @season)
 
-  year = charted.added else return
+  :added(year) = charted.note else return
   if year <= @season { return }
   message = "row {charted.name.text} can't have been added in {year}: a row that was charted in "
     + "{@season} goes by that name. Choose another name, or drop the note if it's the same row"
@@ -295,18 +295,18 @@ spec fn adds_renaming(before: Renamings, after: Renamings, charted: chart.Row) -
 }
 
 pub spec fn has_renaming(charted: chart.Row, year: Year, old_key: Text) -> Bool {
-  charted.renamed is some(note) and note.year == year and note.from.key == old_key
+  charted.note is :renamed(note) and note.year == year and note.from.key == old_key
 }
 
 // The line has an old `renamed` note that no earlier chart gave this row.
 pub spec fn has_false_renaming(row: Row?, charted: chart.Row, orchard_last_charted: Year) -> Bool {
-  charted.renamed is some(note)
+  charted.note is :renamed(note)
     and note.year <= orchard_last_charted
     and not (row is some(was) and was.renamings.has((note.year, note.from.key)))
 }
 
 pub spec fn is_added_since(charted: chart.Row, season: Year) -> Bool {
-  charted.added is some(year) and year > season
+  charted.note is :added(year) and year > season
 }
 
 // An old line has a year and stretch that no earlier chart gave in this row.

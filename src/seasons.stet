@@ -209,7 +209,7 @@ spec fn heeds_renamings(charts: [Chart], index: Int) -> Bool {
   opaque
 
   charts.get(index) is some(given) and every charted in given.rows {
-    if charted.renamed is some(note) {
+    if charted.note is :renamed(note) {
       if charts.get(index - 1) is some(last) and note.year > last.season {
         key_in(charts, index - 1, index, note.from.key) == charted.name.key
           and any earlier in 0..index { charts_row(charts, earlier, index - 1, note.from.key) }
@@ -228,7 +228,7 @@ spec fn takes_over_no_row(charts: [Chart], index: Int) -> Bool {
   opaque
 
   charts.get(index) is some(given) and every charted in given.rows {
-    if charted.added is some(year)
+    if charted.note is :added(year)
         and any earlier in 0..index { charts_row(charts, earlier, index, charted.name.key) } {
       any earlier in 0..index {
         year <= charts[earlier].season and charts_row(charts, earlier, index, charted.name.key)
