@@ -1,8 +1,9 @@
 // The orchard's record, and how one more chart brings it up to date.
 import ./chart { Chart, Unit }
 import ./layout { Distance, Walk }
-import ./renames { Refusals, is_same_row, key_after }
-import ./row { Row, Rows, has_false_renaming, is_added_since, is_updated, spot_at }
+import ./renames { is_same_row, key_after }
+import ./row { Row, Rows, is_updated, spot_at }
+import ./row_notes { Refusals, hides_old_tree, is_added_since }
 import ./sighting { Sighting, Year }
 import ./source { Malformed, Mistake }
 import ./spot { Visit }
@@ -10,7 +11,7 @@ import ./spot { Visit }
 // `old_keys` are those that rows have been renamed from, and only serve to word an error.
 pub data Orchard { season: Year, unit: Unit, rows: Rows = Map(), old_keys: Set<Text> = Set() }
 
-// Carries out the chart's renames, and then updates each row that it has.
+// Judges the notes on the chart's row lines, carries out its renames, and then updates its rows.
 pub fn Orchard.apply_chart(edit self, next: Chart) {
   proved require every _, row in @rows { row.season < next.season }
 
@@ -50,8 +51,15 @@ pub fn Orchard.apply_chart(edit self, next: Chart) {
     }
   }
 
-  // No note is dated after its own chart, so those in the earliest rename nothing.
-  refusals = renames.carry_out(edit @rows, edit @old_keys, next, @season)
+  new_names = renames.asked_for(next, @season)
+  for key, _ in new_names { @old_keys.add(key) }
+  refusals = if @season < next.season {
+    row_notes.judge(@rows, new_names, @old_keys, next, @season)
+  } else {
+    Refusals()
+  }
+
+  renames.carry_out(edit @rows, new_names, next, @season)
   spec renamed = @rows
   prove if refusals.is_empty() {
     every charted in next.rows {
@@ -97,20 +105,6 @@ fn Orchard.update_rows(edit self, next: Chart, refusals: Refusals) {
     has_row(next.rows, key) or identical(@rows.get(key), before.get(key))
   }
 
-  // A new row with an old tree or a `grubbed` line needs its note, in any chart but the earliest.
-  claim if succeeds and old @season < next.season {
-    every charted in next.rows {
-      before.has(charted.name.key) or not hides_old_tree(charted, old @season)
-    }
-  }
-
-  // There too, an old `renamed` note has to be one that its row has had.
-  claim if succeeds and old @season < next.season {
-    every charted in next.rows {
-      not has_false_renaming(before.get(charted.name.key), charted, old @season)
-    }
-  }
-
   claim @season == next.season
   claim if succeeds { @remembers_chart(next) }
   claim if succeeds {
@@ -121,7 +115,6 @@ fn Orchard.update_rows(edit self, next: Chart, refusals: Refusals) {
 
   claim if succeeds and (old self).stands_as_charted() { @stands_as_charted() }
 
-  orchard_last_charted = @season  // For the earliest chart, this is its own.
   @season = next.season
   var mistakes = List<Mistake>()
   for index, charted in next.rows {
@@ -139,13 +132,6 @@ fn Orchard.update_rows(edit self, next: Chart, refusals: Refusals) {
       every done in next.rows[..index] { not refusals.has(done.name.key) }
     }
 
-    invariant if mistakes.is_empty() and orchard_last_charted < next.season {
-      every done in next.rows[..index] {
-        (before.has(done.name.key) or not hides_old_tree(done, orchard_last_charted))
-          and not has_false_renaming(before.get(done.name.key), done, orchard_last_charted)
-      }
-    }
-
     if refusals.get(charted.name.key) is some(mistake) {
       mistakes.push(mistake)
       continue
@@ -158,48 +144,10 @@ fn Orchard.update_rows(edit self, next: Chart, refusals: Refusals) {
       Row { name: charted.name, season: next.season, walk: Walk(charted.walk.spacing) }
     })
 
-    {
-      if orchard_last_charted < next.season {
-        row.check_renaming(charted, orchard_last_charted)
-        if row_last_charted is none {
-          check_new_row(charted, orchard_last_charted, @old_keys.has(charted.name.key))
-        }
-      }
-
-      row.update(charted, visit, next.unit)
-    } catch mistake {
-      mistakes.push(mistake)
-    }
+    row.update(charted, visit, next.unit) catch mistake { mistakes.push(mistake) }
   }
 
   if not mistakes.is_empty() { fail Malformed { file: next.file, mistakes } }
-}
-
-// A row that no earlier chart has may be an old one whose name was mistyped, or is out of date.
-fn check_new_row(charted: chart.Row, orchard_last_charted: Year, is_old_name: Bool) {
-  claim fails == hides_old_tree(charted, orchard_last_charted)
-
-  if charted.note is :added(year) and year > orchard_last_charted { return }
-  has_old_tree = charted.walk.stops.any(
-    stop => stop.mark is :tree(seen) and seen.planted <= orchard_last_charted
-  )
-  if not has_old_tree and charted.walk.grubbings.is_empty() { return }
-
-  sign = if has_old_tree {
-    "a tree that was planted by {orchard_last_charted}"
-  } else {
-    "a 'grubbed' line"
-  }
-
-  why_new = if is_old_name {
-    "was renamed, so this is a new row"
-  } else {
-    "isn't in any earlier chart"
-  }
-
-  message = "row {charted.name.text} {why_new}, but has {sign}. Either correct the name, or "
-    + "write 'added YEAR' on this line, with a year after {orchard_last_charted}"
-  fail Mistake { at: charted.at, message }
 }
 
 // The rest of this file defines the terms that claims use, and none of it runs.
@@ -234,7 +182,9 @@ pub spec fn carries_rows(before: Orchard, after: Orchard, next: Chart) -> Bool {
     after.rows.get(later_key) is some(now)
       and (has_row(next.rows, later_key) or (later_key == key and is_same_row(was, now)))
       and every charted in next.rows {
-        if charted.name.key == later_key { is_updated(was, now, charted, next) }
+        if charted.name.key == later_key {
+          is_updated(was, now, charted, next) and not is_added_since(charted, was.season)
+        }
       }
   }
 }
@@ -256,14 +206,6 @@ pub spec fn adds_rows(before: Orchard, after: Orchard, next: Chart) -> Bool {
 
   adds_each
     and every key, _ in after.rows { is_carried(key, before, next) or has_row(next.rows, key) }
-}
-
-// The row has a tree that was in the ground by that season, or a `grubbed` line that may stand for
-// some, and doesn't say that it was added since.
-pub spec fn hides_old_tree(charted: chart.Row, season: Year) -> Bool {
-  not is_added_since(charted, season)
-    and (not charted.walk.grubbings.is_empty()
-      or any stop in charted.walk.stops { stop.mark is :tree(seen) and seen.planted <= season })
 }
 
 // Unless `next` is the earliest chart, each new `renamed` note names a row that there was, and

@@ -42,11 +42,10 @@ pub fn Row.update(edit self, charted: chart.Row, visit: Visit, unit: Unit) {
 
   claim if succeeds { forgets_nothing(before, @spots) }
 
-  // A row is refused just if it says it was added since its last chart, has a false copy or is cut
-  // short, or a line outside the new stretches is refused at its own spot.
+  // A row is refused just if it has a false copy or is cut short, or a line outside the new
+  // stretches is refused at its own spot.
   claim fails
-    == (is_added_since(charted, old @season)
-      or has_false_copy(old @grubbed, charted.walk, visit)
+    == (has_false_copy(old @grubbed, charted.walk, visit)
       or is_cut_short(old @walk, charted.walk, visit)
       or any stop in stops {
         stop.mark is :tree(seen)
@@ -63,7 +62,6 @@ pub fn Row.update(edit self, charted: chart.Row, visit: Visit, unit: Unit) {
     }
   }
 
-  @check_added(charted)
   @check_copies(charted.walk, visit, unit)
   is_grubbed_to_end =
     charted.walk.grubbings.any(each => each.stretch.end is none and visit.is_news(each.year))
@@ -90,29 +88,6 @@ pub fn Row.update(edit self, charted: chart.Row, visit: Visit, unit: Unit) {
 
   remember_grubbings(edit @grubbed, charted.walk)
   if charted.note is :renamed(note) { @renamings.add((note.year, note.from.key)) }
-}
-
-// A note that's no newer than the chart just before renames nothing, so it has to be a copy.
-pub fn Row.check_renaming(self, charted: chart.Row, orchard_last_charted: Year) {
-  claim fails == has_false_renaming(self, charted, orchard_last_charted)
-
-  :renamed(note) = charted.note else return
-  if note.year > orchard_last_charted or @renamings.has((note.year, note.from.key)) { return }
-  message = "row {charted.name.text}: the charts up to {orchard_last_charted} don't have 'renamed "
-    + "{note.year} from {note.from.text}' for this row. Drop the note, or date it after {orchard_last_charted}"
-  fail Mistake { at: charted.at, message }
-}
-
-// A line that says its row was added after this one was last charted is about another row. A new
-// row passes, since it starts out with its chart's season.
-fn Row.check_added(self, charted: chart.Row) {
-  claim fails == is_added_since(charted, @season)
-
-  :added(year) = charted.note else return
-  if year <= @season { return }
-  message = "row {charted.name.text} can't have been added in {year}: a row that was charted in "
-    + "{@season} goes by that name. Choose another name, or drop the note if it's the same row"
-  fail Mistake { at: charted.at, message }
 }
 
 // A `grubbed` line that's no newer than the row's previous chart can only have been copied forward.
@@ -260,7 +235,6 @@ pub spec fn is_updated(before: Row?, after: Row?, charted: chart.Row, next: Char
   after is some(row)
     and row.walk == charted.walk
     and row.season == next.season
-    and not (before is some(was) and is_added_since(charted, was.season))
     and not (before is some(was) and is_cut_short(was.walk, charted.walk, visit))
     and not has_false_copy(grubbed, charted.walk, visit)
     and adds_grubbings(grubbed, row.grubbed, charted.walk)
@@ -296,17 +270,6 @@ spec fn adds_renaming(before: Renamings, after: Renamings, charted: chart.Row) -
 
 pub spec fn has_renaming(charted: chart.Row, year: Year, old_key: Text) -> Bool {
   charted.note is :renamed(note) and note.year == year and note.from.key == old_key
-}
-
-// The line has an old `renamed` note that no earlier chart gave this row.
-pub spec fn has_false_renaming(row: Row?, charted: chart.Row, orchard_last_charted: Year) -> Bool {
-  charted.note is :renamed(note)
-    and note.year <= orchard_last_charted
-    and not (row is some(was) and was.renamings.has((note.year, note.from.key)))
-}
-
-pub spec fn is_added_since(charted: chart.Row, season: Year) -> Bool {
-  charted.note is :added(year) and year > season
 }
 
 // An old line has a year and stretch that no earlier chart gave in this row.

@@ -3,11 +3,10 @@ part seasons_proofs
 
 import ./chart { Chart }
 import ./layout { Distance, Stretch }
-import ./orchard {
-  Orchard, adds_rows, carries_rows, has_row, has_sound_renamings, hides_old_tree, is_carried,
-}
+import ./orchard { Orchard, adds_rows, carries_rows, has_row, has_sound_renamings, is_carried }
 import ./renames { key_after }
 import ./row { has_grubbing, has_renaming }
+import ./row_notes { hides_old_tree }
 import ./sighting { Sighting, Year }
 import ./source { Malformed, Mistake }
 
