@@ -11,7 +11,20 @@ import ./spot { Visit }
 // `old_keys` are those that rows have been renamed from, and only serve to word an error.
 pub data Orchard { season: Year, unit: Unit, rows: Rows = Map(), old_keys: Set<Text> = Set() }
 
-// Judges the notes on the chart's row lines, carries out its renames, and then updates its rows.
+// In the earliest chart every row is new, and the notes on the row lines are only kept on record.
+pub fn Orchard.new(earliest: Chart) -> Orchard {
+  claim if succeeds { result.has_only(earliest) }
+  claim if succeeds {
+    result.remembers_chart(earliest) and result.stands_as_charted()
+  }
+
+  var orchard = Orchard { season: earliest.season, unit: earliest.unit }
+  orchard.update_rows(earliest, Refusals())
+  orchard
+}
+
+// Judges the notes on a later chart's row lines, carries out its renames, and then updates its
+// rows.
 pub fn Orchard.apply_chart(edit self, next: Chart) {
   proved require every _, row in @rows { row.season < next.season }
 
@@ -53,12 +66,7 @@ pub fn Orchard.apply_chart(edit self, next: Chart) {
 
   new_names = renames.asked_for(next, @season)
   for key, _ in new_names { @old_keys.add(key) }
-  refusals = if @season < next.season {
-    row_notes.judge(@rows, new_names, @old_keys, next, @season)
-  } else {
-    Refusals()
-  }
-
+  refusals = row_notes.judge(@rows, new_names, @old_keys, next, @season)
   renames.carry_out(edit @rows, new_names, next, @season)
   spec renamed = @rows
   prove if refusals.is_empty() {
@@ -173,6 +181,15 @@ pub spec fn has_row(rows: [chart.Row], key: Text) -> Bool {
   any row in rows { row.name.key == key }
 }
 
+// The orchard has just this chart's rows, and each has started from nothing.
+pub spec fn Orchard.has_only(self, given: Chart) -> Bool {
+  @season == given.season
+    and (every charted in given.rows {
+      is_updated(none, @rows.get(charted.name.key), charted, given)
+    })
+    and every key, _ in @rows { has_row(given.rows, key) }
+}
+
 // Each row that there was has the name that `next` gives it, and is updated if `next` has it.
 pub spec fn carries_rows(before: Orchard, after: Orchard, next: Chart) -> Bool {
   opaque
@@ -201,19 +218,19 @@ pub spec fn adds_rows(before: Orchard, after: Orchard, next: Chart) -> Bool {
   adds_each = every charted in next.rows {
     is_carried(charted.name.key, before, next)
       or (is_updated(none, after.rows.get(charted.name.key), charted, next)
-        and not (before.season < next.season and hides_old_tree(charted, before.season)))
+        and not hides_old_tree(charted, before.season))
   }
 
   adds_each
     and every key, _ in after.rows { is_carried(key, before, next) or has_row(next.rows, key) }
 }
 
-// Unless `next` is the earliest chart, each new `renamed` note names a row that there was, and
-// gives it the line's name. The line's row already had each old one.
+// Each new `renamed` note names a row that there was, and gives it the line's name. The line's row
+// already had each old one.
 pub spec fn has_sound_renamings(before: Orchard, next: Chart) -> Bool {
   opaque
 
-  before.season >= next.season or every charted in next.rows {
+  every charted in next.rows {
     if charted.note is :renamed(note) {
       any key, was in before.rows {
         key_after(key, next, before.season) == charted.name.key

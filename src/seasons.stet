@@ -54,8 +54,9 @@ pub fn build(take charts: List<Chart>) -> Orchard {
 
   charts.sort_by(each => each.season)
   proof stable_sorts_agree(charts, in_order, old charts, (a, b) => a.season < b.season)
-  var orchard = Orchard { season: charts[0].season, unit: charts[0].unit }
-  for index, next in charts {
+  var orchard = Orchard(charts[0])
+  proof begins_with_earliest(orchard, charts)
+  for index in 1..charts.size {
     // What's claimed of all the charts holds of those that have been applied so far.
     invariant orchard.stands_as_charted()
     invariant remembers_charts(orchard, charts, index)
@@ -65,7 +66,7 @@ pub fn build(take charts: List<Chart>) -> Orchard {
       any done in charts[..index] { done.season == row.season and has_row(done.rows, key) }
     }
 
-    invariant orchard.season == charts[max(index - 1, 0)].season
+    invariant orchard.season == charts[index - 1].season
     invariant every done in 0..index { has_known_names(charts, done) }
     invariant every done in 0..index { has_true_copies(charts, done) }
     invariant has_only_charted_grubbings(orchard, charts, index)
@@ -73,9 +74,9 @@ pub fn build(take charts: List<Chart>) -> Orchard {
     invariant has_only_charted_renamings(orchard, charts, index)
     invariant every done in 0..index { takes_over_no_row(charts, done) }
 
-    if index > 0 { check_sequence(charts[index - 1], next) }
+    check_sequence(charts[index - 1], charts[index])
     spec before = orchard
-    orchard.apply_chart(next)
+    orchard.apply_chart(charts[index])
     proof keeps_remembering(before, orchard, charts, index)
     proof stays_no_older(before, orchard, charts, index)
     proof keeps_to_charted_rows(before, orchard, charts, index)

@@ -37,14 +37,22 @@ spec fn has_only_charted_renamings(orchard: Orchard, charts: [Chart], count: Int
   }
 }
 
-// `charts[index]` has been followed, and turned `before` into `after`.
+proof fn begins_with_earliest(orchard: Orchard, charts: [Chart]) {
+  require charts.first() is some(earliest)
+    and orchard.has_only(earliest)
+    and orchard.remembers_chart(earliest)
+  claim remembers_charts(orchard, charts, 1) and is_no_older(orchard, charts, 1)
+  claim has_only_charted_rows(orchard, charts, 1)
+  claim has_only_charted_grubbings(orchard, charts, 1)
+  claim has_only_charted_renamings(orchard, charts, 1)
+  claim has_known_names(charts, 0) and has_true_copies(charts, 0) and takes_over_no_row(charts, 0)
+}
+
+// `charts[index]` has been applied, and turned `before` into `after`.
 spec fn is_step(before: Orchard, after: Orchard, charts: [Chart], index: Int) -> Bool {
   charts.get(index) is some(next)
-    and (if index == 0 {
-      before.rows.is_empty()
-    } else {
-      before.season == charts[index - 1].season
-    })
+    and index > 0
+    and before.season == charts[index - 1].season
     and (every earlier in 0..index { charts[earlier].season <= before.season < next.season })
     and carries_rows(before, after, next)
     and adds_rows(before, after, next)
@@ -169,7 +177,7 @@ proof fn finds_heeded_renamings(before: Orchard, after: Orchard, charts: [Chart]
   require is_step(before, after, charts, index), has_sound_renamings(before, charts[index])
   require has_only_charted_rows(before, charts, index)
   require has_only_charted_renamings(before, charts, index)
-  claim index == 0 or heeds_renamings(charts, index)
+  claim heeds_renamings(charts, index)
 
   carries_renamings(before, after, charts, index)
 }
