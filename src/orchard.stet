@@ -146,16 +146,35 @@ fn Orchard.update_rows(edit self, next: Chart, refusals: Refusals) {
     }
 
     prove not has_row(next.rows[..index], charted.name.key)
-    row_last_charted = @rows.get(charted.name.key)?.season
-    visit = Visit { file: next.file, season: next.season, row_last_charted }
-    edit row = @rows.get_or_insert_by(charted.name.key, () => {
-      Row { name: charted.name, season: next.season, walk: Walk(charted.walk.spacing) }
-    })
-
-    row.update(charted, visit, next.unit) catch mistake { mistakes.push(mistake) }
+    update_row(edit @rows, charted, next) catch mistake { mistakes.push(mistake) }
   }
 
   if not mistakes.is_empty() { fail Malformed { file: next.file, mistakes } }
+}
+
+// A new row starts from nothing, and has no previous chart.
+fn update_row(edit rows: Rows, charted: chart.Row, next: Chart) {
+  spec key = charted.name.key
+
+  claim if succeeds {
+    is_updated((old rows).get(key), rows.get(key), charted, next)
+  }
+
+  claim every other: Text {
+    other == key or identical(rows.get(other), (old rows).get(other))
+  }
+
+  if edit rows.get(charted.name.key) is some(row) {
+    row.update(charted, visit_of(next, row.season), next.unit)
+  } else {
+    var row = Row { name: charted.name, season: next.season, walk: Walk(charted.walk.spacing) }
+    row.update(charted, visit_of(next, none), next.unit)
+    rows[charted.name.key] = row
+  }
+}
+
+fn visit_of(next: Chart, row_last_charted: Year?) -> Visit {
+  Visit { file: next.file, season: next.season, row_last_charted }
 }
 
 // The rest of this file defines the terms that claims use, and none of it runs.

@@ -98,7 +98,10 @@ pub fn carry_out(edit rows: Rows, new_names: NewNames, next: Chart, orchard_last
     new_key(key, new_names) == key_after(key, next, orchard_last_charted)
   }
 
-  if not new_names.is_empty() { rows = with_names(replace(edit rows, Map()), new_names) }
+  if new_names.any((key, _) => rows.has(key)) {
+    rows = with_names(replace(edit rows, Map()), new_names)
+  }
+
   prove moves_rows(before, rows, new_names)
   prove every index, charted in next.rows {
     if can_carry_out(before, next, index, orchard_last_charted) {
