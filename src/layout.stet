@@ -166,12 +166,12 @@ fn Walk.last_spacing(self) -> Distance {
 pub fn Walk.is_shorter_than(self, earlier: Walk) -> Bool {
   claim if @last_spacing() == earlier.last_spacing() { result == (@length < earlier.length) }
 
-  // One harm: a row stops short of a spot that it used to have.
+  // A row that stops short of a spot that it used to have is shorter.
   claim if any stop in earlier.stops { stop.mark is not :gap(_) and stop.position >= @length } {
     result
   }
 
-  // The other: a row is refused though it still has its last spot, whatever its spacing is now.
+  // A row that still has its last spot isn't shorter, whatever its spacing is now.
   claim if earlier.stops.last() is some(end) and end.mark is not :gap(_) {
     if any stop in @stops { stop.mark is not :gap(_) and stop.position >= end.position } {
       not result

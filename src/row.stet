@@ -53,7 +53,7 @@ pub fn Row.update(edit self, charted: chart.Row, visit: Visit, unit: Unit) {
           and spot_at(before, stop.position).observed(seen, visit) is none
       })
 
-  // The harm: a tree that was already planted turns up where no tree stood.
+  // A tree that was already planted never turns up where no tree stood.
   claim if succeeds {
     every stop in stops {
       if stop.mark is :tree(seen) and seen.planted <= (visit.row_last_charted else 0) {

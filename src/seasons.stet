@@ -29,25 +29,25 @@ pub fn build(take charts: List<Chart>) -> Orchard {
     }
   }
 
-  // The harm: a tree that any chart shows is missing from the record of that row and position.
+  // Every tree that any chart shows is on record, in that row and at that position.
   claim if succeeds { remembers_charts(result, in_order, in_order.size) }
 
-  // Another: a tree that any earlier chart could have shown comes in under a new row name, unnoted.
+  // A tree that an earlier chart could have shown never comes in under a new row name, unnoted.
   claim if succeeds {
     every index in 0..in_order.size { has_known_names(in_order, index) }
   }
 
-  // Another: a `grubbed` line is passed over as a copy, though no earlier chart has it.
+  // A `grubbed` line is only passed over as a copy if an earlier chart has it.
   claim if succeeds {
     every index in 0..in_order.size { has_true_copies(in_order, index) }
   }
 
-  // Another: after the earliest chart, a `renamed` note is neither carried out nor a true copy.
+  // After the earliest chart, each `renamed` note is either carried out or a true copy.
   claim if succeeds {
     every index in 1..in_order.size { heeds_renamings(in_order, index) }
   }
 
-  // Another: a row that says it was added takes over one that was last charted before then.
+  // A row that says it was added never takes over one that was last charted before then.
   claim if succeeds {
     every index in 0..in_order.size { takes_over_no_row(in_order, index) }
   }

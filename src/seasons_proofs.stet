@@ -1,41 +1,6 @@
-// Lemmas for `build`. Each takes what holds of the charts before `index` one chart further.
+// Lemmas for `build`. The first is about the earliest chart, and each of the others takes what
+// holds of the charts before `index` one chart further.
 part of seasons
-
-spec fn has_only_charted_rows(orchard: Orchard, charts: [Chart], count: Int) -> Bool {
-  opaque
-
-  every key, row in orchard.rows {
-    any done in 0..count {
-      charts.get(done)?.season == row.season and charts_row(charts, done, count - 1, key)
-    }
-  }
-}
-
-spec fn has_only_charted_grubbings(orchard: Orchard, charts: [Chart], count: Int) -> Bool {
-  opaque
-
-  every key: Text, year: Year, stretch: Stretch {
-    if knows_grubbing(orchard, key, year, stretch) {
-      any done in 0..count { charts_grubbing(charts, done, count - 1, key, year, stretch) }
-    }
-  }
-}
-
-spec fn knows_grubbing(orchard: Orchard, key: Text, year: Year, stretch: Stretch) -> Bool {
-  orchard.rows.get(key) is some(row) and row.grubbed.has((year, stretch))
-}
-
-spec fn has_only_charted_renamings(orchard: Orchard, charts: [Chart], count: Int) -> Bool {
-  opaque
-
-  every key, row in orchard.rows {
-    every year: Year, old_key: Text {
-      if row.renamings.has((year, old_key)) {
-        any done in 0..count { charts_renaming(charts, done, count - 1, key, year, old_key) }
-      }
-    }
-  }
-}
 
 proof fn begins_with_earliest(orchard: Orchard, charts: [Chart]) {
   require charts.first() is some(earliest)
@@ -76,15 +41,85 @@ proof fn stays_no_older(before: Orchard, after: Orchard, charts: [Chart], index:
   claim is_no_older(after, charts, index + 1)
 }
 
+// Each row on record comes from a chart, so a row that looks known really is.
+spec fn has_only_charted_rows(orchard: Orchard, charts: [Chart], count: Int) -> Bool {
+  opaque
+
+  every key, row in orchard.rows {
+    any done in 0..count {
+      charts.get(done)?.season == row.season and charts_row(charts, done, count - 1, key)
+    }
+  }
+}
+
+// A row's latest chart is still its own under the name that `charts[index]` gives it.
+proof fn carries_charted_rows(before: Orchard, after: Orchard, charts: [Chart], index: Int) {
+  require is_step(before, after, charts, index)
+  require has_only_charted_rows(before, charts, index)
+  claim every key, was in before.rows {
+    any done in 0..index {
+      charts[done].season == was.season
+        and charts_row(charts, done, index, key_after(key, charts[index], before.season))
+    }
+  }
+}
+
 proof fn keeps_to_charted_rows(before: Orchard, after: Orchard, charts: [Chart], index: Int) {
   require is_step(before, after, charts, index)
   require has_only_charted_rows(before, charts, index)
   claim has_only_charted_rows(after, charts, index + 1)
 
-  prove every key, was in before.rows {
-    any done in 0..index {
-      charts[done].season == was.season
-        and charts_row(charts, done, index, key_after(key, charts[index], before.season))
+  carries_charted_rows(before, after, charts, index)
+}
+
+proof fn finds_known_names(before: Orchard, after: Orchard, charts: [Chart], index: Int) {
+  require is_step(before, after, charts, index)
+  require has_only_charted_rows(before, charts, index)
+  claim has_known_names(charts, index)
+
+  carries_charted_rows(before, after, charts, index)
+}
+
+proof fn finds_no_takeover(before: Orchard, after: Orchard, charts: [Chart], index: Int) {
+  require is_step(before, after, charts, index)
+  require is_no_older(before, charts, index), has_only_charted_rows(before, charts, index)
+  claim takes_over_no_row(charts, index)
+
+  carries_charted_rows(before, after, charts, index)
+  prove every charted in charts[index].rows {
+    every earlier in 0..index {
+      if charts_row(charts, earlier, index, charted.name.key) {
+        is_carried(charted.name.key, before, charts[index])
+      }
+    }
+  }
+}
+
+// Each `grubbed` line on record comes from a chart, so a line that looks like a copy really is.
+spec fn has_only_charted_grubbings(orchard: Orchard, charts: [Chart], count: Int) -> Bool {
+  opaque
+
+  every key: Text, year: Year, stretch: Stretch {
+    if knows_grubbing(orchard, key, year, stretch) {
+      any done in 0..count { charts_grubbing(charts, done, count - 1, key, year, stretch) }
+    }
+  }
+}
+
+spec fn knows_grubbing(orchard: Orchard, key: Text, year: Year, stretch: Stretch) -> Bool {
+  orchard.rows.get(key) is some(row) and row.grubbed.has((year, stretch))
+}
+
+// A row's earlier `grubbed` lines are still its own under the name that `charts[index]` gives it.
+proof fn carries_grubbings(before: Orchard, after: Orchard, charts: [Chart], index: Int) {
+  require is_step(before, after, charts, index)
+  require has_only_charted_grubbings(before, charts, index)
+  claim every key: Text, year: Year, stretch: Stretch {
+    later_key = key_after(key, charts[index], before.season)
+    if knows_grubbing(before, key, year, stretch) {
+      any done in 0..index {
+        charts_grubbing(charts, done, index, later_key, year, stretch)
+      }
     }
   }
 }
@@ -94,32 +129,7 @@ proof fn keeps_to_charted_grubbings(before: Orchard, after: Orchard, charts: [Ch
   require has_only_charted_grubbings(before, charts, index)
   claim has_only_charted_grubbings(after, charts, index + 1)
 
-  prove every key: Text, year: Year, stretch: Stretch {
-    if knows_grubbing(before, key, year, stretch) {
-      any done in 0..index {
-        charts_grubbing(
-          charts,
-          done,
-          index,
-          key_after(key, charts[index], before.season),
-          year,
-          stretch,
-        )
-      }
-    }
-  }
-}
-
-proof fn finds_known_names(before: Orchard, after: Orchard, charts: [Chart], index: Int) {
-  require is_step(before, after, charts, index)
-  require has_only_charted_rows(before, charts, index)
-  claim has_known_names(charts, index)
-
-  prove every key, _ in before.rows {
-    any done in 0..index {
-      charts_row(charts, done, index, key_after(key, charts[index], before.season))
-    }
-  }
+  carries_grubbings(before, after, charts, index)
 }
 
 proof fn finds_true_copies(before: Orchard, after: Orchard, charts: [Chart], index: Int) {
@@ -127,21 +137,7 @@ proof fn finds_true_copies(before: Orchard, after: Orchard, charts: [Chart], ind
   require is_no_older(before, charts, index), has_only_charted_grubbings(before, charts, index)
   claim has_true_copies(charts, index)
 
-  prove every key: Text, year: Year, stretch: Stretch {
-    if knows_grubbing(before, key, year, stretch) {
-      any done in 0..index {
-        charts_grubbing(
-          charts,
-          done,
-          index,
-          key_after(key, charts[index], before.season),
-          year,
-          stretch,
-        )
-      }
-    }
-  }
-
+  carries_grubbings(before, after, charts, index)
   spec next = charts[index]
   prove every charted in next.rows {
     every earlier in 0..index {
@@ -165,21 +161,17 @@ proof fn finds_true_copies(before: Orchard, after: Orchard, charts: [Chart], ind
   }
 }
 
-proof fn keeps_to_charted_renamings(before: Orchard, after: Orchard, charts: [Chart], index: Int) {
-  require is_step(before, after, charts, index)
-  require has_only_charted_renamings(before, charts, index)
-  claim has_only_charted_renamings(after, charts, index + 1)
+// Each `renamed` note on record comes from a chart, so a note that looks like a copy really is.
+spec fn has_only_charted_renamings(orchard: Orchard, charts: [Chart], count: Int) -> Bool {
+  opaque
 
-  carries_renamings(before, after, charts, index)
-}
-
-proof fn finds_heeded_renamings(before: Orchard, after: Orchard, charts: [Chart], index: Int) {
-  require is_step(before, after, charts, index), has_sound_renamings(before, charts[index])
-  require has_only_charted_rows(before, charts, index)
-  require has_only_charted_renamings(before, charts, index)
-  claim heeds_renamings(charts, index)
-
-  carries_renamings(before, after, charts, index)
+  every key, row in orchard.rows {
+    every year: Year, old_key: Text {
+      if row.renamings.has((year, old_key)) {
+        any done in 0..count { charts_renaming(charts, done, count - 1, key, year, old_key) }
+      }
+    }
+  }
 }
 
 // A row's earlier notes are still its own under the name that `charts[index]` gives it.
@@ -198,24 +190,19 @@ proof fn carries_renamings(before: Orchard, after: Orchard, charts: [Chart], ind
   }
 }
 
-proof fn finds_no_takeover(before: Orchard, after: Orchard, charts: [Chart], index: Int) {
+proof fn keeps_to_charted_renamings(before: Orchard, after: Orchard, charts: [Chart], index: Int) {
   require is_step(before, after, charts, index)
-  require is_no_older(before, charts, index), has_only_charted_rows(before, charts, index)
-  claim takes_over_no_row(charts, index)
+  require has_only_charted_renamings(before, charts, index)
+  claim has_only_charted_renamings(after, charts, index + 1)
 
-  spec next = charts[index]
-  prove every key, was in before.rows {
-    any done in 0..index {
-      charts[done].season == was.season
-        and charts_row(charts, done, index, key_after(key, next, before.season))
-    }
-  }
+  carries_renamings(before, after, charts, index)
+}
 
-  prove every charted in next.rows {
-    every earlier in 0..index {
-      if charts_row(charts, earlier, index, charted.name.key) {
-        is_carried(charted.name.key, before, next)
-      }
-    }
-  }
+proof fn finds_heeded_renamings(before: Orchard, after: Orchard, charts: [Chart], index: Int) {
+  require is_step(before, after, charts, index), has_sound_renamings(before, charts[index])
+  require has_only_charted_rows(before, charts, index)
+  require has_only_charted_renamings(before, charts, index)
+  claim heeds_renamings(charts, index)
+
+  carries_renamings(before, after, charts, index)
 }

@@ -283,7 +283,7 @@ pub fn Spot.observe(edit self, seen: Sighting, visit: Visit) {
       and new.graft.is_regraft == (seen.regrafted is not none)
   }
 
-  // The harms: the record disagrees with the chart, or loses or rewrites a tree.
+  // The record agrees with the chart, and never loses or rewrites a tree.
   claim if succeeds { @standing is some(now) and now.is_as_seen(seen) }
   claim @trees().size >= before.trees().size
   claim every index, was in before.trees() { continues(was, @trees()[index]) }
