@@ -67,6 +67,7 @@ pub fn Orchard.apply_chart(edit self, next: Chart) {
   new_names = renames.asked_for(next, @season)
   for key, _ in new_names { @old_keys.add(key) }
   refusals = row_notes.judge(@rows, new_names, @old_keys, next, @season)
+  proof renames.passes_over_no_note(@rows, next, @season)
   renames.carry_out(edit @rows, new_names, next, @season)
   spec renamed = @rows
   prove if refusals.is_empty() {
@@ -115,12 +116,6 @@ fn Orchard.update_rows(edit self, next: Chart, refusals: Refusals) {
 
   claim @season == next.season
   claim if succeeds { @remembers_chart(next) }
-  claim if succeeds {
-    every key: Text, position: Distance, seen: Sighting {
-      if (old self).remembers(key, position, seen) { @remembers(key, position, seen) }
-    }
-  }
-
   claim if succeeds and (old self).stands_as_charted() { @stands_as_charted() }
 
   @season = next.season

@@ -55,16 +55,6 @@ pub fn carry_out(edit rows: Rows, new_names: NewNames, next: Chart, orchard_last
     }
   }
 
-  // No new note is passed over.
-  claim if is_allowed {
-    every charted in next.rows {
-      if charted.note is :renamed(note) and note.year > orchard_last_charted {
-        before.has(note.from.key)
-          and key_after(note.from.key, next, orchard_last_charted) == charted.name.key
-      }
-    }
-  }
-
   // No row is lost under another's name.
   claim if is_allowed {
     every key, was in before {
@@ -261,6 +251,20 @@ spec fn gets_own_key(
   every key, _ in rows {
     (new_key(key, new_names) == charted.name.key)
       == (own_key(next, charted, orchard_last_charted) == key)
+  }
+}
+
+// If every rename is allowed, each new note gives its line's name to the row that it names.
+pub proof fn passes_over_no_note(rows: Rows, next: Chart, orchard_last_charted: Year) {
+  claim if every index in 0..next.rows.size {
+    can_carry_out(rows, next, index, orchard_last_charted)
+  } {
+    every charted in next.rows {
+      if charted.note is :renamed(note) and note.year > orchard_last_charted {
+        rows.has(note.from.key)
+          and key_after(note.from.key, next, orchard_last_charted) == charted.name.key
+      }
+    }
   }
 }
 

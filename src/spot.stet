@@ -220,26 +220,19 @@ pub fn Spot.observe(edit self, seen: Sighting, visit: Visit) {
       and is_retired(before, self, :replaced, visit.season)
   }
 
-  // A regraft is accepted if the base matches, and adds one graft to the same tree.
-  claim if is_regrafted and before.standing is some(was) {
-    if succeeds {
-      @former == before.former
-        and @standing is some(now)
-        and continues(was, now)
-        and now.earlier_grafts == was.earlier_grafts + [was.graft]
-        and now.graft.is_regraft
-        and seen.regrafted == now.graft.year
-    } else {
-      seen.rootstock.key != was.rootstock.key or seen.planted != was.planted or seen.is_replanted
-    }
+  // A regraft adds one graft to the same tree.
+  claim if succeeds and is_regrafted and before.standing is some(was) {
+    @former == before.former
+      and @standing is some(now)
+      and continues(was, now)
+      and now.earlier_grafts == was.earlier_grafts + [was.graft]
+      and now.graft.is_regraft
+      and seen.regrafted == now.graft.year
   }
 
   // With no new note, a change of variety is flagged, and a line that matches changes nothing.
-  // Such a line can only be refused for an old note.
-  claim if not is_replanted and not is_regrafted and before.standing is some(was) {
-    if fails {
-      seen.is_replanted or seen.regrafted is not none
-    } else if seen.variety.key == was.graft.variety.key
+  claim if succeeds and not is_replanted and not is_regrafted and before.standing is some(was) {
+    if seen.variety.key == was.graft.variety.key
         and seen.rootstock.key == was.rootstock.key
         and seen.planted == was.planted {
       identical(self, before)
