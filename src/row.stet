@@ -5,7 +5,7 @@ import ./layout { Distance, Grubbing, Stop, Stretch, Walk, has_tree_at, is_withi
 import ./names { Name }
 import ./sighting { Sighting, Year }
 import ./source { Mistake }
-import ./spot { Conflict, Spot, Visit, is_retired }
+import ./spot { Conflict, Spot, Visit, has_ended }
 
 type Spots = Map<Distance, Spot>
 
@@ -302,7 +302,7 @@ spec fn starts_over(before: Spots, after: Spots, walk: Walk, visit: Visit) -> Bo
       ends_each = every position: Distance {
         if is_within(position, each.stretch) {
           now = spot_at(after, position)
-          is_retired(spot_at(before, position), now, :grubbed(each.year), visit.season)
+          has_ended(spot_at(before, position), now, :grubbed(each.year), visit.season)
             and (now.is_fresh or has_tree_at(walk.stops, position))
         }
       }
@@ -328,7 +328,7 @@ spec fn is_grubbed_at(
     and after.remembers_all_of(before)
     and every each in walk.grubbings {
       if is_new(each, visit) and is_within(position, each.stretch) {
-        after.is_fresh and is_retired(before, after, :grubbed(each.year), visit.season)
+        after.is_fresh and has_ended(before, after, :grubbed(each.year), visit.season)
       }
     }
 }
@@ -387,6 +387,6 @@ spec fn clears_the_rest(before: Spots, after: Spots, stops: [Stop], season: Year
 
 spec fn is_cleared(before: Spot, after: Spot, season: Year) -> Bool {
   after.standing is none
-    and is_retired(before, after, :removed, season)
+    and has_ended(before, after, :removed, season)
     and after.is_fresh == before.is_fresh
 }

@@ -193,7 +193,7 @@ spec fn continues(earlier: Tree, later: Tree) -> Bool {
 }
 
 // The standing tree, if there was one, has joined the former ones with this fate and season.
-pub spec fn is_retired(before: Spot, after: Spot, fate: Fate, season: Year) -> Bool {
+pub spec fn has_ended(before: Spot, after: Spot, fate: Fate, season: Year) -> Bool {
   if before.standing is some(tree) {
     after.former == before.former + [FormerTree { tree, fate, season }]
   } else {
@@ -217,7 +217,7 @@ pub fn Spot.observe(edit self, seen: Sighting, visit: Visit) {
       and new.earlier_grafts.is_empty()
       and new.doubt is none
       and @trees() == before.trees() + [new]
-      and is_retired(before, self, :replaced, visit.season)
+      and has_ended(before, self, :replaced, visit.season)
   }
 
   // A regraft adds one graft to the same tree.
@@ -241,7 +241,7 @@ pub fn Spot.observe(edit self, seen: Sighting, visit: Visit) {
         and now.doubt == Doubt { file: visit.file, at: seen.at, season: visit.season }
         and now.earlier_grafts.is_empty()
         and @trees() == before.trees() + [now]
-        and is_retired(before, self, :unresolved, visit.season)
+        and has_ended(before, self, :unresolved, visit.season)
     }
   }
 
@@ -299,11 +299,11 @@ pub fn Spot.observe(edit self, seen: Sighting, visit: Visit) {
       @standing = Tree { ..tree, graft: graft_of(seen), earlier_grafts }
     }
     :replaced => {
-      retire(edit @standing, edit @former, :replaced, visit.season)
+      end_tree(edit @standing, edit @former, :replaced, visit.season)
       @standing = tree_of(seen)
     }
     :unresolved => {
-      retire(edit @standing, edit @former, :unresolved, visit.season)
+      end_tree(edit @standing, edit @former, :unresolved, visit.season)
       doubt = Doubt { file: visit.file, at: seen.at, season: visit.season }
       @standing = Tree { ..tree_of(seen), doubt }
     }
@@ -313,19 +313,19 @@ pub fn Spot.observe(edit self, seen: Sighting, visit: Visit) {
 // Records that a chart shows no tree here.
 pub fn Spot.clear(edit self, season: Year) {
   claim @standing is none and @trees() == (old self).trees()
-  claim is_retired(old self, self, :removed, season) and @is_fresh == old @is_fresh
+  claim has_ended(old self, self, :removed, season) and @is_fresh == old @is_fresh
   claim @remembers_all_of(old self)
 
-  retire(edit @standing, edit @former, :removed, season)
+  end_tree(edit @standing, edit @former, :removed, season)
 }
 
 // Records that the ground was grubbed in `year`, whether or not a tree stood here.
 pub fn Spot.grub(edit self, year: Year, season: Year) {
   claim @standing is none and @trees() == (old self).trees()
-  claim is_retired(old self, self, :grubbed(year), season) and @is_fresh
+  claim has_ended(old self, self, :grubbed(year), season) and @is_fresh
   claim @remembers_all_of(old self)
 
-  retire(edit @standing, edit @former, :grubbed(year), season)
+  end_tree(edit @standing, edit @former, :grubbed(year), season)
   @is_fresh = true
 }
 
@@ -338,6 +338,6 @@ pub fn Spot.observed(self, seen: Sighting, visit: Visit) -> Spot? {
 }
 
 // This takes a Spot's fields, since the Spot's claims don't hold until the next tree is in place.
-fn retire(edit standing: Tree?, edit former: List<FormerTree>, fate: Fate, season: Year) {
+fn end_tree(edit standing: Tree?, edit former: List<FormerTree>, fate: Fate, season: Year) {
   if standing.take() is some(tree) { former.push(FormerTree { tree, fate, season }) }
 }
