@@ -1,8 +1,8 @@
 // Draws a sound chart, damages some of its lines, and checks that the errors point at the damage
 // and at nothing else. The expected places are counted as the text is written.
 import ./chart
+import ./helpers { gala, orchard_of_files }
 import ./layout { Distance }
-import ./seasons
 import ./source { Location }
 
 // Each kind of word, as it may be written and as it may not.
@@ -237,8 +237,6 @@ test "each harm to each word is located" {
   for kind in Kind.all { check(header, [(kind, style), (:empty, plain)], false) }
 }
 
-const gala = "tree Gala on M9 planted 2015"
-
 // A line of the 2023 chart, and what the 2024 chart has in its place.
 table Edit        | before: Str | after: Str                                   | is_wrong: Bool {
   same_tree       | gala        | gala                                         | false
@@ -278,8 +276,7 @@ test "each row's first contradiction is located" (rows: List<EditedRow>) {
     if first is some(at) { expected.push(at) }
   }
 
-  charts: List<chart.Chart> = [chart.parse("after", after), chart.parse("before", before)]
-  _ = seasons.build(charts) catch e {
+  _ = orchard_of_files([("after", after), ("before", before)]) catch e {
     expect e.file == "after" and e.mistakes.map(each => each.at) == expected
     return
   }

@@ -1,5 +1,6 @@
 // These tests run the real main on a simulated machine.
 import server/scenarios { CommandResult, run_command, start_command, write_file }
+import ./helpers { gala, with_line_breaks }
 
 const chart_2021: [u8] = embed "../examples/2021.chart"
 const chart_2024: [u8] = embed "../examples/2024.chart"
@@ -64,11 +65,10 @@ test "charts that contradict each other give no inventory" with scenarios {
 // their lines.
 fn run_on(charts: [Str]) -> CommandResult {
   names = charts.map(text => "{text.trim_prefix("season ")[..4]}.chart")
-  for index, text in charts { write_file("./{names[index]}", text.replace("; ", "\n")) }
+  for index, text in charts { write_file("./{names[index]}", with_line_breaks(text)) }
   run_command(names.join(" "))
 }
 
-const gala = "tree Gala on M9 planted 2015"
 const galas_2021 = "season 2021; row 1 spacing 4; tree Gala on M9 planted 2015 x3"
 
 test "a mistyped row is refused, and isn't counted twice" with scenarios {

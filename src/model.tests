@@ -1,7 +1,6 @@
 // Plays out the seasons of an imaginary orchard, charts each one, and checks that the report tells
 // what really happened. The model knows the events, and works nothing out from the charts.
-import ./chart
-import ./seasons
+import ./helpers { orchard_of_files }
 import ./report
 
 type Variety = cox | fuji | gala
@@ -338,13 +337,10 @@ fn table_lines(text: Str, title: Str) -> List<Text> {
 }
 
 test "the report tells what happened" (plans: Seasons) {
-  var real = RealOrchard {}, charts = List<chart.Chart>()
+  var real = RealOrchard {}, files = List<(Text, Text)>()
   for plan in plans {
     text = real.play(plan)
-    charts.insert(
-      if plan.is_named_first { 0 } else { charts.size },
-      chart.parse("{real.season}", text),
-    )
+    files.insert(if plan.is_named_first { 0 } else { files.size }, ("{real.season}", text))
   }
 
   standing = real.lines(spot => if spot.tree is some(tree) {
@@ -357,7 +353,7 @@ test "the report tells what happened" (plans: Seasons) {
     real.rows.filter(row => row.charted_in < real.season and (row.reach > 0 or row.plot.start > 0))
   changes = real.lines(spot => copy spot.changes)
 
-  written = report.write(seasons.build(charts))
+  written = report.write(orchard_of_files(files))
   expect table_lines(written.text, "Inventory for {real.season}")
       .filter(line => not line.contains("("))
     == standing

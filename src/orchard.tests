@@ -1,73 +1,46 @@
-import ./seasons
-
-const gala = "tree Gala on M9 planted 2015"
-
-// A chart of one row. Semicolons separate its lines.
-fn row_a(season: Int, marks: Str) -> Text { "season {season}; row A spacing 4; {marks}" }
-
-// Lists each spot's standing variety and its former trees' fates, or else the mistakes.
-fn outcome(texts: [Text]) -> Text {
-  var charts = List<Chart>()
-  for index, text in texts {
-    charts.push(chart.parse("c{index}", text.replace("; ", "\n")))
-  }
-
-  orchard = seasons.build(charts) catch e {
-    return e.mistakes.map(each => "{each.at.in_file(e.file)}: {each.message}").join("\n")
-  }
-
-  var parts = List<Text>()
-  for _, row in orchard.rows {
-    for position, each in row.spots {
-      variety = each.standing?.graft.variety.text else "none"
-      fates = each.former.map(former => "/{former.fate}").join("")
-      parts.push("{row.name.text}{layout.show(position)}={variety}{fates}")
-    }
-  }
-
-  parts.join(" ")
-}
+import ./helpers { gala, row_a, spots_or_errors }
 
 test "an empty spot or a gap removes a tree and moves no other" {
   hole = each("empty", "gap 4", "gap 1.5; gap 2.5")
-  expect outcome([row_a(2023, "{gala} x3"), row_a(2024, "{gala}; {hole}; {gala}")])
+  expect spots_or_errors([row_a(2023, "{gala} x3"), row_a(2024, "{gala}; {hole}; {gala}")])
     == "A0=Gala A4=none/removed A8=Gala"
 }
 
 test "charts are applied by season, whatever their order" {
-  expect outcome([row_a(2024, "tree Fuji on M9 replanted 2022"), row_a(2020, gala)])
+  expect spots_or_errors([row_a(2024, "tree Fuji on M9 replanted 2022"), row_a(2020, gala)])
     == "A0=Fuji/replaced"
 }
 
 test "a row that a chart leaves out stays as it was" {
   charts: List<Text> = [row_a(2021, gala), "season 2023; row B spacing 3 added 2023; {gala}"]
-  expect outcome(charts) == "A0=Gala B0=Gala"
+  expect spots_or_errors(charts) == "A0=Gala B0=Gala"
 
   // Its notes are judged by when the row was last charted.
-  expect outcome(charts + [row_a(2024, "tree Fuji on M9 planted 2015 regrafted 2022")])
+  expect spots_or_errors(charts + [row_a(2024, "tree Fuji on M9 planted 2015 regrafted 2022")])
     == "A0=Fuji B0=Gala"
 }
 
 test "new trees may fill a gap, lengthen a row or stand closer" {
   fuji = "tree Fuji on G41 planted 2024"
-  expect outcome([row_a(2023, "gap 4; {gala}"), row_a(2024, "{fuji}; {gala}; {fuji}")])
+  expect spots_or_errors([row_a(2023, "gap 4; {gala}"), row_a(2024, "{fuji}; {gala}; {fuji}")])
     == "A4=Gala A0=Fuji A8=Fuji"
   closer = "season 2024; row a spacing 3; tree Fuji on G41 replanted 2024 x3"
-  expect outcome([row_a(2023, "{gala} x2"), closer])
+  expect spots_or_errors([row_a(2023, "{gala} x2"), closer])
     == "A0=Fuji/replaced A4=none/removed A3=Fuji A6=Fuji"
 }
 
 test "a row that's interplanted still ends at the same tree" {
   fuji = "tree Fuji on G41 planted 2024"
   closer = "season 2024; row A spacing 2; {gala}; {fuji}; {gala}"
-  expect outcome([row_a(2023, "{gala} x2"), closer]) == "A0=Gala A4=Gala A2=Fuji"
-  expect outcome([row_a(2023, "{gala} x2; empty"), closer]).contains("long here, but was")
+  expect spots_or_errors([row_a(2023, "{gala} x2"), closer]) == "A0=Gala A4=Gala A2=Fuji"
+  expect spots_or_errors([row_a(2023, "{gala} x2; empty"), closer]).contains("long here, but was")
 }
 
 test "a later chart has to repeat a spacing, or the old trees would move" {
   before = row_a(2023, "{gala}; spacing 2; {gala} x2")
-  expect outcome([before, before.replace("2023", "2024")]) == "A0=Gala A4=Gala A6=Gala"
-  expect outcome([before, row_a(2024, "{gala} x3")]).starts_with("c1:3:1: row A at 8 m: the 2023")
+  expect spots_or_errors([before, before.replace("2023", "2024")]) == "A0=Gala A4=Gala A6=Gala"
+  expect spots_or_errors([before, row_a(2024, "{gala} x3")])
+    .starts_with("c1:3:1: row A at 8 m: the 2023")
 }
 
 test "whether a row is shorter goes by the spacing of its last spot, or else its row line's" {
@@ -82,17 +55,20 @@ test "whether a row is shorter goes by the spacing of its last spot, or else its
     ("gap 12", "spacing 1; gap 9", true),
     ("gap 12; spacing 1", "gap 8; spacing 1; empty", false),
   )
-  expect outcome([row_a(2023, before), row_a(2024, after)]).contains("long here") == is_shorter
+  expect spots_or_errors([row_a(2023, before), row_a(2024, after)]).contains("long here")
+    == is_shorter
 }
 
 test "deleting a tree's line or a gap is refused" {
-  expect outcome([row_a(2023, "{gala}; {each(gala, "gap 4")}; {gala}"), row_a(2024, "{gala} x2")])
-    .starts_with("c1:2:1: row A is 8 m long here, but was 12 m in 2023.")
+  expect spots_or_errors([
+    row_a(2023, "{gala}; {each(gala, "gap 4")}; {gala}"),
+    row_a(2024, "{gala} x2"),
+  ]).starts_with("c1:2:1: row A is 8 m long here, but was 12 m in 2023.")
 }
 
 test "a longer gap is refused, even among trees planted in the previous chart's season" {
   tree = "tree Gala on M9 {each("planted 2015", "planted 2023", "replanted 2023")}"
-  expect outcome([row_a(2023, "gap 2; {tree} x3"), row_a(2024, "gap 2.5; {tree} x3")])
+  expect spots_or_errors([row_a(2023, "gap 2; {tree} x3"), row_a(2024, "gap 2.5; {tree} x3")])
     .starts_with("c1:4:1: row A at 2.5 m: the 2023 chart has no tree here.")
 }
 
@@ -102,7 +78,7 @@ test "each row reports its first contradiction" {
     2024,
     "tree Fuji on G41 planted 2015 regrafted 2024 x2; row B spacing 4; {gala} regrafted 2020",
   )
-  lines = outcome([before, after]).lines().map(line => Text(line.cut('.').0))
+  lines = spots_or_errors([before, after]).lines().map(line => Text(line.cut('.').0))
   expect lines == [
     "c1:3:1: row A at 0 m: a regrafted tree keeps its rootstock and planting year, but these "
       + "differ from the 2023 chart's",
@@ -111,10 +87,10 @@ test "each row reports its first contradiction" {
 }
 
 test "charts need different seasons and the same units" {
-  expect outcome(["season 2023", "season 2023"]) == "c1:1:8: c0 is also a chart of 2023"
-  expect outcome(["season 2023", "season 2024; units ft"])
+  expect spots_or_errors(["season 2023", "season 2023"]) == "c1:1:8: c0 is also a chart of 2023"
+  expect spots_or_errors(["season 2023", "season 2024; units ft"])
     == "c1:2:7: this chart is in ft, but c0 is in m"
-  expect outcome(["season 2023; units ft", "season 2024"])
+  expect spots_or_errors(["season 2023; units ft", "season 2024"])
     == "c1:1:8: this chart is in m, but c0 is in ft"
 }
 
@@ -134,8 +110,8 @@ test "adding or deleting any line before a tree is refused" (
   start = before.map(each => "{each.text}; ").join("")
   end = after.map(each => "{each.text}; ").join("") + gala + "; empty".repeat(trailing_empties % 3)
   (short, long) = (start + end, "{start}{line.text}; {end}")
-  expect outcome([row_a(2023, long), row_a(2024, short)]).contains("long here, but was")
-  expect outcome([row_a(2023, short), row_a(2024, long)]).contains("chart has no tree here")
+  expect spots_or_errors([row_a(2023, long), row_a(2024, short)]).contains("long here, but was")
+  expect spots_or_errors([row_a(2023, short), row_a(2024, long)]).contains("chart has no tree here")
 }
 
 // Years are drawn as how long before the chart's season they are.
@@ -176,8 +152,9 @@ test "a new row is refused just if it has an old tree or a grubbed line, and no 
     if row.grubbed is some(ago) { lines.push("grubbed {2024 - ago}") }
   }
 
-  reported =
-    outcome([lines.join("; ")] + texts.values()).lines().filter(line => line.starts_with("c"))
+  reported = spots_or_errors([lines.join("; ")] + texts.values())
+    .lines()
+    .filter(line => line.starts_with("c"))
   expect reported.map(line => Text(line.cut_text(" isn't in any earlier chart").0)) == expected
 }
 
@@ -186,11 +163,11 @@ test "an added note is refused just if it's dated after its row's previous chart
   year = each(2019..=2024)
   row = "season 2024; row a spacing 4 added {year}"
   if year <= 2021 {
-    expect outcome(charts + ["{row}; {gala}"]) == "A0=Gala"
+    expect spots_or_errors(charts + ["{row}; {gala}"]) == "A0=Gala"
   } else {
     // It comes ahead of a short row, a false copy and a tree's own mistake.
     reported =
-      outcome(charts + ["{row}; {each(gala, "", "grubbed 2020", "{gala} regrafted 2020")}"])
+      spots_or_errors(charts + ["{row}; {each(gala, "", "grubbed 2020", "{gala} regrafted 2020")}"])
     expect reported.starts_with("c2:2:1: row a can't have been added")
       and reported.lines().size == 1
   }
@@ -208,30 +185,33 @@ test "grubbing ends just the trees in its stretch" {
     ),
     ("{gala} x3; grubbed 2022", "A0=Gala A4=Gala A8=Gala"),
   )
-  expect outcome([row_a(2021, "{gala} x3"), row_a(2024, marks)]) == expected
+  expect spots_or_errors([row_a(2021, "{gala} x3"), row_a(2024, marks)]) == expected
 }
 
 test "only a new line with no end lets a row get shorter" {
   var charts: List<Text> = [row_a(2021, "{gala} x3")]
-  expect outcome(charts + [row_a(2024, "{gala}; grubbed 2022 to {each(8, 12, 99)}; empty")])
+  expect spots_or_errors(charts + [row_a(2024, "{gala}; grubbed 2022 to {each(8, 12, 99)}; empty")])
     .starts_with("c1:2:1: row A is 8 m long here, but was 12 m in 2021.")
 
   charts.push(row_a(2023, "{gala}; grubbed 2022; empty x2"))
-  expect outcome(charts + [row_a(2024, "{each(gala, "grubbed 2024 to 4; empty")}; grubbed 2022")])
-    .starts_with("c2:2:1: row A is 4 m long here, but was 12 m in 2023.")
+  expect spots_or_errors(
+    charts + [row_a(2024, "{each(gala, "grubbed 2024 to 4; empty")}; grubbed 2022")]
+  ).starts_with("c2:2:1: row A is 4 m long here, but was 12 m in 2023.")
 }
 
 test "a grubbed line is judged by when its row was last charted" {
-  expect outcome([row_a(2021, gala), "season 2023", row_a(2024, "grubbed 2022")])
+  expect spots_or_errors([row_a(2021, gala), "season 2023", row_a(2024, "grubbed 2022")])
     == "A0=none/grubbed(2022)"
 }
 
 test "a stretch doesn't excuse the trees outside it" {
   before = row_a(2021, "{gala} x3")
-  expect outcome([before, row_a(2024, "grubbed 2022 to 8; gap 8.5; {gala}")])
+  expect spots_or_errors([before, row_a(2024, "grubbed 2022 to 8; gap 8.5; {gala}")])
     .starts_with("c1:5:1: row A at 8.5 m: the 2021 chart has no tree here.")
-  expect outcome([before, row_a(2024, "tree Fuji on M9 planted 2022; grubbed 2022 to 8; gap 8")])
-    == "A0=Fuji/unresolved A4=none/grubbed(2022) A8=none/removed"
+  expect spots_or_errors([
+    before,
+    row_a(2024, "tree Fuji on M9 planted 2022; grubbed 2022 to 8; gap 8"),
+  ]) == "A0=Fuji/unresolved A4=none/grubbed(2022) A8=none/removed"
 }
 
 test "an old grubbed line needs an earlier one with the same row, year and stretch" {
@@ -241,7 +221,7 @@ test "an old grubbed line needs an earlier one with the same row, year and stret
     row_a(2023, "{gala}; empty; {gala}"),
   ]
   copied = "{gala}; grubbed 2022 to 8.0; empty; {gala}; row b spacing 4; grubbed 2019 to 4"
-  expect outcome(charts + [row_a(2024, copied)]) == outcome(charts)
+  expect spots_or_errors(charts + [row_a(2024, copied)]) == spots_or_errors(charts)
 
   // Each of these rows is too short as well, and has a contradiction on an earlier line.
   wrong = each(
@@ -251,9 +231,9 @@ test "an old grubbed line needs an earlier one with the same row, year and stret
     "grubbed 2022",
     "gap 1; grubbed 2022 to 8",
   )
-  reported = outcome(charts + [row_a(2024, "{gala} regrafted 2020; {wrong}")])
+  reported = spots_or_errors(charts + [row_a(2024, "{gala} regrafted 2020; {wrong}")])
   expect reported.starts_with("c3:{4 + wrong.count(";")}:1: row A: the charts up to 2023 don't")
   expect reported.lines().size == 1
-  expect outcome(charts + [row_a(2024, "grubbed 2019 to 4; gap 12")])
+  expect spots_or_errors(charts + [row_a(2024, "grubbed 2019 to 4; gap 12")])
     .starts_with("c3:3:1: row A: the charts up to 2023 don't have a grubbing in 2019 from 0 m to 4")
 }

@@ -1,14 +1,6 @@
-import ./seasons
+import ./helpers { orchard_of }
 
-// Semicolons separate a chart's lines.
-fn report_of(texts: [Str]) -> Report {
-  var charts = List<chart.Chart>()
-  for index, text in texts {
-    charts.push(chart.parse("c{index}", text.replace("; ", "\n")))
-  }
-
-  write(seasons.build(charts))
-}
+fn report_of(texts: [Text]) -> Report { write(orchard_of(texts)) }
 
 test "one chart gives an inventory and totals" {
   report = report_of([

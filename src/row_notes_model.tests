@@ -1,8 +1,7 @@
 // Draws charts whose row lines have any notes at all, and checks that just the wrong lines are
 // blamed, each for its own mistake. Each row has one tree, at a position of its own, so a line
 // that's judged against another row gets an error too.
-import ./chart { Chart }
-import ./seasons
+import ./helpers { orchard_of }
 
 type Sign = a | b | c | d
 
@@ -30,7 +29,12 @@ data WrittenLine { sign: Sign, added: Int? = none, renamed: Renaming? = none }
 data RealRow { gap: Int, planted: Int, charted_in: Int, renamings: List<Renaming> = [] }
 
 // The orchard as the charts that were accepted leave it.
-data Record { charts: List<Chart> = [], rows: Map<Sign, RealRow> = Map(), gap: Int = 1000 }
+data Record {
+  charts: List<Text> = [],
+  season: Int? = none,
+  rows: Map<Sign, RealRow> = Map(),
+  gap: Int = 1000,
+}
 
 fn Record.write(self, line: Line, season: Int) -> WrittenLine {
   sign = line.sign
@@ -49,7 +53,7 @@ fn Record.write(self, line: Line, season: Int) -> WrittenLine {
 // The old name in the line's `renamed` note, if that's dated after the chart just before.
 fn Record.takes_from(self, line: WrittenLine) -> Sign? {
   note = try line.renamed
-  if note.year > (try @charts.last()).season { note.from } else { none }
+  if note.year > (try @season) { note.from } else { none }
 }
 
 fn Record.is_given_up(self, sign: Sign, lines: [WrittenLine]) -> Bool {
@@ -85,8 +89,8 @@ fn WrittenLine.text(self, row: RealRow) -> Text {
 }
 
 // Each mistake's line, and which fault it names, or else its whole message.
-fn reported(charts: [Chart]) -> List<(Int, Text)> {
-  _ = seasons.build(charts) catch e {
+fn reported(charts: [Text]) -> List<(Int, Text)> {
+  _ = orchard_of(charts) catch e {
     return e.mistakes.map(each => {
       fault = Fault.all.first_where(fault => each.message.contains(fault.words))
       (each.at.line, Text(fault?.name else each.message))
@@ -117,9 +121,9 @@ fn Record.check(edit self, lines: [WrittenLine], season: Int) -> List<WrittenLin
     rows[line.sign] = row
   }
 
-  charts = @charts + [chart.parse("{season}", text)]
+  charts = @charts + [text]
   expect reported(charts) == expected
-  if expected.is_empty() { self = Record { charts, rows, gap: @gap } }
+  if expected.is_empty() { self = Record { charts, season, rows, gap: @gap } }
   sound
 }
 
