@@ -61,619 +61,577 @@ test "charts that contradict each other give no inventory" with scenarios {
   })
 }
 
-// Runs the command on these charts, each in a file that's named for its season. Semicolons separate
-// their lines.
-fn run_on(charts: [Str]) -> CommandResult {
-  names = charts.map(text => "{text.trim_prefix("season ")[..4]}.chart")
-  for index, text in charts { write_file("./{names[index]}", with_line_breaks(text)) }
-  run_command(names.join(" "))
+// Runs the command on a machine that has just these files, each given by its name and its text.
+fn run_with(files: [(Text, Text)], arguments: Str) -> CommandResult {
+  var ended: CommandResult? = none
+  scenarios.run(main, autostart: false, () => {
+    for (name, text) in files { write_file("./{name}", text) }
+    ended = run_command(arguments)
+  })
+
+  ended else panic("the scene has run")
+}
+
+// Runs the command on these charts, each in a file that's named for its season.
+pub fn run_on(charts: [Str]) -> CommandResult {
+  files = charts.map(text => ("{text.trim_prefix("season ")[..4]}.chart", with_line_breaks(text)))
+  run_with(files, files.map(file => copy file.0).join(" "))
 }
 
 const galas_2021 = "season 2021; row 1 spacing 4; tree Gala on M9 planted 2015 x3"
 
 test "a mistyped row is refused, and isn't counted twice" with scenarios {
-  with_examples(() => {
-    mistyped = "season 2024; row 01 spacing 4; tree Gala on M9 planted 2015 x3"
-    expect run_on([galas_2021, mistyped]) == CommandResult {
-      exit_code: 2,
-      stderr: "2024.chart:2:1: row 01 isn't in any earlier chart, but has a tree that was planted "
-        + "by 2021. Either correct the name, or write 'added YEAR' on this line, with a year after "
-        + "2021\n",
-    }
-  })
+  mistyped = "season 2024; row 01 spacing 4; tree Gala on M9 planted 2015 x3"
+  expect run_on([galas_2021, mistyped]) == CommandResult {
+    exit_code: 2,
+    stderr: "2024.chart:2:1: row 01 isn't in any earlier chart, but has a tree that was planted "
+      + "by 2021. Either correct the name, or write 'added YEAR' on this line, with a year after "
+      + "2021\n",
+  }
 }
 
 test "a note that's copied forward doesn't excuse a later change of name" with scenarios {
-  with_examples(() => {
-    ended = run_on([
-      galas_2021,
-      "season 2024; row 2 spacing 5 added 2024; tree Cox on MM106 planted 1998",
-      "season 2025; ; row Two spacing 5 added 2024; tree Cox on MM106 planted 1998",
-    ])
-    expect ended.exit_code == 2 and ended.stdout == ""
-    expect ended.stderr.starts_with("2025.chart:3:1: row Two isn't in any earlier chart")
-  })
+  ended = run_on([
+    galas_2021,
+    "season 2024; row 2 spacing 5 added 2024; tree Cox on MM106 planted 1998",
+    "season 2025; ; row Two spacing 5 added 2024; tree Cox on MM106 planted 1998",
+  ])
+  expect ended.exit_code == 2 and ended.stdout == ""
+  expect ended.stderr.starts_with("2025.chart:3:1: row Two isn't in any earlier chart")
 }
 
 test "a new row needs a note only for old trees, and the report never shows it" with scenarios {
-  with_examples(() => {
-    rows = "row 1 spacing 4; tree Gala on M9 planted 2015 x3; row 2 spacing 5 added 2024; "
-      + "tree Cox on MM106 planted 2021; row 3 spacing 3; tree Fuji on G41 planted 2022"
-    stdout = """
-      Inventory for 2025
-      Row  Position  Variety  Rootstock  Planted  Age  Status    Graft history
-      1         0 m  Gala     M9         2015      10  original  Gala 2015
-      1         4 m  Gala     M9         2015      10  original  Gala 2015
-      1         8 m  Gala     M9         2015      10  original  Gala 2015
-      2         0 m  Cox      MM106      2021       4  original  Cox 2021
-      3         0 m  Fuji     G41        2022       3  original  Fuji 2022
+  rows = "row 1 spacing 4; tree Gala on M9 planted 2015 x3; row 2 spacing 5 added 2024; "
+    + "tree Cox on MM106 planted 2021; row 3 spacing 3; tree Fuji on G41 planted 2022"
+  stdout = """
+    Inventory for 2025
+    Row  Position  Variety  Rootstock  Planted  Age  Status    Graft history
+    1         0 m  Gala     M9         2015      10  original  Gala 2015
+    1         4 m  Gala     M9         2015      10  original  Gala 2015
+    1         8 m  Gala     M9         2015      10  original  Gala 2015
+    2         0 m  Cox      MM106      2021       4  original  Cox 2021
+    3         0 m  Fuji     G41        2022       3  original  Fuji 2022
 
-      Totals by variety
-      Variety        Trees  Of them unresolved
-      Cox                1                   0
-      Fuji               1                   0
-      Gala               3                   0
-      All varieties      5                   0
+    Totals by variety
+    Variety        Trees  Of them unresolved
+    Cox                1                   0
+    Fuji               1                   0
+    Gala               3                   0
+    All varieties      5                   0
 
-      """
-    expect run_on([galas_2021, "season 2024; {rows}", "season 2025; {rows}"])
-      == CommandResult { exit_code: 0, stdout }
-  })
+    """
+  expect run_on([galas_2021, "season 2024; {rows}", "season 2025; {rows}"])
+    == CommandResult { exit_code: 0, stdout }
 }
 
 test "a curly apostrophe doesn't make another row or variety" with scenarios {
-  with_examples(() => {
-    row = `row "Miller's" spacing 4; tree "Cox's Orange" on M9 planted 2015 x2`
-    stdout = """
-      Inventory for 2024
-      Row       Position  Variety       Rootstock  Planted  Age  Status    Graft history
-      Miller's       0 m  Cox's Orange  M9         2015       9  original  Cox's Orange 2015
-      Miller's       4 m  Cox's Orange  M9         2015       9  original  Cox's Orange 2015
+  row = `row "Miller's" spacing 4; tree "Cox's Orange" on M9 planted 2015 x2`
+  stdout = """
+    Inventory for 2024
+    Row       Position  Variety       Rootstock  Planted  Age  Status    Graft history
+    Miller's       0 m  Cox's Orange  M9         2015       9  original  Cox's Orange 2015
+    Miller's       4 m  Cox's Orange  M9         2015       9  original  Cox's Orange 2015
 
-      Totals by variety
-      Variety        Trees  Of them unresolved
-      Cox's Orange       2                   0
-      All varieties      2                   0
+    Totals by variety
+    Variety        Trees  Of them unresolved
+    Cox's Orange       2                   0
+    All varieties      2                   0
 
-      """
-    expect run_on(["season 2021; {row}", "season 2024; {row.replace("'", "’")}"])
-      == CommandResult { exit_code: 0, stdout }
-  })
+    """
+  expect run_on(["season 2021; {row}", "season 2024; {row.replace("'", "’")}"])
+    == CommandResult { exit_code: 0, stdout }
 }
 
 test "Turkish capitals don't make another row or variety" with scenarios {
-  with_examples(() => {
-    base = "on M9 planted 2015"
-    ended = run_on([
-      "season 2021; row \"Sıra 1\" spacing 4; tree \"Amasya Misketi\" {base}; "
-        + "tree \"AMASYA MİSKETİ\" {base}; tree Sarı {base}; tree Sarma {base}",
-      "season 2024; row \"SIRA 1\" spacing 4; tree \"Amasya Misketi\" {base} x2; "
-        + "tree SARI {base}; tree Sarma {base}",
-    ])
-    stdout = """
-      Inventory for 2024
-      Row     Position  Variety         Rootstock  Planted  Age  Status    Graft history
-      Sıra 1       0 m  Amasya Misketi  M9         2015       9  original  Amasya Misketi 2015
-      Sıra 1       4 m  AMASYA MİSKETİ  M9         2015       9  original  AMASYA MİSKETİ 2015
-      Sıra 1       8 m  Sarı            M9         2015       9  original  Sarı 2015
-      Sıra 1      12 m  Sarma           M9         2015       9  original  Sarma 2015
+  base = "on M9 planted 2015"
+  ended = run_on([
+    "season 2021; row \"Sıra 1\" spacing 4; tree \"Amasya Misketi\" {base}; "
+      + "tree \"AMASYA MİSKETİ\" {base}; tree Sarı {base}; tree Sarma {base}",
+    "season 2024; row \"SIRA 1\" spacing 4; tree \"Amasya Misketi\" {base} x2; "
+      + "tree SARI {base}; tree Sarma {base}",
+  ])
+  stdout = """
+    Inventory for 2024
+    Row     Position  Variety         Rootstock  Planted  Age  Status    Graft history
+    Sıra 1       0 m  Amasya Misketi  M9         2015       9  original  Amasya Misketi 2015
+    Sıra 1       4 m  AMASYA MİSKETİ  M9         2015       9  original  AMASYA MİSKETİ 2015
+    Sıra 1       8 m  Sarı            M9         2015       9  original  Sarı 2015
+    Sıra 1      12 m  Sarma           M9         2015       9  original  Sarma 2015
 
-      Totals by variety
-      Variety         Trees  Of them unresolved
-      Amasya Misketi      2                   0
-      Sarı                1                   0
-      Sarma               1                   0
-      All varieties       4                   0
+    Totals by variety
+    Variety         Trees  Of them unresolved
+    Amasya Misketi      2                   0
+    Sarı                1                   0
+    Sarma               1                   0
+    All varieties       4                   0
 
-      """
-    expect ended == CommandResult { exit_code: 0, stdout }
-  })
+    """
+  expect ended == CommandResult { exit_code: 0, stdout }
 }
 
 test "a name in curly quotes is refused" with scenarios {
-  with_examples(() => {
-    trees = "tree Fuji on M9 planted 2015; tree “Fuji” on M9 planted 2015"
-    expect run_on(["season 2024; row A spacing 4; {trees}"]) == CommandResult {
-      exit_code: 2,
-      stderr: "2024.chart:4:6: use straight quotes (\") around a name, and not curly ones\n",
-    }
-  })
+  trees = "tree Fuji on M9 planted 2015; tree “Fuji” on M9 planted 2015"
+  expect run_on(["season 2024; row A spacing 4; {trees}"]) == CommandResult {
+    exit_code: 2,
+    stderr: "2024.chart:4:6: use straight quotes (\") around a name, and not curly ones\n",
+  }
 }
 
 const four_galas = "season 2021; row A spacing 4; tree Gala on M9 planted 2015 x4; empty"
 
 test "a check catches a miscounted run" with scenarios {
-  with_examples(() => {
-    miscounted = "season 2024; row A spacing 4; tree Gala on M9 planted 2015 x3; empty; at 20; "
-      + "tree Fuji on M9 planted 2023; at 24"
-    expect run_on([four_galas, miscounted]) == CommandResult {
-      exit_code: 2,
-      stderr: "2024.chart:5:4: the row's lines above come to 16 m, and not 20 m. Check their "
-        + "counts, empty spots and gaps\n",
-    }
-  })
+  miscounted = "season 2024; row A spacing 4; tree Gala on M9 planted 2015 x3; empty; at 20; "
+    + "tree Fuji on M9 planted 2023; at 24"
+  expect run_on([four_galas, miscounted]) == CommandResult {
+    exit_code: 2,
+    stderr: "2024.chart:5:4: the row's lines above come to 16 m, and not 20 m. Check their "
+      + "counts, empty spots and gaps\n",
+  }
 }
 
 test "true checks aren't in the report" with scenarios {
-  with_examples(() => {
-    fuji = "tree Fuji on M9 planted 2023"
-    checked = "season 2024; row A spacing 4; at 0; {gala}; empty; {gala} x2; empty; at 20; {fuji}; "
-      + "gap 6.5; at 30.500; {fuji}; at 34.5"
-    stdout = """
-      Inventory for 2024
-      Row  Position  Variety         Rootstock  Planted  Age  Status    Graft history
-      A         0 m  Gala            M9         2015       9  original  Gala 2015
-      A         4 m  (empty)
-      A         8 m  Gala            M9         2015       9  original  Gala 2015
-      A        12 m  Gala            M9         2015       9  original  Gala 2015
-      A        16 m  (empty)
-      A        20 m  Fuji            M9         2023       1  original  Fuji 2023
-      A        24 m  (gap of 6.5 m)
-      A      30.5 m  Fuji            M9         2023       1  original  Fuji 2023
+  fuji = "tree Fuji on M9 planted 2023"
+  checked = "season 2024; row A spacing 4; at 0; {gala}; empty; {gala} x2; empty; at 20; {fuji}; "
+    + "gap 6.5; at 30.500; {fuji}; at 34.5"
+  stdout = """
+    Inventory for 2024
+    Row  Position  Variety         Rootstock  Planted  Age  Status    Graft history
+    A         0 m  Gala            M9         2015       9  original  Gala 2015
+    A         4 m  (empty)
+    A         8 m  Gala            M9         2015       9  original  Gala 2015
+    A        12 m  Gala            M9         2015       9  original  Gala 2015
+    A        16 m  (empty)
+    A        20 m  Fuji            M9         2023       1  original  Fuji 2023
+    A        24 m  (gap of 6.5 m)
+    A      30.5 m  Fuji            M9         2023       1  original  Fuji 2023
 
-      Former trees
-      Row  Position  Rootstock  Planted  Fate             Graft history
-      A         4 m  M9         2015     removed by 2024  Gala 2015
+    Former trees
+    Row  Position  Rootstock  Planted  Fate             Graft history
+    A         4 m  M9         2015     removed by 2024  Gala 2015
 
-      Totals by variety
-      Variety        Trees  Of them unresolved
-      Fuji               2                   0
-      Gala               3                   0
-      All varieties      5                   0
+    Totals by variety
+    Variety        Trees  Of them unresolved
+    Fuji               2                   0
+    Gala               3                   0
+    All varieties      5                   0
 
-      """
-    expect run_on([four_galas, checked]) == CommandResult { exit_code: 0, stdout }
-  })
+    """
+  expect run_on([four_galas, checked]) == CommandResult { exit_code: 0, stdout }
 }
 
 test "part of a row is grubbed and planted more closely" with scenarios {
-  with_examples(() => {
-    ended = run_on([
-      "season 2021; row A spacing 4; tree Cox on MM106 planted 1998 x4",
-      "season 2024; row A spacing 4; tree Cox on MM106 planted 1998; grubbed 2023 to 12; spacing 2.5; tree Gala on M9 planted 2023 x2; tree Gala on M9 replanted 2024; gap 0.5; spacing 4; at 12; tree Fuji on MM106 planted 1998 regrafted 2022",
-    ])
-    expect ended.exit_code == 0
-    expect ended.stdout == """
-      Inventory for 2024
-      Row  Position  Variety         Rootstock  Planted  Age  Status       Graft history
-      A         0 m  Cox             MM106      1998      26  original     Cox 1998
-      A         4 m  Gala            M9         2023       1  original     Gala 2023
-      A       6.5 m  Gala            M9         2023       1  original     Gala 2023
-      A         9 m  Gala            M9         2024       0  replacement  Gala 2024
-      A      11.5 m  (gap of 0.5 m)
-      A        12 m  Fuji            MM106      1998      26  regrafted    Cox 1998 > Fuji 2022
+  ended = run_on([
+    "season 2021; row A spacing 4; tree Cox on MM106 planted 1998 x4",
+    "season 2024; row A spacing 4; tree Cox on MM106 planted 1998; grubbed 2023 to 12; "
+      + "spacing 2.5; tree Gala on M9 planted 2023 x2; tree Gala on M9 replanted 2024; gap 0.5; "
+      + "spacing 4; at 12; tree Fuji on MM106 planted 1998 regrafted 2022",
+  ])
+  expect ended.exit_code == 0
+  expect ended.stdout == """
+    Inventory for 2024
+    Row  Position  Variety         Rootstock  Planted  Age  Status       Graft history
+    A         0 m  Cox             MM106      1998      26  original     Cox 1998
+    A         4 m  Gala            M9         2023       1  original     Gala 2023
+    A       6.5 m  Gala            M9         2023       1  original     Gala 2023
+    A         9 m  Gala            M9         2024       0  replacement  Gala 2024
+    A      11.5 m  (gap of 0.5 m)
+    A        12 m  Fuji            MM106      1998      26  regrafted    Cox 1998 > Fuji 2022
 
-      Former trees
-      Row  Position  Rootstock  Planted  Fate             Graft history
-      A         4 m  MM106      1998     grubbed in 2023  Cox 1998
-      A         8 m  MM106      1998     grubbed in 2023  Cox 1998
+    Former trees
+    Row  Position  Rootstock  Planted  Fate             Graft history
+    A         4 m  MM106      1998     grubbed in 2023  Cox 1998
+    A         8 m  MM106      1998     grubbed in 2023  Cox 1998
 
-      Totals by variety
-      Variety        Trees  Of them unresolved
-      Cox                1                   0
-      Fuji               1                   0
-      Gala               3                   0
-      All varieties      5                   0
+    Totals by variety
+    Variety        Trees  Of them unresolved
+    Cox                1                   0
+    Fuji               1                   0
+    Gala               3                   0
+    All varieties      5                   0
 
-      """
-  })
+    """
 }
 
 test "grubbed ground starts over, and an unresolved change there stays flagged" with scenarios {
-  with_examples(() => {
-    ended = run_on([
-      "season 2019; row A spacing 4; tree Cox on M9 planted 2000 x2",
-      "season 2021; row A spacing 4; tree Fuji on M9 planted 2000; empty",
-      "season 2022; row A spacing 4; grubbed 2022",
-      "season 2024; row A spacing 4; tree Gala on G41 planted 2024 x2",
-    ])
-    expect ended.exit_code == 1
-    expect ended.stdout == """
-      Inventory for 2024
-      Row  Position  Variety  Rootstock  Planted  Age  Status    Graft history
-      A         0 m  Gala     G41        2024       0  original  Gala 2024
-      A         4 m  Gala     G41        2024       0  original  Gala 2024
+  ended = run_on([
+    "season 2019; row A spacing 4; tree Cox on M9 planted 2000 x2",
+    "season 2021; row A spacing 4; tree Fuji on M9 planted 2000; empty",
+    "season 2022; row A spacing 4; grubbed 2022",
+    "season 2024; row A spacing 4; tree Gala on G41 planted 2024 x2",
+  ])
+  expect ended.exit_code == 1
+  expect ended.stdout == """
+    Inventory for 2024
+    Row  Position  Variety  Rootstock  Planted  Age  Status    Graft history
+    A         0 m  Gala     G41        2024       0  original  Gala 2024
+    A         4 m  Gala     G41        2024       0  original  Gala 2024
 
-      Former trees
-      Row  Position  Rootstock  Planted  Fate                Graft history
-      A         0 m  M9         2000     unresolved in 2021  Cox 2000
-      A         0 m  M9         ?        grubbed in 2022     ? > Fuji by 2021
-      A         4 m  M9         2000     removed by 2021     Cox 2000
+    Former trees
+    Row  Position  Rootstock  Planted  Fate                Graft history
+    A         0 m  M9         2000     unresolved in 2021  Cox 2000
+    A         0 m  M9         ?        grubbed in 2022     ? > Fuji by 2021
+    A         4 m  M9         2000     removed by 2021     Cox 2000
 
-      Totals by variety
-      Variety        Trees  Of them unresolved
-      Gala               2                   0
-      All varieties      2                   0
+    Totals by variety
+    Variety        Trees  Of them unresolved
+    Gala               2                   0
+    All varieties      2                   0
 
-      Unresolved: note 'regrafted YEAR' or 'replanted YEAR' on each of these chart lines
-      Row  Position  Was              Became            Chart line
-      A         0 m  Cox on M9, 2000  Fuji on M9, 2000  2021.chart:3:1
+    Unresolved: note 'regrafted YEAR' or 'replanted YEAR' on each of these chart lines
+    Row  Position  Was              Became            Chart line
+    A         0 m  Cox on M9, 2000  Fuji on M9, 2000  2021.chart:3:1
 
-      """
-  })
+    """
 }
 
 test "an old tree in a stretch is refused" with scenarios {
-  with_examples(() => {
-    ended = run_on([
-      "season 2024; row A spacing 4; grubbed 2023 to 8; tree Gala on M9 planted 2023; tree Cox on MM106 planted 1998 x2",
-    ])
-    expect ended.exit_code == 2 and ended.stdout == ""
-    expect ended.stderr.starts_with("2024.chart:5:1: this tree, at 4 m, is in the stretch")
-  })
+  ended = run_on([
+    "season 2024; row A spacing 4; grubbed 2023 to 8; tree Gala on M9 planted 2023; "
+      + "tree Cox on MM106 planted 1998 x2",
+  ])
+  expect ended.exit_code == 2 and ended.stdout == ""
+  expect ended.stderr.starts_with("2024.chart:5:1: this tree, at 4 m, is in the stretch")
 }
 
 test "a row that's only grubbed part of the way can't get shorter" with scenarios {
-  with_examples(() => {
-    ended = run_on([
-      "season 2021; row A spacing 4; tree Cox on MM106 planted 1998 x3; gap 2",
-      "season 2024; row A spacing 4; grubbed 2023 to 4; empty; tree Cox on MM106 planted 1998 x2; spacing 1",
-    ])
-    expect ended.exit_code == 2 and ended.stdout == ""
-    expect ended.stderr.starts_with("2024.chart:2:1: row A is 12 m long here, but was 14 m")
-  })
+  ended = run_on([
+    "season 2021; row A spacing 4; tree Cox on MM106 planted 1998 x3; gap 2",
+    "season 2024; row A spacing 4; grubbed 2023 to 4; empty; tree Cox on MM106 planted 1998 x2; "
+      + "spacing 1",
+  ])
+  expect ended.exit_code == 2 and ended.stdout == ""
+  expect ended.stderr.starts_with("2024.chart:2:1: row A is 12 m long here, but was 14 m")
 }
 
 test "a copied grubbed line changes nothing, even after a chart has dropped it" with scenarios {
-  with_examples(() => {
-    ended = run_on([
-      "season 2019; row A spacing 4; tree Cox on M9 planted 2000 x2",
-      "season 2021; row A spacing 4; grubbed 2020; tree Gala on G41 planted 2020 x2",
-      "season 2022; row A spacing 4; tree Gala on G41 planted 2020; empty",
-      "season 2024; row A spacing 4; grubbed 2020; tree Gala on G41 planted 2020; tree Gala on G41 planted 2023",
-    ])
-    expect ended.exit_code == 0
-    expect ended.stdout == """
-      Inventory for 2024
-      Row  Position  Variety  Rootstock  Planted  Age  Status       Graft history
-      A         0 m  Gala     G41        2020       4  original     Gala 2020
-      A         4 m  Gala     G41        2023       1  replacement  Gala 2023
+  ended = run_on([
+    "season 2019; row A spacing 4; tree Cox on M9 planted 2000 x2",
+    "season 2021; row A spacing 4; grubbed 2020; tree Gala on G41 planted 2020 x2",
+    "season 2022; row A spacing 4; tree Gala on G41 planted 2020; empty",
+    "season 2024; row A spacing 4; grubbed 2020; tree Gala on G41 planted 2020; "
+      + "tree Gala on G41 planted 2023",
+  ])
+  expect ended.exit_code == 0
+  expect ended.stdout == """
+    Inventory for 2024
+    Row  Position  Variety  Rootstock  Planted  Age  Status       Graft history
+    A         0 m  Gala     G41        2020       4  original     Gala 2020
+    A         4 m  Gala     G41        2023       1  replacement  Gala 2023
 
-      Former trees
-      Row  Position  Rootstock  Planted  Fate             Graft history
-      A         0 m  M9         2000     grubbed in 2020  Cox 2000
-      A         4 m  M9         2000     grubbed in 2020  Cox 2000
-      A         4 m  G41        2020     removed by 2022  Gala 2020
+    Former trees
+    Row  Position  Rootstock  Planted  Fate             Graft history
+    A         0 m  M9         2000     grubbed in 2020  Cox 2000
+    A         4 m  M9         2000     grubbed in 2020  Cox 2000
+    A         4 m  G41        2020     removed by 2022  Gala 2020
 
-      Totals by variety
-      Variety        Trees  Of them unresolved
-      Gala               2                   0
-      All varieties      2                   0
+    Totals by variety
+    Variety        Trees  Of them unresolved
+    Gala               2                   0
+    All varieties      2                   0
 
-      """
-  })
+    """
 }
 
 test "an old grubbed line that no earlier chart has is refused" with scenarios {
-  with_examples(() => {
-    ended = run_on([
-      "season 2021; row A spacing 4; tree Cox on MM106 planted 1998 x3",
-      "season 2024; row A spacing 4; tree Cox on MM106 planted 1998; grubbed 2021",
-    ])
-    expect ended.exit_code == 2 and ended.stdout == ""
-    expect ended.stderr.starts_with("2024.chart:4:1: row A: the charts up to 2021 don't have")
-  })
+  ended = run_on([
+    "season 2021; row A spacing 4; tree Cox on MM106 planted 1998 x3",
+    "season 2024; row A spacing 4; tree Cox on MM106 planted 1998; grubbed 2021",
+  ])
+  expect ended.exit_code == 2 and ended.stdout == ""
+  expect ended.stderr.starts_with("2024.chart:4:1: row A: the charts up to 2021 don't have")
 }
 
 test "a mistyped row is refused even if it's been grubbed" with scenarios {
-  with_examples(() => {
-    ended = run_on([
-      "season 2021; row 1 spacing 4; tree Cox on MM106 planted 1998 x3",
-      "season 2024; row 01 spacing 2; grubbed 2022; tree Gala on M9 planted 2023 x6",
-    ])
-    expect ended.exit_code == 2 and ended.stdout == ""
-    expect ended.stderr.starts_with(
-      "2024.chart:2:1: row 01 isn't in any earlier chart, but has a 'grubbed'"
-    )
-  })
+  ended = run_on([
+    "season 2021; row 1 spacing 4; tree Cox on MM106 planted 1998 x3",
+    "season 2024; row 01 spacing 2; grubbed 2022; tree Gala on M9 planted 2023 x6",
+  ])
+  expect ended.exit_code == 2 and ended.stdout == ""
+  expect ended.stderr.starts_with(
+    "2024.chart:2:1: row 01 isn't in any earlier chart, but has a 'grubbed'"
+  )
 }
 
 test "one row is grubbed and planted more closely, and another is retired" with scenarios {
-  with_examples(() => {
-    ended = run_on([
-      "season 2021; row A spacing 4; tree Cox on MM106 planted 1998 x3; row B spacing 5; tree Bramley on M25 planted 1970",
-      "season 2024; row A spacing 2; grubbed 2022; tree Gala on M9 planted 2023 x3; row B spacing 5; grubbed 2024",
-      "season 2025; row A spacing 2; grubbed 2022; tree Gala on M9 planted 2023 x3",
-    ])
-    expect ended.exit_code == 0
-    expect ended.stdout == """
-      Inventory for 2025
-      Row  Position  Variety  Rootstock  Planted  Age  Status    Graft history
-      A         0 m  Gala     M9         2023       2  original  Gala 2023
-      A         2 m  Gala     M9         2023       2  original  Gala 2023
-      A         4 m  Gala     M9         2023       2  original  Gala 2023
+  ended = run_on([
+    "season 2021; row A spacing 4; tree Cox on MM106 planted 1998 x3; row B spacing 5; "
+      + "tree Bramley on M25 planted 1970",
+    "season 2024; row A spacing 2; grubbed 2022; tree Gala on M9 planted 2023 x3; "
+      + "row B spacing 5; grubbed 2024",
+    "season 2025; row A spacing 2; grubbed 2022; tree Gala on M9 planted 2023 x3",
+  ])
+  expect ended.exit_code == 0
+  expect ended.stdout == """
+    Inventory for 2025
+    Row  Position  Variety  Rootstock  Planted  Age  Status    Graft history
+    A         0 m  Gala     M9         2023       2  original  Gala 2023
+    A         2 m  Gala     M9         2023       2  original  Gala 2023
+    A         4 m  Gala     M9         2023       2  original  Gala 2023
 
-      Former trees
-      Row  Position  Rootstock  Planted  Fate             Graft history
-      A         0 m  MM106      1998     grubbed in 2022  Cox 1998
-      A         4 m  MM106      1998     grubbed in 2022  Cox 1998
-      A         8 m  MM106      1998     grubbed in 2022  Cox 1998
-      B         0 m  M25        1970     grubbed in 2024  Bramley 1970
+    Former trees
+    Row  Position  Rootstock  Planted  Fate             Graft history
+    A         0 m  MM106      1998     grubbed in 2022  Cox 1998
+    A         4 m  MM106      1998     grubbed in 2022  Cox 1998
+    A         8 m  MM106      1998     grubbed in 2022  Cox 1998
+    B         0 m  M25        1970     grubbed in 2024  Bramley 1970
 
-      Totals by variety
-      Variety        Trees  Of them unresolved
-      Gala               3                   0
-      All varieties      3                   0
+    Totals by variety
+    Variety        Trees  Of them unresolved
+    Gala               3                   0
+    All varieties      3                   0
 
-      """
-  })
+    """
 }
 
 const two_rows_2021 = "season 2021; row A spacing 4; tree Gala on M9 planted 2015 x3; "
   + "row B spacing 5; tree Cox on MM106 planted 1998"
 
 test "a renamed row keeps its history and its place, under its new name" with scenarios {
-  with_examples(() => {
-    ended = run_on([
-      two_rows_2021,
-      `season 2024; row B spacing 5; tree Cox on MM106 planted 1998; `
-        + `row "North 1" spacing 4 renamed 2024 from A; `
-        + `tree Fuji on M9 planted 2015 regrafted 2023; empty; tree Gala on G41 replanted 2022`,
-    ])
-    expect ended.exit_code == 0
-    expect ended.stdout == """
-      Inventory for 2024
-      Row      Position  Variety  Rootstock  Planted  Age  Status       Graft history
-      North 1       0 m  Fuji     M9         2015       9  regrafted    Gala 2015 > Fuji 2023
-      North 1       4 m  (empty)
-      North 1       8 m  Gala     G41        2022       2  replacement  Gala 2022
-      B             0 m  Cox      MM106      1998      26  original     Cox 1998
+  ended = run_on([
+    two_rows_2021,
+    `season 2024; row B spacing 5; tree Cox on MM106 planted 1998; `
+      + `row "North 1" spacing 4 renamed 2024 from A; `
+      + `tree Fuji on M9 planted 2015 regrafted 2023; empty; tree Gala on G41 replanted 2022`,
+  ])
+  expect ended.exit_code == 0
+  expect ended.stdout == """
+    Inventory for 2024
+    Row      Position  Variety  Rootstock  Planted  Age  Status       Graft history
+    North 1       0 m  Fuji     M9         2015       9  regrafted    Gala 2015 > Fuji 2023
+    North 1       4 m  (empty)
+    North 1       8 m  Gala     G41        2022       2  replacement  Gala 2022
+    B             0 m  Cox      MM106      1998      26  original     Cox 1998
 
-      Former trees
-      Row      Position  Rootstock  Planted  Fate              Graft history
-      North 1       4 m  M9         2015     removed by 2024   Gala 2015
-      North 1       8 m  M9         2015     replaced by 2024  Gala 2015
+    Former trees
+    Row      Position  Rootstock  Planted  Fate              Graft history
+    North 1       4 m  M9         2015     removed by 2024   Gala 2015
+    North 1       8 m  M9         2015     replaced by 2024  Gala 2015
 
-      Totals by variety
-      Variety        Trees  Of them unresolved
-      Cox                1                   0
-      Fuji               1                   0
-      Gala               1                   0
-      All varieties      3                   0
+    Totals by variety
+    Variety        Trees  Of them unresolved
+    Cox                1                   0
+    Fuji               1                   0
+    Gala               1                   0
+    All varieties      3                   0
 
-      """
-  })
+    """
 }
 
 test "a row may be renamed again, and a note that's copied forward changes nothing" with scenarios {
-  with_examples(() => {
-    ended = run_on([
-      two_rows_2021,
-      `season 2022; row "North 1" spacing 4 renamed 2022 from a; `
-        + `tree Gala on M9 planted 2015 x2; tree Fuji on M9 planted 2015 regrafted 2022`,
-      `season 2023; row "North 1" spacing 4 renamed 2022 from a; `
-        + `tree Gala on M9 planted 2015 x2; tree Fuji on M9 planted 2015 regrafted 2022`,
-      `season 2024; row N1 spacing 4 renamed 2024 from "north 1"; `
-        + `tree Gala on M9 planted 2015 x2; tree Fuji on M9 planted 2015`,
-      "season 2025; row B spacing 5; tree Cox on MM106 planted 1998",
-    ])
-    expect ended.exit_code == 0
-    expect ended.stdout == """
-      Inventory for 2025
-      Row  Position  Variety  Rootstock  Planted  Age  Status     Graft history
-      N1        0 m  Gala     M9         2015      10  original   Gala 2015
-      N1        4 m  Gala     M9         2015      10  original   Gala 2015
-      N1        8 m  Fuji     M9         2015      10  regrafted  Gala 2015 > Fuji 2022
-      B         0 m  Cox      MM106      1998      27  original   Cox 1998
+  ended = run_on([
+    two_rows_2021,
+    `season 2022; row "North 1" spacing 4 renamed 2022 from a; `
+      + `tree Gala on M9 planted 2015 x2; tree Fuji on M9 planted 2015 regrafted 2022`,
+    `season 2023; row "North 1" spacing 4 renamed 2022 from a; `
+      + `tree Gala on M9 planted 2015 x2; tree Fuji on M9 planted 2015 regrafted 2022`,
+    `season 2024; row N1 spacing 4 renamed 2024 from "north 1"; `
+      + `tree Gala on M9 planted 2015 x2; tree Fuji on M9 planted 2015`,
+    "season 2025; row B spacing 5; tree Cox on MM106 planted 1998",
+  ])
+  expect ended.exit_code == 0
+  expect ended.stdout == """
+    Inventory for 2025
+    Row  Position  Variety  Rootstock  Planted  Age  Status     Graft history
+    N1        0 m  Gala     M9         2015      10  original   Gala 2015
+    N1        4 m  Gala     M9         2015      10  original   Gala 2015
+    N1        8 m  Fuji     M9         2015      10  regrafted  Gala 2015 > Fuji 2022
+    B         0 m  Cox      MM106      1998      27  original   Cox 1998
 
-      Rows as they were last charted
-      Row  Season
-      N1   2024
+    Rows as they were last charted
+    Row  Season
+    N1   2024
 
-      Totals by variety
-      Variety        Trees  Of them unresolved
-      Cox                1                   0
-      Fuji               1                   0
-      Gala               2                   0
-      All varieties      4                   0
+    Totals by variety
+    Variety        Trees  Of them unresolved
+    Cox                1                   0
+    Fuji               1                   0
+    Gala               2                   0
+    All varieties      4                   0
 
-      """
-  })
+    """
 }
 
 test "a row that recent charts left out is renamed, and judged against its own last chart"
     with scenarios {
-  with_examples(() => {
-    ended = run_on([
-      two_rows_2021,
-      "season 2022; row A spacing 4; tree Gala on M9 planted 2015 x2; grubbed 2022",
-      "season 2023; row B spacing 5; tree Cox on MM106 planted 1998",
-      "season 2024; row West spacing 4 renamed 2024 from A; "
-        + "tree Fuji on M9 planted 2015 regrafted 2023; tree Cox on M9 planted 2015; "
-        + "grubbed 2022; tree Jazz on G41 planted 2023",
-    ])
-    expect ended.exit_code == 1
-    expect ended.stdout == """
-      Inventory for 2024
-      Row   Position  Variety  Rootstock  Planted  Age  Status      Graft history
-      West       0 m  Fuji     M9         2015       9  regrafted   Gala 2015 > Fuji 2023
-      West       4 m  Cox      M9         ?          ?  UNRESOLVED  ? > Cox by 2024
-      West       8 m  Jazz     G41        2023       1  original    Jazz 2023
-      B          0 m  Cox      MM106      1998      26  original    Cox 1998
+  ended = run_on([
+    two_rows_2021,
+    "season 2022; row A spacing 4; tree Gala on M9 planted 2015 x2; grubbed 2022",
+    "season 2023; row B spacing 5; tree Cox on MM106 planted 1998",
+    "season 2024; row West spacing 4 renamed 2024 from A; "
+      + "tree Fuji on M9 planted 2015 regrafted 2023; tree Cox on M9 planted 2015; "
+      + "grubbed 2022; tree Jazz on G41 planted 2023",
+  ])
+  expect ended.exit_code == 1
+  expect ended.stdout == """
+    Inventory for 2024
+    Row   Position  Variety  Rootstock  Planted  Age  Status      Graft history
+    West       0 m  Fuji     M9         2015       9  regrafted   Gala 2015 > Fuji 2023
+    West       4 m  Cox      M9         ?          ?  UNRESOLVED  ? > Cox by 2024
+    West       8 m  Jazz     G41        2023       1  original    Jazz 2023
+    B          0 m  Cox      MM106      1998      26  original    Cox 1998
 
-      Rows as they were last charted
-      Row  Season
-      B    2023
+    Rows as they were last charted
+    Row  Season
+    B    2023
 
-      Former trees
-      Row   Position  Rootstock  Planted  Fate                Graft history
-      West       4 m  M9         2015     unresolved in 2024  Gala 2015
-      West       8 m  M9         2015     grubbed in 2022     Gala 2015
+    Former trees
+    Row   Position  Rootstock  Planted  Fate                Graft history
+    West       4 m  M9         2015     unresolved in 2024  Gala 2015
+    West       8 m  M9         2015     grubbed in 2022     Gala 2015
 
-      Totals by variety
-      Variety        Trees  Of them unresolved
-      Cox                2                   1
-      Fuji               1                   0
-      Jazz               1                   0
-      All varieties      4                   1
+    Totals by variety
+    Variety        Trees  Of them unresolved
+    Cox                2                   1
+    Fuji               1                   0
+    Jazz               1                   0
+    All varieties      4                   1
 
-      Unresolved: note 'regrafted YEAR' or 'replanted YEAR' on each of these chart lines
-      Row   Position  Was               Became           Chart line
-      West       4 m  Gala on M9, 2015  Cox on M9, 2015  2024.chart:4:1
+    Unresolved: note 'regrafted YEAR' or 'replanted YEAR' on each of these chart lines
+    Row   Position  Was               Became           Chart line
+    West       4 m  Gala on M9, 2015  Cox on M9, 2015  2024.chart:4:1
 
-      """
-  })
+    """
 }
 
 test "a renamed note in the earliest chart changes nothing" with scenarios {
-  with_examples(() => {
-    ended = run_on([
-      `season 2024; row "North 1" spacing 4 renamed 2024 from A; ` + `tree Gala on M9 planted 2015`,
-    ])
-    expect ended.exit_code == 0
-    expect ended.stdout == """
-      Inventory for 2024
-      Row      Position  Variety  Rootstock  Planted  Age  Status    Graft history
-      North 1       0 m  Gala     M9         2015       9  original  Gala 2015
+  ended = run_on([
+    `season 2024; row "North 1" spacing 4 renamed 2024 from A; ` + `tree Gala on M9 planted 2015`,
+  ])
+  expect ended.exit_code == 0
+  expect ended.stdout == """
+    Inventory for 2024
+    Row      Position  Variety  Rootstock  Planted  Age  Status    Graft history
+    North 1       0 m  Gala     M9         2015       9  original  Gala 2015
 
-      Totals by variety
-      Variety        Trees  Of them unresolved
-      Gala               1                   0
-      All varieties      1                   0
+    Totals by variety
+    Variety        Trees  Of them unresolved
+    Gala               1                   0
+    All varieties      1                   0
 
-      """
-  })
+    """
 }
 
 test "a rename from a name that no row goes by is refused, ahead of the row's other mistakes"
     with scenarios {
-  with_examples(() => {
-    ended = run_on([
-      two_rows_2021,
-      "season 2024; row B spacing 5; tree Cox on MM106 planted 1998; "
-        + "row West spacing 4 renamed 2024 from Z; grubbed 2020; tree Gala on M9 planted 2023",
-    ])
-    expect ended.exit_code == 2 and ended.stdout == ""
-    expect ended.stderr.starts_with("2024.chart:4:1: row Z can't be renamed West: no row goes by Z")
-  })
+  ended = run_on([
+    two_rows_2021,
+    "season 2024; row B spacing 5; tree Cox on MM106 planted 1998; "
+      + "row West spacing 4 renamed 2024 from Z; grubbed 2020; tree Gala on M9 planted 2023",
+  ])
+  expect ended.exit_code == 2 and ended.stdout == ""
+  expect ended.stderr.starts_with("2024.chart:4:1: row Z can't be renamed West: no row goes by Z")
 }
 
 test "a renamed row's trees can't be shifted" with scenarios {
-  with_examples(() => {
-    ended = run_on([
-      two_rows_2021,
-      "season 2024; row West spacing 4 renamed 2023 from A; tree Gala on M9 planted 2015; "
-        + "gap 1; tree Gala on M9 planted 2015 x2",
-    ])
-    expect ended.exit_code == 2 and ended.stdout == ""
-    expect ended.stderr.starts_with("2024.chart:5:1: row West at 5 m: the 2021 chart has no tree")
-  })
+  ended = run_on([
+    two_rows_2021,
+    "season 2024; row West spacing 4 renamed 2023 from A; tree Gala on M9 planted 2015; "
+      + "gap 1; tree Gala on M9 planted 2015 x2",
+  ])
+  expect ended.exit_code == 2 and ended.stdout == ""
+  expect ended.stderr.starts_with("2024.chart:5:1: row West at 5 m: the 2021 chart has no tree")
 }
 
 test "an old renamed note doesn't excuse a new name" with scenarios {
-  with_examples(() => {
-    ended = run_on([
-      two_rows_2021,
-      "season 2024; row West spacing 4 renamed 2021 from A; tree Gala on M9 planted 2015 x3",
-    ])
-    expect ended.exit_code == 2 and ended.stdout == ""
-    expect ended.stderr.starts_with("2024.chart:2:1: row West: the charts up to 2021 don't have")
-  })
+  ended = run_on([
+    two_rows_2021,
+    "season 2024; row West spacing 4 renamed 2021 from A; tree Gala on M9 planted 2015 x3",
+  ])
+  expect ended.exit_code == 2 and ended.stdout == ""
+  expect ended.stderr.starts_with("2024.chart:2:1: row West: the charts up to 2021 don't have")
 }
 
 test "a rename can't be dated after its chart" with scenarios {
-  with_examples(() => {
-    ended = run_on([
-      two_rows_2021,
-      "season 2024; row B spacing 5; tree Cox on MM106 planted 1998; "
-        + "row West spacing 4 renamed 2025 from A; tree Gala on M9 planted 2015 x3",
-    ])
-    expect ended.exit_code == 2 and ended.stdout == ""
-    expect ended.stderr.starts_with("2024.chart:4:28: 2025 is after this chart's season")
-  })
+  ended = run_on([
+    two_rows_2021,
+    "season 2024; row B spacing 5; tree Cox on MM106 planted 1998; "
+      + "row West spacing 4 renamed 2025 from A; tree Gala on M9 planted 2015 x3",
+  ])
+  expect ended.exit_code == 2 and ended.stdout == ""
+  expect ended.stderr.starts_with("2024.chart:4:28: 2025 is after this chart's season")
 }
 
 test "a swap that's dated too early is refused" with scenarios {
-  with_examples(() => {
-    ended = run_on([
-      "season 2021; row A spacing 4; {gala}; row B spacing 4; {gala} regrafted 2019",
-      "season 2024; row B spacing 4 renamed 2021 from A; {gala}; "
-        + "row A spacing 4 renamed 2021 from B; {gala}",
-    ])
-    expect ended == CommandResult {
-      exit_code: 2,
-      stderr: "2024.chart:2:1: row B: the charts up to 2021 don't have 'renamed 2021 from A' for "
-        + "this row. Drop the note, or date it after 2021\n"
-        + "2024.chart:4:1: row A: the charts up to 2021 don't have 'renamed 2021 from B' for "
-        + "this row. Drop the note, or date it after 2021\n",
-    }
-  })
+  ended = run_on([
+    "season 2021; row A spacing 4; {gala}; row B spacing 4; {gala} regrafted 2019",
+    "season 2024; row B spacing 4 renamed 2021 from A; {gala}; "
+      + "row A spacing 4 renamed 2021 from B; {gala}",
+  ])
+  expect ended == CommandResult {
+    exit_code: 2,
+    stderr: "2024.chart:2:1: row B: the charts up to 2021 don't have 'renamed 2021 from A' for "
+      + "this row. Drop the note, or date it after 2021\n"
+      + "2024.chart:4:1: row A: the charts up to 2021 don't have 'renamed 2021 from B' for "
+      + "this row. Drop the note, or date it after 2021\n",
+  }
 }
 
 test "a rename that's dated too early doesn't leave a replaced tree counted" with scenarios {
-  with_examples(() => {
-    ended = run_on([
-      "season 2021; row 1 spacing 4; {gala}; row 2 spacing 4; {gala}",
-      "season 2023; row 2 spacing 4; {gala}",
-      "season 2024; row X spacing 4 renamed 2022 from 1; tree Cox on M9 replanted 2024",
-    ])
-    expect ended == CommandResult {
-      exit_code: 2,
-      stderr: "2024.chart:2:1: row X: the charts up to 2023 don't have 'renamed 2022 from 1' for "
-        + "this row. Drop the note, or date it after 2023\n",
-    }
-  })
+  ended = run_on([
+    "season 2021; row 1 spacing 4; {gala}; row 2 spacing 4; {gala}",
+    "season 2023; row 2 spacing 4; {gala}",
+    "season 2024; row X spacing 4 renamed 2022 from 1; tree Cox on M9 replanted 2024",
+  ])
+  expect ended == CommandResult {
+    exit_code: 2,
+    stderr: "2024.chart:2:1: row X: the charts up to 2023 don't have 'renamed 2022 from 1' for "
+      + "this row. Drop the note, or date it after 2023\n",
+  }
 }
 
 test "true copies of row notes may be kept, dropped or brought back" with scenarios {
-  with_examples(() => {
-    row_c = "row C spacing 4 added 2023; tree Cox on MM106 planted 1998"
-    ended = run_on([
-      "season 2021; row North spacing 4 renamed 2019 from A; {gala}; row B spacing 4; {gala}",
-      "season 2023; row North spacing 4; {gala}; "
-        + "row South spacing 4 renamed 2022 from B; {gala}; {row_c}",
-      "season 2024; row North spacing 4 renamed 2019 from a; {gala}; "
-        + "row South spacing 4 renamed 2022 from B; tree Fuji on M9 planted 2015 regrafted 2024; "
-        + row_c,
-    ])
-    expect ended.exit_code == 0
-    expect ended.stdout == """
-      Inventory for 2024
-      Row    Position  Variety  Rootstock  Planted  Age  Status     Graft history
-      North       0 m  Gala     M9         2015       9  original   Gala 2015
-      South       0 m  Fuji     M9         2015       9  regrafted  Gala 2015 > Fuji 2024
-      C           0 m  Cox      MM106      1998      26  original   Cox 1998
+  row_c = "row C spacing 4 added 2023; tree Cox on MM106 planted 1998"
+  ended = run_on([
+    "season 2021; row North spacing 4 renamed 2019 from A; {gala}; row B spacing 4; {gala}",
+    "season 2023; row North spacing 4; {gala}; "
+      + "row South spacing 4 renamed 2022 from B; {gala}; {row_c}",
+    "season 2024; row North spacing 4 renamed 2019 from a; {gala}; "
+      + "row South spacing 4 renamed 2022 from B; tree Fuji on M9 planted 2015 regrafted 2024; "
+      + row_c,
+  ])
+  expect ended.exit_code == 0
+  expect ended.stdout == """
+    Inventory for 2024
+    Row    Position  Variety  Rootstock  Planted  Age  Status     Graft history
+    North       0 m  Gala     M9         2015       9  original   Gala 2015
+    South       0 m  Fuji     M9         2015       9  regrafted  Gala 2015 > Fuji 2024
+    C           0 m  Cox      MM106      1998      26  original   Cox 1998
 
-      Totals by variety
-      Variety        Trees  Of them unresolved
-      Cox                1                   0
-      Fuji               1                   0
-      Gala               1                   0
-      All varieties      3                   0
+    Totals by variety
+    Variety        Trees  Of them unresolved
+    Cox                1                   0
+    Fuji               1                   0
+    Gala               1                   0
+    All varieties      3                   0
 
-      """
-  })
+    """
 }
 
 test "an added row can't take over a row that's left out" with scenarios {
-  with_examples(() => {
-    ended = run_on([
-      "season 2021; row A spacing 4; tree Gala on M9 planted 2015 x3",
-      "season 2024; row A spacing 4 added 2024; tree Cox on M9 replanted 2023 x3",
-    ])
-    expect ended == CommandResult {
-      exit_code: 2,
-      stderr: "2024.chart:2:1: row A can't have been added in 2024: a row that was charted in 2021 "
-        + "goes by that name. Choose another name, or drop the note if it's the same row\n",
-    }
-  })
+  ended = run_on([
+    "season 2021; row A spacing 4; tree Gala on M9 planted 2015 x3",
+    "season 2024; row A spacing 4 added 2024; tree Cox on M9 replanted 2023 x3",
+  ])
+  expect ended == CommandResult {
+    exit_code: 2,
+    stderr: "2024.chart:2:1: row A can't have been added in 2024: a row that was charted in 2021 "
+      + "goes by that name. Choose another name, or drop the note if it's the same row\n",
+  }
 }
 
 test "an added row can't take over a retired row, even with a note from before the last chart"
     with scenarios {
-  with_examples(() => {
-    ended = run_on([
-      "season 2020; row A spacing 4; {gala}; row B spacing 4; {gala}",
-      "season 2021; row A spacing 4; grubbed 2021",
-      "season 2023; row B spacing 4; {gala}",
-      "season 2024; row A spacing 3 added 2022; tree Cox on M9 planted 2022 x2",
-    ])
-    expect ended == CommandResult {
-      exit_code: 2,
-      stderr: "2024.chart:2:1: row A can't have been added in 2022: a row that was charted in 2021 "
-        + "goes by that name. Choose another name, or drop the note if it's the same row\n",
-    }
-  })
+  ended = run_on([
+    "season 2020; row A spacing 4; {gala}; row B spacing 4; {gala}",
+    "season 2021; row A spacing 4; grubbed 2021",
+    "season 2023; row B spacing 4; {gala}",
+    "season 2024; row A spacing 3 added 2022; tree Cox on M9 planted 2022 x2",
+  ])
+  expect ended == CommandResult {
+    exit_code: 2,
+    stderr: "2024.chart:2:1: row A can't have been added in 2022: a row that was charted in 2021 "
+      + "goes by that name. Choose another name, or drop the note if it's the same row\n",
+  }
 }
 
 const b_is_taken =
@@ -681,234 +639,212 @@ const b_is_taken =
     + "name, or rename that row too\n"
 
 test "a new row isn't blamed for taking the name that a refused rename gives up" with scenarios {
-  with_examples(() => {
-    galas = "tree Gala on M9 planted 2015 x3"
-    ended = run_on([
-      "season 2021; row A spacing 4; {galas}; row B spacing 4; tree Fuji on M9 planted 2015",
-      "season 2024; row B spacing 4 renamed 2024 from A; {galas}; "
-        + "row A spacing 4; tree Cox on M9 planted 2023",
-    ])
-    expect ended == CommandResult { exit_code: 2, stderr: b_is_taken }
-  })
+  galas = "tree Gala on M9 planted 2015 x3"
+  ended = run_on([
+    "season 2021; row A spacing 4; {galas}; row B spacing 4; tree Fuji on M9 planted 2015",
+    "season 2024; row B spacing 4 renamed 2024 from A; {galas}; "
+      + "row A spacing 4; tree Cox on M9 planted 2023",
+  ])
+  expect ended == CommandResult { exit_code: 2, stderr: b_is_taken }
 }
 
 test "the second line to rename a row is blamed, even if the first is refused" with scenarios {
-  with_examples(() => {
-    row_a = "{gala} {each("x1", "x2")}"
-    ended = run_on([
-      "season 2021; row A spacing 4; {row_a}; row B spacing 4; {gala}",
-      "season 2024; row B spacing 4 renamed 2024 from A; {row_a}; "
-        + "row C spacing 4 renamed 2024 from A; {gala}",
-    ])
-    expect ended == CommandResult {
-      exit_code: 2,
-      stderr: b_is_taken
-        + "2024.chart:4:1: row A can't be renamed C: an earlier line renames A too, as B\n",
-    }
-  })
+  row_a = "{gala} {each("x1", "x2")}"
+  ended = run_on([
+    "season 2021; row A spacing 4; {row_a}; row B spacing 4; {gala}",
+    "season 2024; row B spacing 4 renamed 2024 from A; {row_a}; "
+      + "row C spacing 4 renamed 2024 from A; {gala}",
+  ])
+  expect ended == CommandResult {
+    exit_code: 2,
+    stderr: b_is_taken
+      + "2024.chart:4:1: row A can't be renamed C: an earlier line renames A too, as B\n",
+  }
 }
 
 test "charts may have a byte-order mark, CR LF, feet and gaps that are divided anew"
     with scenarios {
-  with_examples(() => {
-    charts: List<(Int, Text)> = [
-      (2021, "tree Fuji on M9 planted 2010 regrafted 2016; gap 20  # the track; {gala}"),
-      (2022, "tree Fuji on M9 planted 2010; gap 20; tree Jazz on G41 replanted 2022"),
-      (
-        2024,
-        "tree Envy on M9 planted 2010 regrafted 2023; gap 8; gap 12; "
-          + `tree "Fuji #2" on G41 planted 2022 regrafted 2024`,
-      ),
-    ]
-    for (season, marks) in charts {
-      header = "\u{feff}season {season}\r\nunits ft\r\nrow A spacing 12.5\r\n"
-      write_file("./{season}.chart", "{header}  {marks.replace("; ", "\r\n  ")}\r\n")
-    }
-
-    ended = run_command("2024.chart 2021.chart 2022.chart")
-    expect ended.exit_code == 0
-    expect ended.stdout == """
-      Inventory for 2024
-      Row  Position  Variety         Rootstock  Planted  Age  Status                  Graft history
-      A        0 ft  Envy            M9         2010      14  regrafted               ? 2010 > Fuji 2016 > Envy 2023
-      A     12.5 ft  (gap of 8 ft)
-      A     20.5 ft  (gap of 12 ft)
-      A     32.5 ft  Fuji #2         G41        2022       2  replacement, regrafted  Jazz 2022 > Fuji #2 2024
-
-      Former trees
-      Row  Position  Rootstock  Planted  Fate              Graft history
-      A     32.5 ft  M9         2015     replaced by 2022  Gala 2015
-
-      Totals by variety
-      Variety        Trees  Of them unresolved
-      Envy               1                   0
-      Fuji #2            1                   0
-      All varieties      2                   0
-
-      """
+  charts: List<(Int, Text)> = [
+    (2021, "tree Fuji on M9 planted 2010 regrafted 2016; gap 20  # the track; {gala}"),
+    (2022, "tree Fuji on M9 planted 2010; gap 20; tree Jazz on G41 replanted 2022"),
+    (
+      2024,
+      "tree Envy on M9 planted 2010 regrafted 2023; gap 8; gap 12; "
+        + `tree "Fuji #2" on G41 planted 2022 regrafted 2024`,
+    ),
+  ]
+  files = charts.map(((season, marks)) => {
+    header = "\u{feff}season {season}\r\nunits ft\r\nrow A spacing 12.5\r\n"
+    ("{season}.chart", "{header}  {marks.replace("; ", "\r\n  ")}\r\n")
   })
+
+  ended = run_with(files, "2024.chart 2021.chart 2022.chart")
+  expect ended.exit_code == 0
+  expect ended.stdout == """
+    Inventory for 2024
+    Row  Position  Variety         Rootstock  Planted  Age  Status                  Graft history
+    A        0 ft  Envy            M9         2010      14  regrafted               ? 2010 > Fuji 2016 > Envy 2023
+    A     12.5 ft  (gap of 8 ft)
+    A     20.5 ft  (gap of 12 ft)
+    A     32.5 ft  Fuji #2         G41        2022       2  replacement, regrafted  Jazz 2022 > Fuji #2 2024
+
+    Former trees
+    Row  Position  Rootstock  Planted  Fate              Graft history
+    A     32.5 ft  M9         2015     replaced by 2022  Gala 2015
+
+    Totals by variety
+    Variety        Trees  Of them unresolved
+    Envy               1                   0
+    Fuji #2            1                   0
+    All varieties      2                   0
+
+    """
 }
 
 test "an orchard that's all grubbed has only former trees and a total of none" with scenarios {
-  with_examples(() => {
-    ended = run_on([
-      "season 2021; row A spacing 4; {gala} x2",
-      "season 2024; row A spacing 4; grubbed 2023",
-    ])
-    expect ended.exit_code == 0
-    expect ended.stdout == """
-      Former trees
-      Row  Position  Rootstock  Planted  Fate             Graft history
-      A         0 m  M9         2015     grubbed in 2023  Gala 2015
-      A         4 m  M9         2015     grubbed in 2023  Gala 2015
+  ended = run_on([
+    "season 2021; row A spacing 4; {gala} x2",
+    "season 2024; row A spacing 4; grubbed 2023",
+  ])
+  expect ended.exit_code == 0
+  expect ended.stdout == """
+    Former trees
+    Row  Position  Rootstock  Planted  Fate             Graft history
+    A         0 m  M9         2015     grubbed in 2023  Gala 2015
+    A         4 m  M9         2015     grubbed in 2023  Gala 2015
 
-      Totals by variety
-      Variety        Trees  Of them unresolved
-      All varieties      0                   0
+    Totals by variety
+    Variety        Trees  Of them unresolved
+    All varieties      0                   0
 
-      """
-  })
+    """
 }
 
 test "after a swap, one chart may rename a row, reuse its name and copy the other's note"
     with scenarios {
-  with_examples(() => {
-    cox = "tree Cox on MM106 planted 1998"
-    ended = run_on([
-      "season 2021; row A spacing 4; {gala}; row B spacing 5; {cox}",
-      "season 2022; row A spacing 5 renamed 2022 from B; {cox}; "
-        + "row B spacing 4 renamed 2022 from A; {gala}",
-      "season 2024; row A spacing 3 added 2024; tree Bramley on M25 planted 1970; "
-        + "row Old spacing 5 renamed 2023 from A; {cox}; "
-        + "row B spacing 4 renamed 2022 from A; tree Fuji on M9 planted 2015 regrafted 2023",
-    ])
-    expect ended.exit_code == 0
-    expect ended.stdout == """
-      Inventory for 2024
-      Row  Position  Variety  Rootstock  Planted  Age  Status     Graft history
-      B         0 m  Fuji     M9         2015       9  regrafted  Gala 2015 > Fuji 2023
-      Old       0 m  Cox      MM106      1998      26  original   Cox 1998
-      A         0 m  Bramley  M25        1970      54  original   Bramley 1970
+  cox = "tree Cox on MM106 planted 1998"
+  ended = run_on([
+    "season 2021; row A spacing 4; {gala}; row B spacing 5; {cox}",
+    "season 2022; row A spacing 5 renamed 2022 from B; {cox}; "
+      + "row B spacing 4 renamed 2022 from A; {gala}",
+    "season 2024; row A spacing 3 added 2024; tree Bramley on M25 planted 1970; "
+      + "row Old spacing 5 renamed 2023 from A; {cox}; "
+      + "row B spacing 4 renamed 2022 from A; tree Fuji on M9 planted 2015 regrafted 2023",
+  ])
+  expect ended.exit_code == 0
+  expect ended.stdout == """
+    Inventory for 2024
+    Row  Position  Variety  Rootstock  Planted  Age  Status     Graft history
+    B         0 m  Fuji     M9         2015       9  regrafted  Gala 2015 > Fuji 2023
+    Old       0 m  Cox      MM106      1998      26  original   Cox 1998
+    A         0 m  Bramley  M25        1970      54  original   Bramley 1970
 
-      Totals by variety
-      Variety        Trees  Of them unresolved
-      Bramley            1                   0
-      Cox                1                   0
-      Fuji               1                   0
-      All varieties      3                   0
+    Totals by variety
+    Variety        Trees  Of them unresolved
+    Bramley            1                   0
+    Cox                1                   0
+    Fuji               1                   0
+    All varieties      3                   0
 
-      """
-  })
+    """
 }
 
 test "if one line of a swap is dated too early, both are blamed" with scenarios {
-  with_examples(() => {
-    cox = "tree Cox on MM106 planted 1998"
-    ended = run_on([
-      "season 2021; row A spacing 4; {gala}; row B spacing 5; {cox}",
-      "season 2024; row B spacing 4 renamed 2024 from A; {gala}; "
-        + "row A spacing 5 renamed 2021 from B; {cox}",
-    ])
-    expect ended == CommandResult {
-      exit_code: 2,
-      stderr: b_is_taken
-        + "2024.chart:4:1: row A: the charts up to 2021 don't have 'renamed 2021 from B' for "
-        + "this row. Drop the note, or date it after 2021\n",
-    }
-  })
+  cox = "tree Cox on MM106 planted 1998"
+  ended = run_on([
+    "season 2021; row A spacing 4; {gala}; row B spacing 5; {cox}",
+    "season 2024; row B spacing 4 renamed 2024 from A; {gala}; "
+      + "row A spacing 5 renamed 2021 from B; {cox}",
+  ])
+  expect ended == CommandResult {
+    exit_code: 2,
+    stderr: b_is_taken
+      + "2024.chart:4:1: row A: the charts up to 2021 don't have 'renamed 2021 from B' for "
+      + "this row. Drop the note, or date it after 2021\n",
+  }
 }
 
 test "an interplanted row keeps its old trees, as they were first spelled" with scenarios {
-  with_examples(() => {
-    fuji = "tree Fuji on M9 planted 2015"
-    ended = run_on([
-      "season 2021; row A spacing 4; {fuji} x3",
-      "season 2024; row A spacing 2; {fuji}; tree Éva on G41 planted 2023; "
-        + "tree FUJI on m9 planted 2015; tree Elstar on G41 planted 2024; {fuji}",
-    ])
-    expect ended.exit_code == 0
-    expect ended.stdout == """
-      Inventory for 2024
-      Row  Position  Variety  Rootstock  Planted  Age  Status    Graft history
-      A         0 m  Fuji     M9         2015       9  original  Fuji 2015
-      A         2 m  Éva      G41        2023       1  original  Éva 2023
-      A         4 m  Fuji     M9         2015       9  original  Fuji 2015
-      A         6 m  Elstar   G41        2024       0  original  Elstar 2024
-      A         8 m  Fuji     M9         2015       9  original  Fuji 2015
+  fuji = "tree Fuji on M9 planted 2015"
+  ended = run_on([
+    "season 2021; row A spacing 4; {fuji} x3",
+    "season 2024; row A spacing 2; {fuji}; tree Éva on G41 planted 2023; "
+      + "tree FUJI on m9 planted 2015; tree Elstar on G41 planted 2024; {fuji}",
+  ])
+  expect ended.exit_code == 0
+  expect ended.stdout == """
+    Inventory for 2024
+    Row  Position  Variety  Rootstock  Planted  Age  Status    Graft history
+    A         0 m  Fuji     M9         2015       9  original  Fuji 2015
+    A         2 m  Éva      G41        2023       1  original  Éva 2023
+    A         4 m  Fuji     M9         2015       9  original  Fuji 2015
+    A         6 m  Elstar   G41        2024       0  original  Elstar 2024
+    A         8 m  Fuji     M9         2015       9  original  Fuji 2015
 
-      Totals by variety
-      Variety        Trees  Of them unresolved
-      Elstar             1                   0
-      Éva                1                   0
-      Fuji               3                   0
-      All varieties      5                   0
+    Totals by variety
+    Variety        Trees  Of them unresolved
+    Elstar             1                   0
+    Éva                1                   0
+    Fuji               3                   0
+    All varieties      5                   0
 
-      """
-  })
+    """
 }
 
 test "a change of rootstock stays unresolved, and a regraft may keep its variety" with scenarios {
-  with_examples(() => {
-    ended = run_on([
-      "season 2021; row A spacing 4; {gala} x2",
-      "season 2022; row A spacing 4;   tree Gala on M26 planted 2015;   {gala} regrafted 2022",
-      "season 2024; row A spacing 4;   tree Fuji on M26 planted 2015 regrafted 2023;   {gala}",
-    ])
-    expect ended.exit_code == 1 and ended.stderr == "graftmap: 1 change is unresolved\n"
-    expect ended.stdout == """
-      Inventory for 2024
-      Row  Position  Variety  Rootstock  Planted  Age  Status      Graft history
-      A         0 m  Fuji     M26        ?          ?  UNRESOLVED  ? > Gala by 2022 > Fuji 2023
-      A         4 m  Gala     M9         2015       9  regrafted   Gala 2015 > Gala 2022
+  ended = run_on([
+    "season 2021; row A spacing 4; {gala} x2",
+    "season 2022; row A spacing 4;   tree Gala on M26 planted 2015;   {gala} regrafted 2022",
+    "season 2024; row A spacing 4;   tree Fuji on M26 planted 2015 regrafted 2023;   {gala}",
+  ])
+  expect ended.exit_code == 1 and ended.stderr == "graftmap: 1 change is unresolved\n"
+  expect ended.stdout == """
+    Inventory for 2024
+    Row  Position  Variety  Rootstock  Planted  Age  Status      Graft history
+    A         0 m  Fuji     M26        ?          ?  UNRESOLVED  ? > Gala by 2022 > Fuji 2023
+    A         4 m  Gala     M9         2015       9  regrafted   Gala 2015 > Gala 2022
 
-      Former trees
-      Row  Position  Rootstock  Planted  Fate                Graft history
-      A         0 m  M9         2015     unresolved in 2022  Gala 2015
+    Former trees
+    Row  Position  Rootstock  Planted  Fate                Graft history
+    A         0 m  M9         2015     unresolved in 2022  Gala 2015
 
-      Totals by variety
-      Variety        Trees  Of them unresolved
-      Fuji               1                   1
-      Gala               1                   0
-      All varieties      2                   1
+    Totals by variety
+    Variety        Trees  Of them unresolved
+    Fuji               1                   1
+    Gala               1                   0
+    All varieties      2                   1
 
-      Unresolved: note 'regrafted YEAR' or 'replanted YEAR' on each of these chart lines
-      Row  Position  Was               Became             Chart line
-      A         0 m  Gala on M9, 2015  Gala on M26, 2015  2022.chart:3:3
+    Unresolved: note 'regrafted YEAR' or 'replanted YEAR' on each of these chart lines
+    Row  Position  Was               Became             Chart line
+    A         0 m  Gala on M9, 2015  Gala on M26, 2015  2022.chart:3:3
 
-      """
-  })
+    """
 }
 
 test "only the earliest chart with a contradiction is reported" with scenarios {
-  with_examples(() => {
-    ended = run_on([
-      "season 2024; row Z spacing 4; {gala}",
-      "season 2022; row A spacing 4;   {gala};   tree Fuji on G41 planted 2015 regrafted 2022",
-      "season 2021; row A spacing 4; {gala} x2",
-    ])
-    expect ended == CommandResult {
-      exit_code: 2,
-      stderr: "2022.chart:4:3: row A at 4 m: a regrafted tree keeps its rootstock and planting "
-        + "year, but these differ from the 2021 chart's. If it's a new tree, write 'replanted'\n",
-    }
-  })
+  ended = run_on([
+    "season 2024; row Z spacing 4; {gala}",
+    "season 2022; row A spacing 4;   {gala};   tree Fuji on G41 planted 2015 regrafted 2022",
+    "season 2021; row A spacing 4; {gala} x2",
+  ])
+  expect ended == CommandResult {
+    exit_code: 2,
+    stderr: "2022.chart:4:3: row A at 4 m: a regrafted tree keeps its rootstock and planting "
+      + "year, but these differ from the 2021 chart's. If it's a new tree, write 'replanted'\n",
+  }
 }
 
 test "a name with a direction mark is refused" with scenarios {
-  with_examples(() => {
-    ended = run_on(["season 2024; row A spacing 4; tree Gala\u{200e} on M9 planted 2015"])
-    expect ended == CommandResult {
-      exit_code: 2,
-      stderr: "2024.chart:3:10: unexpected control character U+200E\n",
-    }
-  })
+  ended = run_on(["season 2024; row A spacing 4; tree Gala\u{200e} on M9 planted 2015"])
+  expect ended == CommandResult {
+    exit_code: 2,
+    stderr: "2024.chart:3:10: unexpected control character U+200E\n",
+  }
 }
 
 test "it needs a chart, and its help shows the notation" with scenarios {
-  with_examples(() => {
-    expect run_command("").exit_code == 2
-    expect run_command("--help").stdout.contains("row A spacing 4")
-  })
+  expect run_with([], "").exit_code == 2
+  expect run_with([], "--help").stdout.contains("row A spacing 4")
 }
 
 test "a reader that goes away ends the tool with 141" with scenarios {
