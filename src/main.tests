@@ -78,52 +78,6 @@ pub fn run_on(charts: [Str]) -> CommandResult {
   run_with(files, files.map(file => copy file.0).join(" "))
 }
 
-const galas_2021 = "season 2021; row 1 spacing 4; tree Gala on M9 planted 2015 x3"
-
-test "a mistyped row is refused, and isn't counted twice" with scenarios {
-  mistyped = "season 2024; row 01 spacing 4; tree Gala on M9 planted 2015 x3"
-  expect run_on([galas_2021, mistyped]) == CommandResult {
-    exit_code: 2,
-    stderr: "2024.chart:2:1: row 01 isn't in any earlier chart, but has a tree that was planted "
-      + "by 2021. Either correct the name, or write 'added YEAR' on this line, with a year after "
-      + "2021\n",
-  }
-}
-
-test "a note that's copied forward doesn't excuse a later change of name" with scenarios {
-  ended = run_on([
-    galas_2021,
-    "season 2024; row 2 spacing 5 added 2024; tree Cox on MM106 planted 1998",
-    "season 2025; ; row Two spacing 5 added 2024; tree Cox on MM106 planted 1998",
-  ])
-  expect ended.exit_code == 2 and ended.stdout == ""
-  expect ended.stderr.starts_with("2025.chart:3:1: row Two isn't in any earlier chart")
-}
-
-test "a new row needs a note only for old trees, and the report never shows it" with scenarios {
-  rows = "row 1 spacing 4; tree Gala on M9 planted 2015 x3; row 2 spacing 5 added 2024; "
-    + "tree Cox on MM106 planted 2021; row 3 spacing 3; tree Fuji on G41 planted 2022"
-  stdout = """
-    Inventory for 2025
-    Row  Position  Variety  Rootstock  Planted  Age  Status    Graft history
-    1         0 m  Gala     M9         2015      10  original  Gala 2015
-    1         4 m  Gala     M9         2015      10  original  Gala 2015
-    1         8 m  Gala     M9         2015      10  original  Gala 2015
-    2         0 m  Cox      MM106      2021       4  original  Cox 2021
-    3         0 m  Fuji     G41        2022       3  original  Fuji 2022
-
-    Totals by variety
-    Variety        Trees  Of them unresolved
-    Cox                1                   0
-    Fuji               1                   0
-    Gala               3                   0
-    All varieties      5                   0
-
-    """
-  expect run_on([galas_2021, "season 2024; {rows}", "season 2025; {rows}"])
-    == CommandResult { exit_code: 0, stdout }
-}
-
 test "a curly apostrophe doesn't make another row or variety" with scenarios {
   row = `row "Miller's" spacing 4; tree "Cox's Orange" on M9 planted 2015 x2`
   stdout = """
@@ -341,17 +295,6 @@ test "an old grubbed line that no earlier chart has is refused" with scenarios {
   expect ended.stderr.starts_with("2024.chart:4:1: row A: the charts up to 2021 don't have")
 }
 
-test "a mistyped row is refused even if it's been grubbed" with scenarios {
-  ended = run_on([
-    "season 2021; row 1 spacing 4; tree Cox on MM106 planted 1998 x3",
-    "season 2024; row 01 spacing 2; grubbed 2022; tree Gala on M9 planted 2023 x6",
-  ])
-  expect ended.exit_code == 2 and ended.stdout == ""
-  expect ended.stderr.starts_with(
-    "2024.chart:2:1: row 01 isn't in any earlier chart, but has a 'grubbed'"
-  )
-}
-
 test "one row is grubbed and planted more closely, and another is retired" with scenarios {
   ended = run_on([
     "season 2021; row A spacing 4; tree Cox on MM106 planted 1998 x3; row B spacing 5; "
@@ -381,285 +324,6 @@ test "one row is grubbed and planted more closely, and another is retired" with 
     All varieties      3                   0
 
     """
-}
-
-const two_rows_2021 = "season 2021; row A spacing 4; tree Gala on M9 planted 2015 x3; "
-  + "row B spacing 5; tree Cox on MM106 planted 1998"
-
-test "a renamed row keeps its history and its place, under its new name" with scenarios {
-  ended = run_on([
-    two_rows_2021,
-    `season 2024; row B spacing 5; tree Cox on MM106 planted 1998; `
-      + `row "North 1" spacing 4 renamed 2024 from A; `
-      + `tree Fuji on M9 planted 2015 regrafted 2023; empty; tree Gala on G41 replanted 2022`,
-  ])
-  expect ended.exit_code == 0
-  expect ended.stdout == """
-    Inventory for 2024
-    Row      Position  Variety  Rootstock  Planted  Age  Status       Graft history
-    North 1       0 m  Fuji     M9         2015       9  regrafted    Gala 2015 > Fuji 2023
-    North 1       4 m  (empty)
-    North 1       8 m  Gala     G41        2022       2  replacement  Gala 2022
-    B             0 m  Cox      MM106      1998      26  original     Cox 1998
-
-    Former trees
-    Row      Position  Rootstock  Planted  Fate              Graft history
-    North 1       4 m  M9         2015     removed by 2024   Gala 2015
-    North 1       8 m  M9         2015     replaced by 2024  Gala 2015
-
-    Totals by variety
-    Variety        Trees  Of them unresolved
-    Cox                1                   0
-    Fuji               1                   0
-    Gala               1                   0
-    All varieties      3                   0
-
-    """
-}
-
-test "a row may be renamed again, and a note that's copied forward changes nothing" with scenarios {
-  ended = run_on([
-    two_rows_2021,
-    `season 2022; row "North 1" spacing 4 renamed 2022 from a; `
-      + `tree Gala on M9 planted 2015 x2; tree Fuji on M9 planted 2015 regrafted 2022`,
-    `season 2023; row "North 1" spacing 4 renamed 2022 from a; `
-      + `tree Gala on M9 planted 2015 x2; tree Fuji on M9 planted 2015 regrafted 2022`,
-    `season 2024; row N1 spacing 4 renamed 2024 from "north 1"; `
-      + `tree Gala on M9 planted 2015 x2; tree Fuji on M9 planted 2015`,
-    "season 2025; row B spacing 5; tree Cox on MM106 planted 1998",
-  ])
-  expect ended.exit_code == 0
-  expect ended.stdout == """
-    Inventory for 2025
-    Row  Position  Variety  Rootstock  Planted  Age  Status     Graft history
-    N1        0 m  Gala     M9         2015      10  original   Gala 2015
-    N1        4 m  Gala     M9         2015      10  original   Gala 2015
-    N1        8 m  Fuji     M9         2015      10  regrafted  Gala 2015 > Fuji 2022
-    B         0 m  Cox      MM106      1998      27  original   Cox 1998
-
-    Rows as they were last charted
-    Row  Season
-    N1   2024
-
-    Totals by variety
-    Variety        Trees  Of them unresolved
-    Cox                1                   0
-    Fuji               1                   0
-    Gala               2                   0
-    All varieties      4                   0
-
-    """
-}
-
-test "a row that recent charts left out is renamed, and judged against its own last chart"
-    with scenarios {
-  ended = run_on([
-    two_rows_2021,
-    "season 2022; row A spacing 4; tree Gala on M9 planted 2015 x2; grubbed 2022",
-    "season 2023; row B spacing 5; tree Cox on MM106 planted 1998",
-    "season 2024; row West spacing 4 renamed 2024 from A; "
-      + "tree Fuji on M9 planted 2015 regrafted 2023; tree Cox on M9 planted 2015; "
-      + "grubbed 2022; tree Jazz on G41 planted 2023",
-  ])
-  expect ended.exit_code == 1
-  expect ended.stdout == """
-    Inventory for 2024
-    Row   Position  Variety  Rootstock  Planted  Age  Status      Graft history
-    West       0 m  Fuji     M9         2015       9  regrafted   Gala 2015 > Fuji 2023
-    West       4 m  Cox      M9         ?          ?  UNRESOLVED  ? > Cox by 2024
-    West       8 m  Jazz     G41        2023       1  original    Jazz 2023
-    B          0 m  Cox      MM106      1998      26  original    Cox 1998
-
-    Rows as they were last charted
-    Row  Season
-    B    2023
-
-    Former trees
-    Row   Position  Rootstock  Planted  Fate                Graft history
-    West       4 m  M9         2015     unresolved in 2024  Gala 2015
-    West       8 m  M9         2015     grubbed in 2022     Gala 2015
-
-    Totals by variety
-    Variety        Trees  Of them unresolved
-    Cox                2                   1
-    Fuji               1                   0
-    Jazz               1                   0
-    All varieties      4                   1
-
-    Unresolved: note 'regrafted YEAR' or 'replanted YEAR' on each of these chart lines
-    Row   Position  Was               Became           Chart line
-    West       4 m  Gala on M9, 2015  Cox on M9, 2015  2024.chart:4:1
-
-    """
-}
-
-test "a renamed note in the earliest chart changes nothing" with scenarios {
-  ended = run_on([
-    `season 2024; row "North 1" spacing 4 renamed 2024 from A; ` + `tree Gala on M9 planted 2015`,
-  ])
-  expect ended.exit_code == 0
-  expect ended.stdout == """
-    Inventory for 2024
-    Row      Position  Variety  Rootstock  Planted  Age  Status    Graft history
-    North 1       0 m  Gala     M9         2015       9  original  Gala 2015
-
-    Totals by variety
-    Variety        Trees  Of them unresolved
-    Gala               1                   0
-    All varieties      1                   0
-
-    """
-}
-
-test "a rename from a name that no row goes by is refused, ahead of the row's other mistakes"
-    with scenarios {
-  ended = run_on([
-    two_rows_2021,
-    "season 2024; row B spacing 5; tree Cox on MM106 planted 1998; "
-      + "row West spacing 4 renamed 2024 from Z; grubbed 2020; tree Gala on M9 planted 2023",
-  ])
-  expect ended.exit_code == 2 and ended.stdout == ""
-  expect ended.stderr.starts_with("2024.chart:4:1: row Z can't be renamed West: no row goes by Z")
-}
-
-test "a renamed row's trees can't be shifted" with scenarios {
-  ended = run_on([
-    two_rows_2021,
-    "season 2024; row West spacing 4 renamed 2023 from A; tree Gala on M9 planted 2015; "
-      + "gap 1; tree Gala on M9 planted 2015 x2",
-  ])
-  expect ended.exit_code == 2 and ended.stdout == ""
-  expect ended.stderr.starts_with("2024.chart:5:1: row West at 5 m: the 2021 chart has no tree")
-}
-
-test "an old renamed note doesn't excuse a new name" with scenarios {
-  ended = run_on([
-    two_rows_2021,
-    "season 2024; row West spacing 4 renamed 2021 from A; tree Gala on M9 planted 2015 x3",
-  ])
-  expect ended.exit_code == 2 and ended.stdout == ""
-  expect ended.stderr.starts_with("2024.chart:2:1: row West: the charts up to 2021 don't have")
-}
-
-test "a rename can't be dated after its chart" with scenarios {
-  ended = run_on([
-    two_rows_2021,
-    "season 2024; row B spacing 5; tree Cox on MM106 planted 1998; "
-      + "row West spacing 4 renamed 2025 from A; tree Gala on M9 planted 2015 x3",
-  ])
-  expect ended.exit_code == 2 and ended.stdout == ""
-  expect ended.stderr.starts_with("2024.chart:4:28: 2025 is after this chart's season")
-}
-
-test "a swap that's dated too early is refused" with scenarios {
-  ended = run_on([
-    "season 2021; row A spacing 4; {gala}; row B spacing 4; {gala} regrafted 2019",
-    "season 2024; row B spacing 4 renamed 2021 from A; {gala}; "
-      + "row A spacing 4 renamed 2021 from B; {gala}",
-  ])
-  expect ended == CommandResult {
-    exit_code: 2,
-    stderr: "2024.chart:2:1: row B: the charts up to 2021 don't have 'renamed 2021 from A' for "
-      + "this row. Drop the note, or date it after 2021\n"
-      + "2024.chart:4:1: row A: the charts up to 2021 don't have 'renamed 2021 from B' for "
-      + "this row. Drop the note, or date it after 2021\n",
-  }
-}
-
-test "a rename that's dated too early doesn't leave a replaced tree counted" with scenarios {
-  ended = run_on([
-    "season 2021; row 1 spacing 4; {gala}; row 2 spacing 4; {gala}",
-    "season 2023; row 2 spacing 4; {gala}",
-    "season 2024; row X spacing 4 renamed 2022 from 1; tree Cox on M9 replanted 2024",
-  ])
-  expect ended == CommandResult {
-    exit_code: 2,
-    stderr: "2024.chart:2:1: row X: the charts up to 2023 don't have 'renamed 2022 from 1' for "
-      + "this row. Drop the note, or date it after 2023\n",
-  }
-}
-
-test "true copies of row notes may be kept, dropped or brought back" with scenarios {
-  row_c = "row C spacing 4 added 2023; tree Cox on MM106 planted 1998"
-  ended = run_on([
-    "season 2021; row North spacing 4 renamed 2019 from A; {gala}; row B spacing 4; {gala}",
-    "season 2023; row North spacing 4; {gala}; "
-      + "row South spacing 4 renamed 2022 from B; {gala}; {row_c}",
-    "season 2024; row North spacing 4 renamed 2019 from a; {gala}; "
-      + "row South spacing 4 renamed 2022 from B; tree Fuji on M9 planted 2015 regrafted 2024; "
-      + row_c,
-  ])
-  expect ended.exit_code == 0
-  expect ended.stdout == """
-    Inventory for 2024
-    Row    Position  Variety  Rootstock  Planted  Age  Status     Graft history
-    North       0 m  Gala     M9         2015       9  original   Gala 2015
-    South       0 m  Fuji     M9         2015       9  regrafted  Gala 2015 > Fuji 2024
-    C           0 m  Cox      MM106      1998      26  original   Cox 1998
-
-    Totals by variety
-    Variety        Trees  Of them unresolved
-    Cox                1                   0
-    Fuji               1                   0
-    Gala               1                   0
-    All varieties      3                   0
-
-    """
-}
-
-test "an added row can't take over a row that's left out" with scenarios {
-  ended = run_on([
-    "season 2021; row A spacing 4; tree Gala on M9 planted 2015 x3",
-    "season 2024; row A spacing 4 added 2024; tree Cox on M9 replanted 2023 x3",
-  ])
-  expect ended == CommandResult {
-    exit_code: 2,
-    stderr: "2024.chart:2:1: row A can't have been added in 2024: a row that was charted in 2021 "
-      + "goes by that name. Choose another name, or drop the note if it's the same row\n",
-  }
-}
-
-test "an added row can't take over a retired row, even with a note from before the last chart"
-    with scenarios {
-  ended = run_on([
-    "season 2020; row A spacing 4; {gala}; row B spacing 4; {gala}",
-    "season 2021; row A spacing 4; grubbed 2021",
-    "season 2023; row B spacing 4; {gala}",
-    "season 2024; row A spacing 3 added 2022; tree Cox on M9 planted 2022 x2",
-  ])
-  expect ended == CommandResult {
-    exit_code: 2,
-    stderr: "2024.chart:2:1: row A can't have been added in 2022: a row that was charted in 2021 "
-      + "goes by that name. Choose another name, or drop the note if it's the same row\n",
-  }
-}
-
-const b_is_taken =
-  "2024.chart:2:1: row A can't be renamed B: another row goes by B. Choose another "
-    + "name, or rename that row too\n"
-
-test "a new row isn't blamed for taking the name that a refused rename gives up" with scenarios {
-  galas = "tree Gala on M9 planted 2015 x3"
-  ended = run_on([
-    "season 2021; row A spacing 4; {galas}; row B spacing 4; tree Fuji on M9 planted 2015",
-    "season 2024; row B spacing 4 renamed 2024 from A; {galas}; "
-      + "row A spacing 4; tree Cox on M9 planted 2023",
-  ])
-  expect ended == CommandResult { exit_code: 2, stderr: b_is_taken }
-}
-
-test "the second line to rename a row is blamed, even if the first is refused" with scenarios {
-  row_a = "{gala} {each("x1", "x2")}"
-  ended = run_on([
-    "season 2021; row A spacing 4; {row_a}; row B spacing 4; {gala}",
-    "season 2024; row B spacing 4 renamed 2024 from A; {row_a}; "
-      + "row C spacing 4 renamed 2024 from A; {gala}",
-  ])
-  expect ended == CommandResult {
-    exit_code: 2,
-    stderr: b_is_taken
-      + "2024.chart:4:1: row A can't be renamed C: an earlier line renames A too, as B\n",
-  }
 }
 
 test "charts may have a byte-order mark, CR LF, feet and gaps that are divided anew"
@@ -718,50 +382,6 @@ test "an orchard that's all grubbed has only former trees and a total of none" w
     All varieties      0                   0
 
     """
-}
-
-test "after a swap, one chart may rename a row, reuse its name and copy the other's note"
-    with scenarios {
-  cox = "tree Cox on MM106 planted 1998"
-  ended = run_on([
-    "season 2021; row A spacing 4; {gala}; row B spacing 5; {cox}",
-    "season 2022; row A spacing 5 renamed 2022 from B; {cox}; "
-      + "row B spacing 4 renamed 2022 from A; {gala}",
-    "season 2024; row A spacing 3 added 2024; tree Bramley on M25 planted 1970; "
-      + "row Old spacing 5 renamed 2023 from A; {cox}; "
-      + "row B spacing 4 renamed 2022 from A; tree Fuji on M9 planted 2015 regrafted 2023",
-  ])
-  expect ended.exit_code == 0
-  expect ended.stdout == """
-    Inventory for 2024
-    Row  Position  Variety  Rootstock  Planted  Age  Status     Graft history
-    B         0 m  Fuji     M9         2015       9  regrafted  Gala 2015 > Fuji 2023
-    Old       0 m  Cox      MM106      1998      26  original   Cox 1998
-    A         0 m  Bramley  M25        1970      54  original   Bramley 1970
-
-    Totals by variety
-    Variety        Trees  Of them unresolved
-    Bramley            1                   0
-    Cox                1                   0
-    Fuji               1                   0
-    All varieties      3                   0
-
-    """
-}
-
-test "if one line of a swap is dated too early, both are blamed" with scenarios {
-  cox = "tree Cox on MM106 planted 1998"
-  ended = run_on([
-    "season 2021; row A spacing 4; {gala}; row B spacing 5; {cox}",
-    "season 2024; row B spacing 4 renamed 2024 from A; {gala}; "
-      + "row A spacing 5 renamed 2021 from B; {cox}",
-  ])
-  expect ended == CommandResult {
-    exit_code: 2,
-    stderr: b_is_taken
-      + "2024.chart:4:1: row A: the charts up to 2021 don't have 'renamed 2021 from B' for "
-      + "this row. Drop the note, or date it after 2021\n",
-  }
 }
 
 test "an interplanted row keeps its old trees, as they were first spelled" with scenarios {

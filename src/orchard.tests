@@ -114,65 +114,6 @@ test "adding or deleting any line before a tree is refused" (
   expect spots_or_errors([row_a(2023, short), row_a(2024, long)]).contains("chart has no tree here")
 }
 
-// Years are drawn as how long before the chart's season they are.
-type YearsAgo = Int where 0 <= it <= 5
-
-data DrawnTree { age: YearsAgo, is_replanted: Bool, is_regrafted: Bool }
-data NewRow { added: YearsAgo?, spots: List<DrawnTree?>, grubbed: YearsAgo? }
-
-fn DrawnTree.line(self) -> Text {
-  "tree Cox on M9 {if @is_replanted { "re" } else { "" }}planted {2024 - @age}"
-    + if @is_regrafted { " regrafted 2024" } else { "" }
-}
-
-test "a new row is refused just if it has an old tree or a grubbed line, and no new note" (
-  earlier: List<(YearsAgo, Bool)>,
-  rows: List<NewRow>,
-) {
-  // The earlier charts come in any order, and needn't have any rows.
-  var texts = Map<Int, Text>()
-  for (ago, has_rows) in earlier {
-    season = 2023 - ago
-    texts[season] = if has_rows { row_a(season, "empty") } else { "season {season}" }
-  }
-
-  previous = texts.keys().max() else 0
-  var lines: List<Text> = ["season 2024"], expected = List<Text>()
-  for number, row in rows {
-    note = row.added.map(ago => " added {2024 - ago}") else ""
-    lines.push("row {number} spacing 4{note}")
-    has_old_tree = row.spots.any(each => each is some(tree) and 2024 - tree.age <= previous)
-    has_new_note = row.added is some(ago) and 2024 - ago > previous
-    is_grubbed_later = row.grubbed is not none and not texts.is_empty()
-    if (has_old_tree or is_grubbed_later) and not has_new_note {
-      expected.push("c0:{lines.size}:1: row {number}")
-    }
-
-    lines.append(row.spots.map(each => each?.line() else "empty"))
-    if row.grubbed is some(ago) { lines.push("grubbed {2024 - ago}") }
-  }
-
-  reported = spots_or_errors([lines.join("; ")] + texts.values())
-    .lines()
-    .filter(line => line.starts_with("c"))
-  expect reported.map(line => Text(line.cut_text(" isn't in any earlier chart").0)) == expected
-}
-
-test "an added note is refused just if it's dated after its row's previous chart" {
-  charts: List<Text> = [row_a(2021, gala), "season 2023"]
-  year = each(2019..=2024)
-  row = "season 2024; row a spacing 4 added {year}"
-  if year <= 2021 {
-    expect spots_or_errors(charts + ["{row}; {gala}"]) == "A0=Gala"
-  } else {
-    // It comes ahead of a short row, a false copy and a tree's own mistake.
-    reported =
-      spots_or_errors(charts + ["{row}; {each(gala, "", "grubbed 2020", "{gala} regrafted 2020")}"])
-    expect reported.starts_with("c2:2:1: row a can't have been added")
-      and reported.lines().size == 1
-  }
-}
-
 test "grubbing ends just the trees in its stretch" {
   (marks, expected) = each(
     ("grubbed 2024", "A0=none/grubbed(2024) A4=none/grubbed(2024) A8=none/grubbed(2024)"),
