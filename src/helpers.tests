@@ -3,7 +3,7 @@ import ./chart
 import ./layout
 import ./orchard { Orchard }
 import ./seasons
-import ./source { Malformed }
+import ./source { Location, Malformed }
 
 pub const gala = "tree Gala on M9 planted 2015"
 
@@ -28,6 +28,12 @@ pub fn orchard_of(texts: [Text]) -> Orchard {
 
 pub fn error_lines(malformed: Malformed) -> Text {
   malformed.mistakes.map(each => "{each.at.in_file(malformed.file)}: {each.message}").join("\n")
+}
+
+// Where the mistakes are in one chart, which is taken just as it's written.
+pub fn mistake_places(bytes: [u8]) -> List<Location> {
+  _ = chart.parse("test", bytes) catch e { return e.mistakes.map(each => each.at) }
+  []
 }
 
 // Lists each spot's standing variety and its former trees' fates, or else the errors.
