@@ -103,9 +103,9 @@ fn RealSpot.carry_out(edit self, job: Job, year: Int, season: Int) {
   }
 }
 
-fn RealSpot.chart_line(self, job: Job, previous: Int, year: Int, spacing: Int) -> Text {
+fn RealSpot.chart_line(self, job: Job, row_last_charted: Int, year: Int, spacing: Int) -> Text {
   tree = @tree else return if job.is_gap_if_bare { "gap {meters(spacing)}" } else { "empty" }
-  has_replanting = tree.is_replanted and (job.copies_notes or tree.planted > previous)
+  has_replanting = tree.is_replanted and (job.copies_notes or tree.planted > row_last_charted)
   has_regraft = job.copies_notes or tree.regraft_note.ends_with("{year}")
   "tree {tree.variety} on {tree.rootstock()} {if has_replanting { "re" } else { "" }}planted "
     + "{tree.planted}{if has_regraft { tree.regraft_note[..] } else { "" }}"
@@ -188,37 +188,76 @@ fn RealRow.grub(edit self, first: Int, extent: Extent, year: Int) {
     @spots[index].is_used = false
   }
 
-  // The gap after the spot before has already been written, and later charts have to keep it.
+  // The spot before keeps the gap after it, in this chart and in later ones.
   if extent is :for_good {
     @reach = first
     @pads_end = true
   }
 }
 
-// The work was done just after the row's last chart, however long ago that was, or just before
-// this one.
-fn RealRow.play(edit self, turn: Turn, name: Str, edit sheet: Sheet) {
+// What a season did at one place along a row. `grubbing` is the line that the chart has there,
+// whether it's new or a copy, and `is_unexplained` means that a change there lacks its note.
+data Step { job: Job, year: Int, grubbing: RealGrubbing? = none, is_unexplained: Bool = false }
+
+// Does the season's work, just after the row's last chart, however long ago that was, or just
+// before this one. There's a step for each spot, and one for the row's end if it was cut back.
+fn RealRow.work(edit self, turn: Turn, season: Int) -> List<Step> {
   if turn.grows and @reach < turn.jobs.size { @reach += 1 }
   @spots.grow_to(max(@reach, @spots.size), RealSpot {})
-  var spacing = @plot.pitch - turn.slack
-  var ground = spacing  // What the last spot took. A gap in a spot's place takes the same.
-  var written: RealGrubbing? = none  // The last `grubbed` line, whether it's new or a copy.
-  row_line = sheet.add("row {name} spacing {meters(spacing)}")
-  if @plot.start > 0 { _ = sheet.add("gap {meters(@plot.start)}") }
+  var steps = List<Step>()
   for index in 0..@spots.size {
     job = turn.jobs[index]
-    var year = if index < 2 { sheet.season } else { @charted_in + 1 }
-    if job.is_measured { _ = sheet.add("at {@position(index)}") }
-    if written is some(above) and index < (above.end else @spots.size) {
-      year = max(year, above.year)
+    var step = Step { job, year: if index < 2 { season } else { @charted_in + 1 } }
+    above = steps.filter_map(each => each.grubbing).last()
+    if above is some(stretch) and index < (stretch.end else @spots.size) {
+      step.year = max(step.year, stretch.year)
     } else {
       extent = if turn.may_grub { job.grubs } else { none }
-      if extent is some(new) { @grub(index, new, year) }
-      if (extent is not none or job.copies_notes) and @spots[index].grubbing is some(grubbing) {
-        to = grubbing.end.map(end => " to {@position(end)}") else ""
-        _ = sheet.add("grubbed {grubbing.year}{to}")
-        written = grubbing
-      }
+      if extent is some(new) { @grub(index, new, step.year) }
+      if extent is not none or job.copies_notes { step.grubbing = @spots[index].grubbing }
+    }
+
+    if index == @reach { return steps + [step] }
+    edit spot = @spots[index]
+    changes = spot.changes.size
+    spot.carry_out(job, step.year, season)
+    step.is_unexplained = spot.changes.size > changes
+    steps.push(step)
+  }
+
+  steps
+}
+
+// Returns whether the name is another than the row had, whatever its case.
+fn RealRow.take_sign(edit self, turn: Turn, name: Str, season: Int) -> Bool {
+  if name.lower_ascii() == @name.lower_ascii() { return false }
+  from = if turn.is_in_capitals { @name.upper_ascii() } else { @name.lower_ascii() }
+  @renamed_note = " renamed {season - if turn.grows { 1 } else { 0 }} from {from}"
+  @name = name
+  true
+}
+
+// The note that ends the row's line, if it has one.
+fn RealRow.note(self, turn: Turn, steps: [Step], has_new_sign: Bool, season: Int) -> Text {
+  if has_new_sign or (turn.keeps_renamed and not @renamed_note.is_empty()) { return @renamed_note }
+  has_old_tree = @spots.any(spot => spot.tree is some(tree) and tree.planted <= season - 2)
+  has_grubbing = steps.any(step => step.grubbing is not none)
+  needs_note = @added == season and season > first_season and (has_old_tree or has_grubbing)
+  if needs_note or turn.keeps_added { " added {@added}" } else { "" }
+}
+
+// Writes the row's lines, and records which of them each unexplained change is on.
+fn RealRow.chart(edit self, turn: Turn, name: Str, note: Str, steps: [Step], edit sheet: Sheet) {
+  var spacing = @plot.pitch - turn.slack
+  var ground = spacing  // What the last spot took. A gap in a spot's place takes the same.
+  _ = sheet.add("row {name} spacing {meters(spacing)}{note}")
+  if @plot.start > 0 { _ = sheet.add("gap {meters(@plot.start)}") }
+  for index, step in steps {
+    job = step.job
+    if job.is_measured { _ = sheet.add("at {@position(index)}") }
+    if step.grubbing is some(grubbing) {
+      to = grubbing.end.map(end => " to {@position(end)}") else ""
+      _ = sheet.add("grubbed {grubbing.year}{to}")
     }
 
     if job.slack is some(slack) {
@@ -228,33 +267,24 @@ fn RealRow.play(edit self, turn: Turn, name: Str, edit sheet: Sheet) {
 
     if index == @reach { break }
     edit spot = @spots[index]
-    changes = spot.changes.size
-    spot.carry_out(job, year, sheet.season)
     if spot.tree is not none or not job.is_gap_if_bare { ground = spacing }
-    line = sheet.add(spot.chart_line(job, @charted_in, year, ground))
-    if spot.changes.size > changes { spot.changes[changes] += " {sheet.season}:{line}:1" }
+    line = sheet.add(spot.chart_line(job, @charted_in, step.year, ground))
+    if step.is_unexplained {
+      spot.changes[spot.changes.size - 1] += " {sheet.season}:{line}:1"
+    }
+
     if ground < @plot.pitch and (index < @reach - 1 or @pads_end) {
       _ = sheet.add("gap {meters(@plot.pitch - ground)}")
     }
   }
 
-  has_old_tree = @spots.any(spot => spot.tree is some(tree) and tree.planted <= sheet.season - 2)
-  needs_note =
-    @added == sheet.season and sheet.season > first_season and (has_old_tree or written is not none)
-  has_new_sign = name.lower_ascii() != @name.lower_ascii()
-  if has_new_sign {
-    from = if turn.is_in_capitals { @name.upper_ascii() } else { @name.lower_ascii() }
-    @renamed_note = " renamed {sheet.season - if turn.grows { 1 } else { 0 }} from {from}"
-    @name = name
-  }
-
-  if has_new_sign or (turn.keeps_renamed and not @renamed_note.is_empty()) {
-    sheet.lines[row_line - 2].0 += @renamed_note
-  } else if needs_note or turn.keeps_added {
-    sheet.lines[row_line - 2].0 += " added {@added}"
-  }
-
   @charted_in = sheet.season
+}
+
+fn RealRow.play(edit self, turn: Turn, name: Str, edit sheet: Sheet) {
+  steps = @work(turn, sheet.season)
+  has_new_sign = @take_sign(turn, name, sheet.season)
+  @chart(turn, name, @note(turn, steps, has_new_sign, sheet.season), steps, edit sheet)
 }
 
 const first_season = 2002  // There's a chart every other year.
