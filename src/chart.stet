@@ -41,7 +41,7 @@ pub fn parse(file: Str, bytes: [u8]) -> Chart {
   for index, line in lines {
     invariant if mistakes.is_empty() { checks_are_true() }
     invariant if mistakes.is_empty() and reader is some(started) {
-      started.place is :header or started.is_row_sound
+      started.place is :header | :sound_row
     }
 
     {
@@ -59,8 +59,7 @@ pub fn parse(file: Str, bytes: [u8]) -> Chart {
 
       // Without a season, every later line would be reported as well.
       edit started = reader else break
-      if started.place is :header { started.place = :broken_header }
-      started.is_row_sound = false
+      started.place = after_mistake(started.place)
     }
   }
 
@@ -89,15 +88,32 @@ type Reader {
   chart: Chart,
   row_lines: Map<Text, Int> = Map(),  // Where each row began, by its name's key.
   place: Place = :header,
-  // A row has begun and has had no mistake. After one, any later `at` or stretch would be blamed
-  // for it too.
-  is_row_sound: Bool = false,
 }
   claim every row in @chart.rows { @row_lines.has(row.name.key) }
 
-// In a row whose first line is wrong, marks are checked but have nowhere to go. The same goes
-// for a header with a wrong line, since that may have been meant to begin a row.
-type Place = header | broken_header | row | broken_row
+type Place =
+  | header         // No row has begun.
+  | broken_header  // The same, but a wrong line may have been meant to begin one.
+  | sound_row      // In a row that has had no mistake.
+  | unsound_row    // In a row that has had one.
+  | missing_row    // In a row whose first line is wrong, or isn't there.
+
+table after_mistake(place: Place) -> Place {
+  :header or :broken_header  => :broken_header
+  :sound_row or :unsound_row => :unsound_row
+  :missing_row               => :missing_row
+}
+
+// The row that's being read. If it's missing, its lines are checked but have nowhere to go.
+fn Reader.walk(self) -> edit Walk? {
+  if @place is :sound_row | :unsound_row { @chart.rows[@chart.rows.size - 1].walk } else { none }
+}
+
+// What that row's lines come to so far. It's none after a mistake, since any later `at` or stretch
+// would be blamed for that too.
+fn Reader.sound_length(self) -> Distance? {
+  if @place is :sound_row { @walk()?.length } else { none }
+}
 
 // The lines of the row that's being read come to this length so far.
 spec fn Reader.has_row_of_length(self, length: Distance) -> Bool {
@@ -106,20 +122,23 @@ spec fn Reader.has_row_of_length(self, length: Distance) -> Bool {
 
 fn Reader.read_line(edit self, edit words: Words) {
   at = words.location()
-  if words.eat("units") { return @read_units(edit words, at) }
   if words.eat("row") { return @read_row(edit words, at) }
+  if words.eat("units") { return @read_units(edit words, at) }
   if words.eat("at") { return @read_check(edit words, at) }
   if words.eat("spacing") { return @read_spacing(edit words, at) }
   if words.eat("grubbed") { return @read_grubbing(edit words, at) }
+  @read_marks(edit words, at)
+}
 
+// Reads a line of trees or empty spots, or a gap, which begins at `at`.
+fn Reader.read_marks(edit self, edit words: Words, at: Location) {
   mark = read_mark(edit words, @chart.season)
   count = if mark is :gap(_) { 1 } else { read_count(edit words) }
   @leave_header(at)
-  if @place is :broken_row { return }
+  edit walk = @walk() else return
 
   {
-    edit row = @chart.rows[@chart.rows.size - 1]
-    for _ in 0..count { row.walk.add(mark) }
+    for _ in 0..count { walk.add(mark) }
   } catch e {
     match e {
       TooLong(_) => fail Mistake { at, message: "the row is too long to measure" }
@@ -132,11 +151,11 @@ fn Reader.read_line(edit self, edit words: Words) {
 fn Reader.leave_header(edit self, at: Location) {
   match @place {
     :header => {
-      @place = :broken_row
+      @place = :missing_row
       fail Mistake { at, message: "a line such as 'row A spacing 4' has to come before this" }
     }
-    :broken_header => @place = :broken_row
-    :row | :broken_row => {}
+    :broken_header => @place = :missing_row
+    :sound_row | :unsound_row | :missing_row => {}
   }
 }
 
@@ -152,10 +171,9 @@ fn Reader.read_check(edit self, edit words: Words, at: Location) {
 }
 
 fn Reader.check_length(self, stated: Distance, at: Location) {
-  claim fails == (@is_row_sound and not @has_row_of_length(stated))
+  claim fails == (@place is :sound_row and not @has_row_of_length(stated))
 
-  if not @is_row_sound { return }
-  length = @chart.rows[@chart.rows.size - 1].walk.length
+  length = @sound_length() else return
   if stated != length {
     message = "the row's lines above come to {layout.show(length)} {@chart.unit}, and not "
       + "{layout.show(stated)} {@chart.unit}. Check their counts, empty spots and gaps"
@@ -167,7 +185,8 @@ fn Reader.check_length(self, stated: Distance, at: Location) {
 fn Reader.read_spacing(edit self, edit words: Words, at: Location) {
   spacing = read_length(edit words)
   @leave_header(at)
-  if @place is :row { @chart.rows[@chart.rows.size - 1].walk.set_spacing(spacing) }
+  edit walk = @walk() else return
+  walk.set_spacing(spacing)
 }
 
 // Reads what follows the word "grubbed", which is at `at`.
@@ -177,17 +196,16 @@ fn Reader.read_grubbing(edit self, edit words: Words, at: Location) {
   end_at = words.location()
   end = if has_end { read_position(edit words) } else { none }
   @leave_header(at)
-  if @place is :broken_row { return }
-
-  @chart.rows[@chart.rows.size - 1].walk.grub(at, year, end) catch clash {
+  edit walk = @walk() else return
+  walk.grub(at, year, end) catch clash {
     @refuse(clash, if clash is :ends_too_soon(_) { end_at } else { at })
   }
 }
 
 // Fails, unless an earlier mistake in the row may be to blame. The chart is refused either way.
 fn Reader.refuse(self, clash: Clash, at: Location) {
-  if not @is_row_sound { return }
-  here = "{layout.show(@chart.rows[@chart.rows.size - 1].walk.length)} {@chart.unit}"
+  length = @sound_length() else return
+  here = "{layout.show(length)} {@chart.unit}"
   message = match clash {
     :ends_too_soon(end) => "this stretch begins at {here}, so it can't end at {layout.show(end)} "
       + "{@chart.unit}. Give the position where it ends, measured from the row's start"
@@ -201,7 +219,7 @@ fn Reader.refuse(self, clash: Clash, at: Location) {
 }
 
 fn Reader.read_units(edit self, edit words: Words, at: Location) {
-  if @place is :row | :broken_row or @chart.units_at is not none {
+  if @place is not :header | :broken_header or @chart.units_at is not none {
     fail Mistake { at, message: "the units are given just once, before the first row" }
   }
 
@@ -210,7 +228,7 @@ fn Reader.read_units(edit self, edit words: Words, at: Location) {
 }
 
 fn Reader.read_row(edit self, edit words: Words, at: Location) {
-  @place = :broken_row
+  @place = :missing_row
   name_at = words.location()
   name = read_name(edit words, "the row's name")
   if @row_lines.get(name.key) is some(line) {
@@ -222,8 +240,7 @@ fn Reader.read_row(edit self, edit words: Words, at: Location) {
   spacing = read_length(edit words)
   note = read_row_note(edit words, @chart.season)
   @chart.rows.push(Row { name, at, note, walk: Walk(spacing) })
-  @place = :row
-  @is_row_sound = true
+  @place = :sound_row
 }
 
 fn read_row_note(edit words: Words, season: Year) -> RowNote {
