@@ -1,11 +1,9 @@
 // Reads one season's chart. README.md describes the notation.
-import ./layout { Clash, Distance, Mark, TooLong, Walk }
+import ./layout { Clash, Distance, Mark, TooLong, Unit, Walk, measure }
 import ./names { Name, read_name }
 import ./sighting { Year, read_past_year, read_sighting, read_year }
 import ./source { Location, Malformed, Mistake }
 import ./words { Words }
-
-pub type Unit = m | ft
 
 // A row line's note that the row went by another name until that year.
 pub data Renaming { year: Year, from: Name }
@@ -175,8 +173,8 @@ fn Reader.check_length(self, stated: Distance, at: Location) {
 
   length = @sound_length() else return
   if stated != length {
-    message = "the row's lines above come to {layout.show(length)} {@chart.unit}, and not "
-      + "{layout.show(stated)} {@chart.unit}. Check their counts, empty spots and gaps"
+    message = "the row's lines above come to {measure(length, @chart.unit)}, and not "
+      + "{measure(stated, @chart.unit)}. Check their counts, empty spots and gaps"
     fail Mistake { at, message }
   }
 }
@@ -205,10 +203,11 @@ fn Reader.read_grubbing(edit self, edit words: Words, at: Location) {
 // Fails, unless an earlier mistake in the row may be to blame. The chart is refused either way.
 fn Reader.refuse(self, clash: Clash, at: Location) {
   length = @sound_length() else return
-  here = "{layout.show(length)} {@chart.unit}"
+  here = measure(length, @chart.unit)
   message = match clash {
-    :ends_too_soon(end) => "this stretch begins at {here}, so it can't end at {layout.show(end)} "
-      + "{@chart.unit}. Give the position where it ends, measured from the row's start"
+    :ends_too_soon(end) => "this stretch begins at {here}, so it can't end at "
+      + "{measure(end, @chart.unit)}. Give the position where it ends, measured from the row's "
+      + "start"
     :inside(above) => "this line, at {here}, is inside the stretch that line {above.at.line} "
       + "grubs. End that one sooner with 'to LENGTH', or drop it if it's a copy"
     :older_than(above) => "this tree, at {here}, is in the stretch that line {above.at.line} "

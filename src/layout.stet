@@ -5,6 +5,8 @@ import ./source { Location }
 // Exact, so that a spot has the same position in every chart however its row's gaps are divided.
 pub type Distance = Decimal(3)
 
+pub type Unit = m | ft
+
 pub type Mark = tree(Sighting) | empty | gap(Distance)
 
 // `spacing` is the one in force here, which a gap makes no use of.
@@ -196,3 +198,6 @@ pub fn parse_length(text: Str) -> Distance? {
 }
 
 pub fn show(distance: Distance) -> Text { distance.text().without_trailing_zeros() }
+
+// A length with its unit, as in "6.5 m".
+pub fn measure(distance: Distance, unit: Unit) -> Text { "{show(distance)} {unit}" }

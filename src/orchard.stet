@@ -1,6 +1,6 @@
 // The orchard's record, and how one more chart brings it up to date.
-import ./chart { Chart, Unit }
-import ./layout { Distance, Walk }
+import ./chart { Chart }
+import ./layout { Distance, Unit, Walk }
 import ./renames { is_same_row, key_after }
 import ./row { Row, Rows, is_updated, spot_at }
 import ./row_notes { Refusals, hides_old_tree, is_added_since }

@@ -1,7 +1,6 @@
 // Writes the inventory as plain-text tables.
 import unicode { Align }
-import ./chart { Unit }
-import ./layout { Distance, Stop }
+import ./layout { Distance, Stop, Unit, measure }
 import ./names
 import ./orchard { Orchard }
 import ./row { Row, spot_at }
@@ -53,8 +52,6 @@ fn section(title: Str, header: Cells, alignments: [Align], take lines: List<Cell
   lines.insert(0, header)
   "{title}\n{unicode.format_table(lines, alignments)}"
 }
-
-fn measure(distance: Distance, unit: Unit) -> Text { "{layout.show(distance)} {unit}" }
 
 fn place(row: Row, position: Distance, unit: Unit) -> Cells {
   [row.name.text, measure(position, unit)]

@@ -1,7 +1,7 @@
 // One row's record, and how the row's lines in a later chart bring it up to date. A spot is known
 // by its position.
-import ./chart { Chart, Unit }
-import ./layout { Distance, Grubbing, Stop, Stretch, Walk, has_tree_at, is_within }
+import ./chart { Chart }
+import ./layout { Distance, Grubbing, Stop, Stretch, Unit, Walk, has_tree_at, is_within, measure }
 import ./names { Name }
 import ./sighting { Sighting, Year }
 import ./source { Mistake }
@@ -68,8 +68,8 @@ pub fn Row.update(edit self, charted: chart.Row, visit: Visit, unit: Unit) {
 
   // Deleting a dead tree's line would move every tree after it, and leave the row short.
   if not is_grubbed_to_end and charted.walk.is_shorter_than(@walk) {
-    message = "row {@name.text} is {layout.show(charted.walk.length)} {unit} long here, but was "
-      + "{layout.show(@walk.length)} {unit} in {@season}. Write 'empty' where a tree was removed, "
+    message = "row {@name.text} is {measure(charted.walk.length, unit)} long here, but was "
+      + "{measure(@walk.length, unit)} in {@season}. Write 'empty' where a tree was removed, "
       + "and keep the gaps, so that the other trees keep their positions"
     fail Mistake { at: charted.at, message }
   }
@@ -96,9 +96,9 @@ fn Row.check_copies(self, walk: Walk, visit: Visit, unit: Unit) {
 
   for each in walk.grubbings {
     if visit.is_news(each.year) or @grubbed.has((each.year, each.stretch)) { continue }
-    end = each.stretch.end.map(end => "to {layout.show(end)} {unit}") else "on"
+    end = each.stretch.end.map(end => "to {measure(end, unit)}") else "on"
     message = "row {@name.text}: the charts up to {@season} don't have a grubbing in {each.year} "
-      + "from {layout.show(each.stretch.start)} {unit} {end}. If this is a copy, check its year "
+      + "from {measure(each.stretch.start, unit)} {end}. If this is a copy, check its year "
       + "and the lines above it. Otherwise add it to the chart that first shows the work, or date "
       + "it after {@season}"
     fail Mistake { at: each.at, message }
@@ -164,7 +164,7 @@ fn Row.record_trees(edit self, walk: Walk, visit: Visit, unit: Unit) {
     prove not has_tree.has(stop.position)
     has_tree.add(stop.position)
     @spots.get_or_insert(stop.position, Spot()).observe(seen, visit) catch conflict {
-      place = "row {@name.text} at {layout.show(stop.position)} {unit}"
+      place = "row {@name.text} at {measure(stop.position, unit)}"
       fail Mistake { at: seen.at, message: "{place}: {explain(conflict, @season)}" }
     }
 
