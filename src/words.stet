@@ -23,6 +23,7 @@ pub type Words { all: List<Word>, end: Location, next: Size = 0 }
 pub fn Words.new(line: Str, line_number: Int) -> Words {
   chars = line.char_list()
   var all = List<Word>(), index = 0, end = Location { line: line_number, column: 1 }
+  all.reserve(8)  // Few lines have more words.
   while index < chars.size and chars[index] != '#' {
     if is_blank(chars[index]) {
       index += 1
