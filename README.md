@@ -1,12 +1,61 @@
 # graftmap
 
-Turns plain-text charts of orchard rows, one for each season, into a graft inventory. It tells
-replacement trees from regrafted ones, and flags a change that no note explains.
+graftmap is a command for an orchard manager who keeps a plain-text chart of the rows for each
+season. It turns those charts into an inventory of every tree, with its position, rootstock, age and
+graft history, and with totals by variety. It tells a replacement, which is a new tree, from a
+regrafted one, which is the same tree with another variety. If a tree has changed and no note says
+which of those happened, it flags the spot as unresolved.
+
+## Making an inventory
+Build the program, and give it all of your charts, in any order. From this folder, run:
 
     stet build
     tmp/main examples/2021.chart examples/2024.chart
 
-The charts may be named in any order. To install it, build it with `stet release -o out/graftmap`.
+The second command prints:
+
+    Inventory for 2024
+    Row  Position  Variety         Rootstock  Planted  Age  Status       Graft history
+    A         0 m  Fuji            M9         2015       9  regrafted    Gala 2015 > Fuji 2023
+    A         4 m  (empty)
+    A         8 m  Pink Lady       G41        2022       2  replacement  Pink Lady 2022
+    A        12 m  (gap of 6.5 m)
+    A      18.5 m  Gala            M9         2015       9  original     Gala 2015
+    A      22.5 m  Fuji            M9         ?          ?  UNRESOLVED   ? > Fuji by 2024
+    B         0 m  Cox             MM106      1998      26  original     Cox 1998
+    B         5 m  Cox             MM106      2024       0  original     Cox 2024
+
+    Former trees
+    Row  Position  Rootstock  Planted  Fate                Graft history
+    A         4 m  M9         2015     removed by 2024     Gala 2015
+    A         8 m  M9         2015     replaced by 2024    Gala 2015
+    A      22.5 m  M9         2015     unresolved in 2024  Gala 2015
+
+    Totals by variety
+    Variety        Trees  Of them unresolved
+    Cox                2                   0
+    Fuji               2                   1
+    Gala               1                   0
+    Pink Lady          1                   0
+    All varieties      6                   1
+
+    Unresolved: note 'regrafted YEAR' or 'replanted YEAR' on each of these chart lines
+    Row  Position  Was               Became            Chart line
+    A      22.5 m  Gala on M9, 2015  Fuji on M9, 2015  examples/2024.chart:10:3
+
+It also says `graftmap: 1 change is unresolved` on standard error, and exits with 1. That's because
+the Gala at 22.5 m has become a Fuji, and nobody wrote down why. The last table names the line that
+needs a note.
+
+| Exit code | Meaning |
+|-|-|
+| 0 | The inventory is complete. |
+| 1 | The inventory was printed, and has unresolved spots. |
+| 2 | There's no inventory. A mistake in a chart is reported as `FILE:LINE:COLUMN: what's wrong`. |
+| 3 | The output couldn't be written. |
+| 141 | The output went to a pipe that was closed early, as by `head`. |
+
+To install the program, build it with `stet release -o out/graftmap`.
 
 ## Writing a chart
 This is examples/2024.chart:
@@ -54,6 +103,7 @@ This is examples/2024.chart:
   ordered as i. So `SARI` is the same as `Sarı`.
 - A length has up to three decimals.
 
+## How charts are compared
 **Positions.** A row starts at 0. Each tree or empty spot takes one spacing, and each gap takes its
 length, so the trees on either side of `gap 6.5` are one spacing plus 6.5 apart. When a tree goes,
 write `empty` in its place. A chart is refused if a row gets shorter, or if an old tree turns up
@@ -136,170 +186,92 @@ stretch was planted or replanted before that year.
   same year and stretch. You can keep it or drop it, but drop it to grub that ground again.
 - In a row's first chart there's nothing to grub, and any year up to the season will do.
 
-A miscount above a `grubbed` line moves its stretch, which can go unseen without an `at` check. So
-write one just before it.
-
-**Leaving out or retiring a row.** A row that a later chart leaves out stays as it was, and is listed
+**Leaving out or retiring a row.** A row that a later chart leaves out stays as it was. It's listed
 under "Rows as they were last charted", unless its own latest chart gives it no tree, empty spot or
 gap. So `grubbed 2023` alone retires a row, and later charts can leave it out. Its former trees are
 still listed, and a later chart may plant it again.
 
-## The inventory
-The command above prints:
+## Slips that can go unseen
+A slip in a chart can look like a real change. The inventory is then wrong, and nothing is flagged.
+These are the ones to watch for.
 
-    Inventory for 2024
-    Row  Position  Variety         Rootstock  Planted  Age  Status       Graft history
-    A         0 m  Fuji            M9         2015       9  regrafted    Gala 2015 > Fuji 2023
-    A         4 m  (empty)
-    A         8 m  Pink Lady       G41        2022       2  replacement  Pink Lady 2022
-    A        12 m  (gap of 6.5 m)
-    A      18.5 m  Gala            M9         2015       9  original     Gala 2015
-    A      22.5 m  Fuji            M9         ?          ?  UNRESOLVED   ? > Fuji by 2024
-    B         0 m  Cox             MM106      1998      26  original     Cox 1998
-    B         5 m  Cox             MM106      2024       0  original     Cox 2024
+In a row's lines:
+- **A miscount among like trees.** If a line is added or deleted, but the row is no shorter and
+  every old tree lands where some tree stood, the trees are judged at their new positions. An `at`
+  check catches that, though not a note or an `empty` that's only written one line off.
+- **A miscount above a `grubbed` line.** It moves the stretch, so the wrong trees are grubbed. Write
+  an `at` check just before the line.
+- **A spacing that's too wide.** It can skip old trees, which are then recorded as removed.
+- **A `regrafted` note with the variety left unchanged.** The history reads `Gala 2015 > Gala 2023`,
+  and the tree is still counted as a Gala.
 
-    Former trees
-    Row  Position  Rootstock  Planted  Fate                Graft history
-    A         4 m  M9         2015     removed by 2024     Gala 2015
-    A         8 m  M9         2015     replaced by 2024    Gala 2015
-    A      22.5 m  M9         2015     unresolved in 2024  Gala 2015
+In a `row` line:
+- **A misnamed row.** It passes as a second row if it has only new trees and no `grubbed` line, or a
+  new `added` note. The trees under its old name are then counted too. That name is listed under
+  "Rows as they were last charted", unless it was retired.
+- **Another row's name.** The line is taken for that row if its trees fit, and it has no `added`
+  note that's dated after that row's previous chart. If that row is retired, this can pass even with
+  trees that an earlier chart has.
+- **A lost `row` line above new trees.** It joins two rows, since the trees lengthen the row above.
+  Their own row is listed as left out, and its old trees are still counted.
+- **A `renamed` note that names the wrong row.** It passes if that row's trees fit the lines.
+- **An unquoted `#` in a rename's old name.** It cuts the name short, so `from North #2` renames the
+  row North, if there is one and its trees fit. Write `from "North #2"`.
 
-    Totals by variety
-    Variety        Trees  Of them unresolved
-    Cox                2                   0
-    Fuji               2                   1
-    Gala               1                   0
-    Pink Lady          1                   0
-    All varieties      6                   1
-
-    Unresolved: note 'regrafted YEAR' or 'replanted YEAR' on each of these chart lines
-    Row  Position  Was               Became            Chart line
-    A      22.5 m  Gala on M9, 2015  Fuji on M9, 2015  examples/2024.chart:10:3
-
-| Exit code | Meaning |
-|-|-|
-| 0 | The inventory is complete. |
-| 1 | The inventory was printed, and has unresolved spots. |
-| 2 | There's no inventory. A mistake in a chart is reported as `FILE:LINE:COLUMN: what's wrong`. |
-| 3 | The output couldn't be written. |
-| 141 | The output went to a pipe that was closed early, as by `head`. |
+In the chart as a whole:
+- **A chart that's cut off just after a `grubbed` line.** If that line begins its row, the row is
+  retired. Its new planting is missing from the totals, and it isn't listed as left out.
+- **A season that's mistyped as a later one.** `season 2042` for 2024 adds 18 years to every age,
+  and the plainest sign is the inventory's title.
 
 ## What's proved, and what's tested
-The proofs are about what's done with the charts once they've been read. Reading their text and
-printing the tables are only tested, apart from what's said here.
+The proofs are about what's done with the charts once they've been read, and hold for any charts.
+`stet prove` checks them, and `stet test --scripts` runs the tests.
 
-A `replanted`, `regrafted` or `grubbed` note is *new* if it's dated after the row's previous chart,
-and otherwise *old*. An `added` or `renamed` note is new if it's dated after the chart just before.
+These are proved:
+- **Replacements and regrafts are never confused.** A new `replanted` note starts a tree with no
+  history. Without one, a new `regrafted` note keeps the standing tree's rootstock, planting year
+  and earlier grafts. With neither, a change is marked as unresolved, unless the chart is refused.
+- **Positions are true.** Each is the sum of the spacings and gaps before it, and a tree's line is
+  only compared with the spot at that position. In an accepted chart, each `at` that was read is
+  true, and no old tree turns up where the row's previous chart had none.
+- **No tree is lost.** Every tree that any chart shows stays on record at its row and position. The
+  trees that stand are just those of each row's latest chart.
+- **Grubbing ends just the trees in its stretch,** and no new tree inherits from them. A `grubbed`
+  line is only taken for a copy if an earlier chart has it.
+- **Rows keep their identity.** A rename changes nothing of a row but its name. After the earliest
+  chart, each `renamed` note is carried out, is a true copy, or gets the chart refused. Old trees
+  never come in under a new name without a note, and a newly added row never takes over another.
+- **The totals match the inventory.** Each standing tree has one line, and counts once, under its
+  present variety. The list of unresolved changes has as many lines as there were such changes.
+- **A refused chart gives no inventory,** and the exit code is 2. Once an inventory is written, the
+  code is 1 if any change is unresolved, and otherwise 0.
 
-Proved of each tree's line:
-- A new `replanted` note makes a new tree, with the line's rootstock and year and no earlier grafts.
-  A tree that stood there is recorded as replaced in that chart's season.
-- Without that, a new `regrafted` note keeps the standing tree's rootstock, planting year and
-  earlier grafts.
-- With no new note, a change of variety, rootstock or planting year marks the tree as unresolved,
-  and names that chart line. A former tree's fate is "unresolved" just when the next tree is so
-  marked.
-- Where no tree stood, one that was planted by the season of the row's previous chart is refused. A
-  later one inherits nothing, and is a replacement just if its line says so or the spot has had a
-  tree since it was last grubbed.
-- The only other lines that are refused have an old note that isn't in the spot's history, or a new
-  `regrafted` note with another rootstock or planting year.
-- No tree drops out of the spot's history, or has its rootstock, planting year or fate rewritten.
-
-Proved of positions:
-- Within one chart, each position is the sum of the spacings and gaps before it, whether those spots
-  have trees or are empty. Each spot takes the spacing that was last set. No two spots share a
-  position, and no row is there twice.
-- In an accepted chart, each `at` that was read gives just the length that its row had reached, and
-  reading one changes nothing in the chart. Finding those lines and reading their figures is only
-  tested, and so is getting the same positions and histories without them.
-- The charts are applied in order of season. Each tree's line goes to the spot with the same row and
-  position, and is judged by when that row was last charted. A tree that stood at any other position
-  in the row is recorded as removed in that season, unless it was grubbed. A row that's left out
-  stays as it was.
-- After the earliest chart, a new row is refused if it has a `grubbed` line, or a tree that was
-  planted by an earlier chart's season, unless it has a new `added` note. A renamed row isn't new.
-- In an accepted set of charts, a line with an `added` note only continues a row that was last
-  charted in that year or later. If it's dated after every row's last chart, its row starts from
-  nothing.
-- Apart from `added` and `renamed` notes, a row is refused for just three reasons. A tree's line is
-  refused, as above. Or it has an old `grubbed` line that no earlier chart has. Or it has got
-  shorter, and isn't newly grubbed to its end.
-- A row is shorter if it ends at or before one of its old spots, or has less length and the same
-  spacing at its last spot. It isn't if it ended with a spot, and still has one there or beyond.
-  Other changes of spacing, as in a row that ends with a gap, are only tested.
-- The trees that stand in the end are just those of each row's latest chart. Every tree that any
-  chart shows is on record at that row and position, with that variety, rootstock and planting year.
-
-Proved of grubbing:
-- A stretch begins at the length that its row had reached, and moves nothing. No two in a row
-  overlap, and no tree in one was planted before its year.
-- Each tree that stood in a new stretch is recorded as grubbed in that year, and no longer stands.
-  If it was unresolved, it stays so.
-- A tree that's charted in a new stretch has no earlier grafts, isn't unresolved, and is a
-  replacement just if its line says so. The other spots there start over too, however long they
-  stay empty.
-- Everywhere else, even in the stretch of a copied line, each spot is judged as if there were no
-  `grubbed` line. Getting the same report with and without the copies is only tested.
-- In an accepted set of charts, an earlier chart has each old `grubbed` line in that row, with the
-  same year and stretch.
-
-Proved of renaming:
-- A row with a new `renamed` note is judged against the row that went by the old name, by the same
-  rules as any other. All that's said above of a row holds of it through any number of renames.
-- A rename itself changes nothing of a row but its name, which becomes the line's. It doesn't lose
-  or double any row, or change their order.
-- A line's new `renamed` note is refused just if its old name is no row's, an earlier line renames
-  the same row, or its new name is that of a row that no line renames. The chart is then refused.
-- Even then, the renames leave each other line with its own row, or with none if it takes a name
-  that's given up and has no new `renamed` note.
-- In an accepted set of charts, each `renamed` note after the earliest chart is new and is carried
-  out, or else an earlier chart has it for that same row, with the same year and old name.
-- If a chart has no new `renamed` note, no row is renamed. That a true copy is accepted, and that a
-  note in the earliest chart changes nothing, are only tested.
-
-These don't rule out a slip in a chart that looks like a real change:
-- If a line is added or deleted, but the row is no shorter and every old tree lands where some tree
-  stood, the trees are judged at their new positions. Among like trees, nothing is flagged. So such
-  a shift can still go unseen without an `at` check.
-- A miscount above a `grubbed` line moves its stretch, so the wrong trees are grubbed. That too can
-  go unseen without an `at` check.
-- A misnamed row still passes if it has only new trees and no `grubbed` line, or a new `added` note.
-  It's taken for a second row, so the trees under its old name are counted too. That name is then
-  listed under "Rows as they were last charted", unless it was retired.
-- A row that's given another row's name by mistake is taken for that row, if its trees fit and it
-  has no `added` note that's dated after that row's previous chart. If that row is retired, this can
-  pass even with trees that an earlier chart has.
-- A `renamed` note that names the wrong row goes unseen if that row's trees fit the lines.
-- A spacing that's too wide can skip old trees, which are then recorded as removed.
-
-Proved of the report and the command:
-- The inventory has one line for each standing tree, row by row, with its position, its variety and
-  whether it's unresolved.
-- The totals count those same trees, each under its present variety, and how many of them are
-  unresolved.
-- The list of unresolved changes has as many lines as there are trees that were marked as
-  unresolved, even if they've gone. Once the report is written, the exit code is 1 if there are any,
-  and else 0.
-- If a chart is refused, no inventory is printed and the exit code is 2. Otherwise every chart that
-  was read is used.
-
-Only tested:
-- Reading the notation, including counts, `spacing` and `grubbed` lines and `renamed` notes, and
-  telling which names are the same. But it's proved that a tree's years are in order, and no later
-  than its chart's season.
-- That each row keeps its name and its place in the order from chart to chart, and that every table
-  shows its latest name.
-- The lines and columns of errors. Tests draw charts, damage them or make them contradict each
-  other, and expect errors at exactly those places. One draws any `added` and `renamed` notes, and
-  expects just the wrong lines to be blamed, each for its own mistake.
-- Reading each file that's named, refusing charts in different units, and accepting a sound set of
-  charts as a whole, which includes asking for `added` only where it's needed.
-- The report's other cells, such as ages, statuses and graft histories, the tables of former trees
-  and of rows that were left out, what each unresolved line says, how a length is written, the order
-  of the totals, and putting the lines and totals into the printed tables. The report is compared
-  with a model orchard over generated seasons, in which rows are left out, grow, change their
-  spacing, and are grubbed, retired, planted again and renamed.
+These are only tested:
+- Reading the files and their notation, and telling which names are the same.
+- That a sound set of charts is accepted as a whole, and that dropping its `at` checks or its copied
+  notes changes nothing.
+- Whether a row has got shorter when its spacing changes, apart from the plainest cases.
+- The words, lines and columns of errors. Tests draw charts, damage them or make them contradict
+  each other, and expect errors at exactly those places.
+- The rest of the report, including ages, statuses, graft histories, former trees, the names and
+  order of rows, and how the tables are printed. Tests compare it with a model orchard, over
+  generated seasons.
 
 It isn't proved that the program never panics. Indexes, arithmetic and a few assumptions in the
 report are checked as it runs. Ten seasons of 100,000 trees take about a second and 300 MB.
+
+## Finding your way in the code
+NOTES.md has the rules that must always hold, and some finer ones that aren't given here. These
+modules in src/ do the main work.
+
+| Module | Its job |
+|-|-|
+| main | Reads the files, and prints the inventory or the errors. |
+| report | Writes the tables. |
+| seasons | Follows the orchard through all of the charts. |
+| orchard | Applies one chart. |
+| row_notes, renames | Judge the notes on that chart's `row` lines, and carry out its renames. |
+| row | Updates one row. |
+| spot | Keeps one spot's history, and tells a replacement from a regraft. |
+| chart, layout | Read one chart, and work out its positions. |
