@@ -13,7 +13,7 @@ pub data Orchard { season: Year, unit: Unit, rows: Rows = Map(), old_keys: Set<T
 
 // In the earliest chart every row is new, and the notes on the row lines are only kept on record.
 pub fn Orchard.new(earliest: Chart) -> Orchard {
-  claim if succeeds { result.has_only(earliest) }
+  claim if succeeds { result.begins_with(earliest) }
   claim if succeeds {
     result.remembers_chart(earliest) and result.stands_as_charted()
   }
@@ -82,6 +82,12 @@ pub fn Orchard.apply_chart(edit self, next: Chart) {
 
   @update_rows(next, refusals)
   prove refusals.is_empty()
+
+  // This isn't needed, but saves the prover a long search.
+  prove every key, row in @rows {
+    if has_row(next.rows, key) { row.season == next.season }
+  }
+
   prove every charted in next.rows {
     every _, was in old @rows {
       if renamed.get(charted.name.key) is some(now) and is_same_row(was, now) {
@@ -196,7 +202,7 @@ pub spec fn has_row(rows: [chart.Row], key: Text) -> Bool {
 }
 
 // The orchard has just this chart's rows, and each has started from nothing.
-pub spec fn Orchard.has_only(self, given: Chart) -> Bool {
+pub spec fn Orchard.begins_with(self, given: Chart) -> Bool {
   @season == given.season
     and (every charted in given.rows {
       is_updated(none, @rows.get(charted.name.key), charted, given)

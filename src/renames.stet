@@ -136,7 +136,7 @@ fn with_names(take rows: Rows, new_names: NewNames) -> Rows {
   renamed
 }
 
-// The rest of this file defines the terms that claims use, and none of it runs.
+// The rest of this file has the terms and lemmas that claims use, and none of it runs.
 
 // The line has a note, dated after the chart just before, that its row went by this key until now.
 spec fn takes_from(charted: chart.Row, key: Text, orchard_last_charted: Year) -> Bool {

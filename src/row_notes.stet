@@ -162,7 +162,7 @@ pub spec fn has_wrong_note(
 }
 
 // `row` is the one that the line is about, or none if that's a new one.
-pub spec fn note_fits(row: Row?, charted: chart.Row, orchard_last_charted: Year) -> Bool {
+spec fn note_fits(row: Row?, charted: chart.Row, orchard_last_charted: Year) -> Bool {
   not has_false_renaming(row, charted, orchard_last_charted)
     and if row is some(was) {
       not is_added_since(charted, was.season)

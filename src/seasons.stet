@@ -57,22 +57,27 @@ pub fn build(take charts: List<Chart>) -> Orchard {
   var orchard = Orchard(charts[0])
   proof begins_with_earliest(orchard, charts)
   for index in 1..charts.size {
-    // What's claimed of all the charts holds of those that have been applied so far.
+    // What's claimed of the result holds of the orchard so far.
     invariant orchard.stands_as_charted()
-    invariant remembers_charts(orchard, charts, index)
-    invariant is_no_older(orchard, charts, index)
-    invariant has_only_charted_rows(orchard, charts, index)
+      and is_no_older(orchard, charts, index)
+      and remembers_charts(orchard, charts, index)
+    invariant orchard.season == charts[index - 1].season
     invariant every key, row in orchard.rows {
       any done in charts[..index] { done.season == row.season and has_row(done.rows, key) }
     }
 
-    invariant orchard.season == charts[index - 1].season
-    invariant every done in 0..index { has_known_names(charts, done) }
-    invariant every done in 0..index { has_true_copies(charts, done) }
-    invariant has_only_charted_grubbings(orchard, charts, index)
-    invariant every done in 1..index { heeds_renamings(charts, done) }
-    invariant has_only_charted_renamings(orchard, charts, index)
-    invariant every done in 0..index { takes_over_no_row(charts, done) }
+    // What's claimed of each chart holds of those that have been applied.
+    invariant every done in 0..index {
+      has_known_names(charts, done)
+        and has_true_copies(charts, done)
+        and takes_over_no_row(charts, done)
+        and (done == 0 or heeds_renamings(charts, done))
+    }
+
+    // That carries over to the next chart because all that's on record comes from an earlier one.
+    invariant has_only_charted_rows(orchard, charts, index)
+      and has_only_charted_grubbings(orchard, charts, index)
+      and has_only_charted_renamings(orchard, charts, index)
 
     check_sequence(charts[index - 1], charts[index])
     spec before = orchard

@@ -4,7 +4,7 @@ part of seasons
 
 proof fn begins_with_earliest(orchard: Orchard, charts: [Chart]) {
   require charts.first() is some(earliest)
-    and orchard.has_only(earliest)
+    and orchard.begins_with(earliest)
     and orchard.remembers_chart(earliest)
   claim remembers_charts(orchard, charts, 1) and is_no_older(orchard, charts, 1)
   claim has_only_charted_rows(orchard, charts, 1)
@@ -203,6 +203,4 @@ proof fn finds_heeded_renamings(before: Orchard, after: Orchard, charts: [Chart]
   require has_only_charted_rows(before, charts, index)
   require has_only_charted_renamings(before, charts, index)
   claim heeds_renamings(charts, index)
-
-  carries_renamings(before, after, charts, index)
 }
